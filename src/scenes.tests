@@ -1,0 +1,23 @@
+// Steps that the tests of the routes share. They run the real server on a simulated network, disk
+// and clock, which starts on 2027-03-01 just after 09:00 UTC.
+import json
+import server/scenarios { TestClient, anonymous, as_user }
+import ./main
+
+pub fn with_server(scene: fn()) {
+  scenarios.run(main.main, settings: ["ADMIN_NAME=boss", "ADMIN_PASSWORD=boss password"], scene)
+}
+
+pub fn sign_up(name: Str) -> TestClient {
+  as_user(name).with_login(anonymous().post("/join", "name={name}&password={name}+password", :form))
+}
+
+pub fn log_in(name: Str) -> TestClient {
+  as_user(name)
+    .with_login(anonymous().post("/login", "name={name}&password={name}+password", :form))
+}
+
+pub fn add_market(admin: TestClient, market: Str, nearby: List<Text> = []) {
+  form = json.object().put("name", "The {market} market").put("nearby", nearby).finish()
+  expect admin.put("/markets/{market}", form).status() == 200
+}

@@ -1,0 +1,20 @@
+// These tests break each rule in `State.rules` on purpose. The routes never do, so nothing else
+// would notice if a rule were weakened or removed.
+
+// Returns the rule that `user_id` would break by this edit, if any.
+fn broken_rule(before: State, user_id: Str, make_edit: fn(edit State)) -> Text? {
+  role = if user_id == "admin" { admin_role } else { 0 }
+  var after = copy before, tx = saved_state.fake_tx(user_id, Moment.epoch(), role)
+  make_edit(edit after)
+  saved_state.run_rules(before, after, edit tx)
+  tx.broken_rule.map(failure => "{failure.text()}")
+}
+
+fn add_market(edit state: State) {
+  state.markets.put("town", Market { name: "Town", nearby: [] })
+}
+
+test "only an admin sets up markets" {
+  expect broken_rule(State {}, "admin", add_market) is none
+  expect broken_rule(State {}, "ann", add_market) == "only an admin sets up markets"
+}
