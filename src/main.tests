@@ -2,7 +2,7 @@
 import server/access_test { Customer }
 import server/request_search
 import server/scenarios
-import ./scenes { add_market, log_in, sign_up, with_server }
+import ./scenes { add_market, list_maize, log_in, sign_up, with_server }
 
 with scenarios
 
@@ -10,6 +10,7 @@ with scenarios
 fn set_up_trader(name: Str) -> Customer {
   (admin, trader) = (log_in("boss"), sign_up(name))
   add_market(admin, "town")
+  list_maize(admin, "town")
   Customer { people: [trader], staff: [admin], refused: [(trader, "PUT DELETE /markets/*")] }
 }
 

@@ -1,15 +1,17 @@
-// The routes by which an admin sets up markets, and anyone lists them.
+// The routes by which an admin sets up markets and their products, and anyone lists them.
 import error
 import json { Json }
 import server/http { Anyone, Request, Response, Staff }
 import server/verbs { Verbs }
 import ./names { Slug, Title }
 import ./paging { Page, Wanted }
-import ./state { database, Market, Nearby }
+import ./state { database, Listing, Market, Measures, Nearby }
 
 pub fn add_routes(edit router: http.Router<Text>) {
   router.read("GET /markets", list_markets)
   router.write("PUT /markets/:market", put_market)
+  router.read("GET /markets/:market/products", list_products)
+  router.write("PUT /markets/:market/products/:product", put_product)
 }
 
 data MarketForm is Json { name: Title, nearby: Nearby = [] }
@@ -31,5 +33,38 @@ fn put_market(admin: Staff<Text>, request: Request, market: Slug, form: MarketFo
     error.check(nearby.all(other => state.markets.has(other)), "a nearby market doesn't exist")
     state.markets.put(market, Market { name, nearby })
     http.json_of(200, MarketView { market, name, nearby })
+  })
+}
+
+data ProductForm is Json { measures: Measures }
+data ProductView is Json { product: Text, measures: Measures }
+
+fn list_products(_: Anyone, request: Request, market: Slug, wanted: Wanted) -> Page<ProductView> {
+  database.read(request, state => {
+    _ = error.found(state.markets.get(market))
+    listings = state.listings.all().under(market)
+    Page(listings.page(wanted.from, wanted.limit, ((_, product), listing) => {
+      ProductView { product, measures: listing.measures }
+    }))
+  })
+}
+
+fn put_product(
+  admin: Staff<Text>,
+  request: Request,
+  market: Slug,
+  product: Slug,
+  form: ProductForm,
+) -> Response {
+  listing = Listing { measures: form.measures }
+  database.write(request, admin, (state, _) => {
+    _ = error.found(state.markets.get(market))
+    if state.listings.get((market, product)) is some(earlier)
+        and not listing.has_measures_of(earlier) {
+      fail error.conflict("a measure can be corrected, but not removed", code: "measure_removed")
+    }
+
+    state.listings.put((market, product), listing)
+    http.json_of(200, ProductView { product, measures: listing.measures })
   })
 }

@@ -1,5 +1,5 @@
 import server/scenarios { anonymous, kill, start }
-import ./scenes { add_market, log_in, sign_up, with_server }
+import ./scenes { add_market, list_maize, log_in, sign_up, with_server }
 
 with scenarios
 
@@ -31,6 +31,30 @@ test "nearby markets are other markets that exist, each listed once" {
     for market in ["town", "village"] { add_market(admin, market) }
     for nearby in [`["town"]`, `["port"]`, `["village","village"]`] {
       expect admin.put("/markets/town", `{"name":"Town","nearby":` + nearby + "}").status() == 400
+    }
+  })
+}
+
+test "a measure can be added or corrected, but not removed" {
+  with_server(() => {
+    (admin, path) = (log_in("boss"), "/markets/town/products/maize")
+    expect admin.put(path, `{"measures":{"sack":90}}`).status() == 404
+    add_market(admin, "town")
+    expect admin.put(path, `{"measures":{"sack":90}}`).status() == 200
+    expect admin.put(path, `{"measures":{"sack":100,"tin":2.25}}`).status() == 200
+    expect admin.put(path, `{"measures":{"tin":2}}`).status() == 409
+    expect anonymous().get("/markets/town/products").json_at("items")
+      == `[{"product":"maize","measures":{"sack":100.000,"tin":2.250}}]`
+  })
+}
+
+test "a measure needs a lower-case name and a weight in range" {
+  with_server(() => {
+    admin = log_in("boss")
+    add_market(admin, "town")
+    for measures in [`{"sack":0}`, `{"sack":1001}`, `{"sack":1.0005}`, `{"Sack":90}`] {
+      form = `{"measures":` + measures + "}"
+      expect admin.put("/markets/town/products/maize", form).status() == 400
     }
   })
 }

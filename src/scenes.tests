@@ -21,3 +21,8 @@ pub fn add_market(admin: TestClient, market: Str, nearby: List<Text> = []) {
   form = json.object().put("name", "The {market} market").put("nearby", nearby).finish()
   expect admin.put("/markets/{market}", form).status() == 200
 }
+
+pub fn list_maize(admin: TestClient, market: Str) {
+  form = `{"measures":{"kg":1,"tin":18,"sack":90}}`
+  expect admin.put("/markets/{market}/products/maize", form).status() == 200
+}

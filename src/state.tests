@@ -18,3 +18,19 @@ test "only an admin sets up markets" {
   expect broken_rule(State {}, "admin", add_market) is none
   expect broken_rule(State {}, "ann", add_market) == "only an admin sets up markets"
 }
+
+fn list_maize(edit state: State, measure: Slug, weight: Kilograms) {
+  state.listings.put(("town", "maize"), Listing { measures: Map.of_pairs([(measure, weight)]) })
+}
+
+test "only an admin corrects a measure, and nobody removes one" {
+  var before = State {}
+  list_maize(edit before, "sack", 90)
+  expect broken_rule(before, "admin", state => list_maize(edit state, "sack", 100)) is none
+  expect broken_rule(before, "ann", state => list_maize(edit state, "sack", 100))
+    == "only an admin sets up markets"
+  expect broken_rule(before, "admin", state => list_maize(edit state, "tin", 18))
+    == "a measure is never removed"
+  expect broken_rule(before, "admin", state => state.listings.remove(("town", "maize")))
+    == "a measure is never removed"
+}

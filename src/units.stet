@@ -1,0 +1,39 @@
+// Money and weight, and the conversion of local measures. All amounts are in one currency.
+
+pub type Money = Decimal(2)
+
+// What was paid for a whole sale.
+pub type Amount = Money where 0.01 <= it <= 1_000_000_000
+
+// The price of a kilogram. The top of its range is the largest amount for the smallest weight.
+pub type Price = Money where 0 <= it <= 10_000_000_000_000
+
+// How many tins, crates or sacks were sold.
+pub type Quantity = Decimal(2) where 0.01 <= it <= 100_000
+
+// What one tin, crate or sack holds.
+pub type Kilograms = Decimal(3) where 0.01 <= it <= 1_000
+
+// The weight of a sale. The unit is small enough that converting to it never rounds.
+pub type Milligrams = Int where 100 <= it <= 100_000_000_000_000
+
+const milligrams_per_kilogram = 1_000_000
+
+pub fn weigh(quantity: Quantity, measure: Kilograms) -> Milligrams {
+  // A hundredth of a gram is ten milligrams.
+  quantity.units * measure.units * 10
+}
+
+pub fn price_per_kilogram(amount: Amount, weight: Milligrams) -> Price {
+  // It's within half a cent of the exact price.
+  claim 2 * (result.units * weight - amount.units * 1_000_000).abs() <= weight
+
+  Money.units((amount.units * milligrams_per_kilogram + weight / 2) / weight)
+}
+
+expect weigh(2.5, 90) == 225_000_000
+expect weigh(5, 18) == weigh(1, 90)
+expect price_per_kilogram(3_000, weigh(1, 90)) == 33.33
+expect price_per_kilogram(0.05, weigh(1, 2)) == 0.03
+expect price_per_kilogram(1_000_000_000, weigh(0.01, 0.01)) == 10_000_000_000_000
+expect price_per_kilogram(0.01, weigh(100_000, 1_000)) == 0
