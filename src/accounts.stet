@@ -1,4 +1,6 @@
 // Signing up, and logging in and out.
+import error
+import server/account
 import server/http { Anyone, NoLimit, Request, Response, SignedIn }
 import server/members
 import server/verbs { Verbs }
@@ -16,6 +18,12 @@ pub fn add_routes(edit router: http.Router<Text>) {
 
 // server/members limits the rate of these two itself.
 fn join(_: Anyone<NoLimit>, request: Request) -> Response {
+  // A member who is named by an address can't be looked up until a mail has confirmed it.
+  error.check(
+    not account.text_in(request, "name").has('@'),
+    "a name can't have an @",
+    code: "bad_name",
+  )
   members.sign_up_by_name(request, database)
 }
 

@@ -9,12 +9,14 @@ import server/http
 import server/members
 import server/saved_state
 import ./accounts
+import ./licenses
 import ./markets
 import ./state { admin_role, database }
 
 fn add_routes(edit router: http.Router<Text>) {
   accounts.add_routes(edit router)
   markets.add_routes(edit router)
+  licenses.add_routes(edit router)
   router.health("/healthz", () => true)
 }
 

@@ -2,15 +2,18 @@
 import server/access_test { Customer }
 import server/request_search
 import server/scenarios
-import ./scenes { add_market, list_maize, log_in, sign_up, with_server }
+import ./scenes { add_market, add_trader, list_maize, log_in, with_server }
 
 with scenarios
 
 // If one of the tests can't make a route work, send that route a request here.
 fn set_up_trader(name: Str) -> Customer {
-  (admin, trader) = (log_in("boss"), sign_up(name))
-  add_market(admin, "town")
+  admin = log_in("boss")
+  for market in ["port", "village"] { add_market(admin, market) }
+  add_market(admin, "town", nearby: ["port", "village"])
   list_maize(admin, "town")
+  trader = add_trader(admin, name, ["town", "port"])
+  expect admin.delete("/markets/port/traders/{name}").status() == 204
   Customer { people: [trader], staff: [admin], refused: [(trader, "PUT DELETE /markets/*")] }
 }
 

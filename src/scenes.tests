@@ -26,3 +26,12 @@ pub fn list_maize(admin: TestClient, market: Str) {
   form = `{"measures":{"kg":1,"tin":18,"sack":90}}`
   expect admin.put("/markets/{market}/products/maize", form).status() == 200
 }
+
+pub fn add_trader(admin: TestClient, name: Str, markets: [Str]) -> TestClient {
+  trader = sign_up(name)
+  for market in markets {
+    expect admin.put("/markets/{market}/traders/{name}", "").status() == 204
+  }
+
+  trader
+}

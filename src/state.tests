@@ -34,3 +34,17 @@ test "only an admin corrects a measure, and nobody removes one" {
   expect broken_rule(before, "admin", state => state.listings.remove(("town", "maize")))
     == "a measure is never removed"
 }
+
+fn license_traders(edit state: State, count: Int) {
+  for i in 0..count {
+    state.licenses.put(("town", "{i}"), License { since: Moment.epoch() })
+  }
+}
+
+test "an admin may license 500 traders at a market, and a trader none" {
+  expect broken_rule(State {}, "admin", state => license_traders(edit state, 500)) is none
+  expect broken_rule(State {}, "admin", state => license_traders(edit state, 501))
+    == "This market has too many traders."
+  expect broken_rule(State {}, "ann", state => license_traders(edit state, 1))
+    == "only an admin sets up markets"
+}
