@@ -11,12 +11,15 @@ import server/saved_state
 import ./accounts
 import ./licenses
 import ./markets
+import ./schedule { Schedule }
 import ./state { admin_role, database }
+import ./status
 
 fn add_routes(edit router: http.Router<Text>) {
   accounts.add_routes(edit router)
   markets.add_routes(edit router)
   licenses.add_routes(edit router)
+  status.add_routes(edit router)
   router.health("/healthz", () => true)
 }
 
@@ -29,12 +32,13 @@ fn main() {
   system.private_file_modes()  // so that this machine's other users can't read what it saves
   host = settings.host("HOST") else "127.0.0.1"
   port = settings.port("PORT") else 8080
+  schedule = Schedule.from_settings()
 
   http_config = http.Config { max_body: 65_536, staff_role: admin_role }
 
   // Check the settings first, since opening the data may upgrade it, and that can't be undone.
   http_config.validate(host)
-  with saved_state.Store = database.open() {
+  with settings.Given = settings.give(schedule), saved_state.Store = database.open() {
     members.add_admin_from_env("ADMIN_NAME", "ADMIN_PASSWORD", database, admin_role)
 
     // Up to four cores serve requests. They share what's provided above, and each has its own

@@ -19,7 +19,7 @@ fn set_up_trader(name: Str) -> Customer {
 
 test "each route keeps traders apart" {
   set_time_limit(5m)
-  access_test.run(with_server, set_up_trader, [:shared("/markets/*")])
+  access_test.run(with_server, set_up_trader, [:shared("/markets/*"), :shared("/status")])
 }
 
 // This fails if a generated request breaks a rule in state.stet, causes a panic or gets a 500.

@@ -1,0 +1,18 @@
+// The route that says whether reports are being taken.
+import json { Json }
+import settings
+import time { Date }
+import server/http { Anyone }
+import server/verbs { Verbs }
+import ./schedule { Schedule }
+
+pub fn add_routes(edit router: http.Router<Text>) { router.read("GET /status", show) }
+
+data Status { today: Date, closes_at: Moment, is_open: Bool }
+Status is Json { writes_null = true }
+
+fn show(_: Anyone) -> Status {
+  (schedule, now) = (settings.Given<Schedule>.get(), Clock.now())
+  today = schedule.day_at(now)
+  Status { today, closes_at: schedule.closing_of(today), is_open: schedule.is_open(today, now) }
+}
