@@ -1,6 +1,8 @@
 // Who may do what. Handlers ask here, and don't test the caller themselves.
 import error
 import server/http
+import server/private_rows { Private }
+import ./report { Report }
 import ./state { State }
 
 pub fn require_license(state: State, market: Str, member_id: Str) {
@@ -12,4 +14,11 @@ pub fn require_license(state: State, market: Str, member_id: Str) {
 // Traders need each other's names, to say whom they dealt with.
 pub fn permit_listing_traders(state: State, asker: http.MaybeStaff<Text>, market: Str) {
   if asker.staff is none { require_license(state, market, asker.caller.id) }
+}
+
+// Returns none for someone else's report, even if the caller is an admin.
+pub fn read_own(caller: http.SignedIn<Text>, stored: Private<Report>) -> Report? {
+  claim (result is not none) == (stored.owner == caller.id)
+
+  stored.read(private_rows.read_as(caller.id))
 }

@@ -7,18 +7,26 @@ import server/auth
 import server/config
 import server/http
 import server/members
+import server/private_rows
 import server/saved_state
+import server/saved_state_disk
+import ./access
 import ./accounts
 import ./licenses
 import ./markets
+import ./reporting
 import ./schedule { Schedule }
 import ./state { admin_role, database }
 import ./status
+
+// There's no other way to look inside a stored report.
+claim never uses private_rows.read_as except [access.read_own]
 
 fn add_routes(edit router: http.Router<Text>) {
   accounts.add_routes(edit router)
   markets.add_routes(edit router)
   licenses.add_routes(edit router)
+  reporting.add_routes(edit router)
   status.add_routes(edit router)
   router.health("/healthz", () => true)
 }
@@ -38,7 +46,8 @@ fn main() {
 
   // Check the settings first, since opening the data may upgrade it, and that can't be undone.
   http_config.validate(host)
-  with settings.Given = settings.give(schedule), saved_state.Store = database.open() {
+  with settings.Given = settings.give(schedule),
+      saved_state.Store = saved_state_disk.open(database) {
     members.add_admin_from_env("ADMIN_NAME", "ADMIN_PASSWORD", database, admin_role)
 
     // Up to four cores serve requests. They share what's provided above, and each has its own

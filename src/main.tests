@@ -1,8 +1,11 @@
 // Tests of the whole server, which find each route by themselves.
 import server/access_test { Customer }
 import server/request_search
-import server/scenarios
-import ./scenes { add_market, add_trader, list_maize, log_in, with_server }
+import server/scenarios { anonymous }
+import server/two_worlds
+import ./scenes {
+  add_market, add_trader, list_maize, log_in, open_markets, sack, sell, with_server,
+}
 
 with scenarios
 
@@ -14,15 +17,43 @@ fn set_up_trader(name: Str) -> Customer {
   list_maize(admin, "town")
   trader = add_trader(admin, name, ["town", "port"])
   expect admin.delete("/markets/port/traders/{name}").status() == 204
-  Customer { people: [trader], staff: [admin], refused: [(trader, "PUT DELETE /markets/*")] }
+  _ = add_trader(admin, "{name}-buyer", ["town"])
+  expect sack("town", 3_000).naming("{name}-buyer").file(trader).status() == 201
+  spare = log_in(name)
+  _ = sell(spare, "town", 3_100)
+  Customer {
+    people: [trader],
+    leavers: [(spare, spare.new_request("POST", "/logout", ""))],
+    staff: [admin],
+    refused: [(trader, "PUT DELETE /markets/*")],
+  }
 }
 
 test "each route keeps traders apart" {
   set_time_limit(5m)
-  access_test.run(with_server, set_up_trader, [:shared("/markets/*"), :shared("/status")])
+  access_test.run(with_server, set_up_trader, [
+    :shared("/markets/*"),
+    :shared("/status"),
+    :shared_input("POST /reports", "counterparty"),  // A market's traders may name each other.
+  ])
 }
 
 // This fails if a generated request breaks a rule in state.stet, causes a panic or gets a 500.
 test "no sequence of requests breaks a rule" (seed: request_search.Seed) {
   request_search.run(with_server, seed, set_up_trader)
+}
+
+// Ann reports in only one of two worlds, and the others try every route in both.
+test "nobody can tell that a report exists, not even its counterparty or an admin" {
+  set_time_limit(5m)
+  two_worlds.run(with_server, worlds => {
+    admin = open_markets()
+    (ann, bo) = (add_trader(admin, "ann", ["town"]), add_trader(admin, "bo", ["town"]))
+    _ = worlds.secretly(
+      owner: ann,
+      outsiders: [bo, admin, anonymous()],
+      () => sack("town", 3_000).naming("bo").file(ann),
+    )
+    _ = scenes.Form { ..sack("town", 3_000), side: "bought" }.naming("ann").file(bo)
+  })
 }

@@ -1,8 +1,12 @@
 // Steps that the tests of the routes share. They run the real server on a simulated network, disk
 // and clock, which starts on 2027-03-01 just after 09:00 UTC.
 import json
-import server/scenarios { TestClient, anonymous, as_user }
+import server/scenarios { Reply, TestClient, anonymous, as_user }
 import ./main
+import ./units { Money }
+
+pub const first_day: Str = "2027-03-01"
+pub const second_day: Str = "2027-03-02"
 
 pub fn with_server(scene: fn()) {
   scenarios.run(main.main, settings: ["ADMIN_NAME=boss", "ADMIN_PASSWORD=boss password"], scene)
@@ -34,4 +38,43 @@ pub fn add_trader(admin: TestClient, name: Str, markets: [Str]) -> TestClient {
   }
 
   trader
+}
+
+// Sets up a town and a village that are near each other and trade maize, and returns their admin.
+pub fn open_markets() -> TestClient {
+  admin = log_in("boss")
+  add_market(admin, "town")
+  add_market(admin, "village", nearby: ["town"])
+  add_market(admin, "town", nearby: ["village"])
+  for market in ["town", "village"] { list_maize(admin, market) }
+  admin
+}
+
+// The body of a report, with none of the limits on its fields.
+pub data Form {
+  day: Text,
+  market: Text,
+  product: Text = "maize",
+  side: Text = "sold",
+  quantity: Int = 1,
+  measure: Text = "sack",
+  amount: Money,
+  counterparty: Text? = none,
+}
+
+Form is json.Json
+
+pub fn sack(market: Str, amount: Money, day: Str = first_day) -> Form {
+  Form { day, market, amount }
+}
+
+pub fn Form.naming(self, counterparty: Str) -> Form { Form { ..self, counterparty } }
+
+pub fn Form.file(self, trader: TestClient) -> Reply { trader.post("/reports", json.encode(self)) }
+
+// Reports the sale of a 90 kg sack of maize.
+pub fn sell(trader: TestClient, market: Str, amount: Money, day: Str = first_day) -> Reply {
+  reply = sack(market, amount, day).file(trader)
+  expect reply.status() == 201
+  reply
 }

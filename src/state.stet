@@ -1,12 +1,17 @@
 // The stored data, and the rules that every change to it has to follow.
+import server/private_rows { Private }
 import server/saved_state { Tx }
 import server/store
 import ./names { Slug, Title }
+import ./report { Report, ReportKey }
 import ./units { Kilograms }
 
 pub const admin_role = 1
 
+// Together these bound the work of fixing one price. The second is for one product at one market on
+// one day.
 const max_traders_per_market = 500
+const max_reports_per_trader = 100
 
 pub type Nearby = List<Slug> where it.size <= 20
 
@@ -25,12 +30,23 @@ pub fn Listing.has_measures_of(self, earlier: Listing) -> Bool {
 
 pub data License { since: Moment }
 
+// `author` finds a report by its trader and its id.
+pub data ReportIndexes { author: store.Index<(Text, Text)> }
+
+pub ReportIndexes is store.Indexes<ReportKey, Private<Report>> {
+  fn add_keys(edit self, key: ReportKey, _report: Private<Report>) {
+    (_, trader, id) = key
+    @author.add_unique((trader, id))
+  }
+}
+
 pub type State {
   pub markets: store.Table<Text, Market> = store.Table(),
   // By market and product.
   pub listings: store.Table<(Text, Text), Listing> = store.Table(),
   // By market and member id.
   pub licenses: store.Table<(Text, Text), License> = store.Table(),
+  pub reports: store.Table<ReportKey, Private<Report>, store.OnDisk, ReportIndexes> = store.Table(),
 }
 
 pub State is store.Tables
@@ -48,29 +64,53 @@ pub State is saved_state.Stored {
   // saved.
   fn rules(before: State, after: State, edit tx: Tx) {
     // A new table won't compile until it's listed here.
-    State { markets, listings, licenses } = after
-
-    is_setup_unchanged = markets.all_changes(before.markets, (_, _, _) => false)
-      and listings.all_changes(before.listings, (_, _, _) => false)
-      and licenses.all_changes(before.licenses, (_, _, _) => false)
-    tx.guard_rule("only an admin sets up markets", tx.role >= admin_role or is_setup_unchanged)
-
-    // Reports are weighed at closing, so their measures have to be there then.
-    measures_stay = listings.all_changes(before.listings, (_, old_row, new_row) => {
-      earlier = old_row else return true
-      new_row is some(listing) and listing.has_measures_of(earlier)
-    })
-
-    tx.guard_rule("a measure is never removed", measures_stay)
-
-    has_room_for_traders = licenses.all_changes(before.licenses, ((market, _), _, _) => {
-      licenses.count_under(market) <= max_traders_per_market
-    })
-
-    tx.guard_rule(
-      "the quota of traders",
-      has_room_for_traders,
-      message: "This market has too many traders.",
-    )
+    State { markets: _, listings: _, licenses: _, reports: _ } = after
+    guard_setup(before, after, edit tx)
+    guard_reports(before, after, edit tx)
   }
+}
+
+fn guard_setup(before: State, after: State, edit tx: Tx) {
+  State { markets, listings, licenses, .. } = after
+
+  is_unchanged = markets.all_changes(before.markets, (_, _, _) => false)
+    and listings.all_changes(before.listings, (_, _, _) => false)
+    and licenses.all_changes(before.licenses, (_, _, _) => false)
+  tx.guard_rule("only an admin sets up markets", tx.role >= admin_role or is_unchanged)
+
+  // Reports are weighed at closing, so their measures have to be there then.
+  measures_stay = listings.all_changes(before.listings, (_, old_row, new_row) => {
+    earlier = old_row else return true
+    new_row is some(listing) and listing.has_measures_of(earlier)
+  })
+
+  tx.guard_rule("a measure is never removed", measures_stay)
+
+  has_room = licenses.all_changes(before.licenses, ((market, _), _, _) => {
+    licenses.count_under(market) <= max_traders_per_market
+  })
+
+  tx.guard_rule("the quota of traders", has_room, message: "This market has too many traders.")
+}
+
+fn guard_reports(before: State, after: State, edit tx: Tx) {
+  State { reports, .. } = after
+
+  are_own = reports.all_changes(before.reports, ((lot, trader, _), _, new_row) => {
+    trader == tx.user_id
+      and before.is_licensed(lot.market, trader)
+      and (new_row is none or new_row?.owner == trader)
+  })
+
+  tx.guard_rule("only its licensed author files or withdraws a report", are_own)
+
+  has_room = reports.all_changes(before.reports, ((lot, trader, _), _, _) => {
+    reports.count_under((lot, trader)) <= max_reports_per_trader
+  })
+
+  tx.guard_rule(
+    "the quota of reports",
+    has_room,
+    message: "You have too many reports of that today.",
+  )
 }

@@ -1,5 +1,7 @@
 // These tests break each rule in `State.rules` on purpose. The routes never do, so nothing else
 // would notice if a rule were weakened or removed.
+import time
+import ./report { Lot }
 
 // Returns the rule that `user_id` would break by this edit, if any.
 fn broken_rule(before: State, user_id: Str, make_edit: fn(edit State)) -> Text? {
@@ -47,4 +49,26 @@ test "an admin may license 500 traders at a market, and a trader none" {
     == "This market has too many traders."
   expect broken_rule(State {}, "ann", state => license_traders(edit state, 1))
     == "only an admin sets up markets"
+}
+
+fn march(day: Int) -> time.Date { time.Date.of(2027, 3, day) else panic("that's a date") }
+
+fn add_report(edit state: State, trader: Str, owner: Str, day: Int = 1) {
+  lot = Lot { market: "town", product: "maize", day: march(day) }
+  report = Report { side: :sold, quantity: 1, measure: "sack", amount: 3_000, counterparty: none }
+  state.reports.put((lot, trader, "id"), Private(owner, report))
+}
+
+test "only its licensed author files or withdraws a report" {
+  rule = "only its licensed author files or withdraws a report"
+  var before = State {}
+  license_traders(edit before, 2)
+  expect broken_rule(before, "0", state => add_report(edit state, "0", owner: "0")) is none
+  expect broken_rule(before, "0", state => add_report(edit state, "1", owner: "1")) == rule
+  expect broken_rule(before, "0", state => add_report(edit state, "0", owner: "1")) == rule
+  expect broken_rule(before, "2", state => add_report(edit state, "2", owner: "2")) == rule
+
+  add_report(edit before, "0", owner: "0")
+  expect broken_rule(before, "0", state => _ = state.reports.remove_range(:all)) is none
+  expect broken_rule(before, "admin", state => _ = state.reports.remove_range(:all)) == rule
 }

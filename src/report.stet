@@ -1,0 +1,22 @@
+// What a trader reports about one sale.
+import time { Date }
+import ./units { Amount, Quantity }
+
+pub type Side = sold | bought
+
+// `counterparty` is the member id of the trader on the other side, if the report names one.
+pub data Report {
+  side: Side,
+  quantity: Quantity,
+  measure: Text,
+  amount: Amount,
+  counterparty: Text?,
+}
+
+// One product at one market on one day, which is what gets a price. The order of the fields keeps
+// a price's history together.
+pub data Lot { market: Text, product: Text, day: Date }
+pub Lot is Ordered
+
+// A report's lot, its author's member id, and its own id.
+pub type ReportKey = (Lot, Text, Text)

@@ -1,0 +1,106 @@
+import tasks
+import server/scenarios { anonymous, wait }
+import ./scenes { add_trader, first_day, open_markets, sack, second_day, sell, with_server }
+
+with scenarios
+
+test "a trader reads back their own reports, newest first, and can withdraw them" {
+  with_server(() => {
+    admin = open_markets()
+    (ann, bo) = (add_trader(admin, "ann", ["town"]), add_trader(admin, "bo", ["town"]))
+    first = sell(ann, "town", 3_000).text_at("id")
+    second = sack("town", 3_100).naming("BO").file(ann)
+    expect second.text_at("counterparty") == "bo" and second.json_at("amount") == "3100.00"
+    expect ann.get("/reports").json_at("items.0") == second.body
+
+    for other in [bo, admin] {
+      expect other.get("/reports").int_at("items.size") == 0
+      expect other.delete("/reports/{first}").status() == 404
+    }
+
+    expect ann.delete("/reports/{first}").status() == 204
+    expect ann.get("/reports").int_at("items.size") == 1
+  })
+}
+
+test "a report needs a license, a listed product and measure, and a real counterparty" {
+  with_server(() => {
+    admin = open_markets()
+    (ann, _) = (add_trader(admin, "ann", ["town"]), add_trader(admin, "bo", ["village"]))
+    good = sack("town", 3_000)
+    expect sack("village", 3_000).file(ann).status() == 403
+    for bad in [
+      scenes.Form { ..good, product: "beans" },
+      scenes.Form { ..good, measure: "crate" },
+      scenes.Form { ..good, quantity: 0 },
+      scenes.Form { ..good, quantity: 100_001 },
+      scenes.Form { ..good, amount: 0 },
+      scenes.Form { ..good, amount: 1_000_000_001 },
+      good.naming("ann"),
+      good.naming("bo"),
+      good.naming("nobody"),
+    ] {
+      expect bad.file(ann).status() == 400
+    }
+
+    expect ann.get("/reports").int_at("items.size") == 0
+  })
+}
+
+test "a trader whose license was revoked can read their reports, but not withdraw them" {
+  with_server(() => {
+    admin = open_markets()
+    ann = add_trader(admin, "ann", ["town"])
+    id = sell(ann, "town", 3_000).text_at("id")
+    expect admin.delete("/markets/town/traders/ann").status() == 204
+    expect ann.delete("/reports/{id}").status() == 403
+    expect ann.get("/reports").text_at("items.0.id") == id
+  })
+}
+
+test "reports are filed and withdrawn only while their day is open" {
+  with_server(() => {
+    ann = add_trader(open_markets(), "ann", ["town"])
+    id = sell(ann, "town", 3_000).text_at("id")
+    expect sack("town", 3_000, second_day).file(ann).status() == 409
+
+    // First comes closing time, and then the next morning.
+    for pause in [9h, 15h] {
+      wait(pause)
+      expect sack("town", 3_000, first_day).file(ann).status() == 409
+      expect ann.delete("/reports/{id}").status() == 409
+    }
+
+    expect sack("town", 3_000, second_day).file(ann).status() == 201
+  })
+}
+
+test "of two reports that race for the last place in a quota, one is refused" {
+  set_time_limit(120s)
+  with_server(() => {
+    ann = add_trader(open_markets(), "ann", ["town", "village"])
+    for _ in 0..99 { _ = sell(ann, "town", 3_000) }
+    form = sack("town", 3_000)
+    statuses = simulate(only: [], () => tasks.map_index(2, _ => form.file(ann).status()))
+    expect statuses.sorted() == [201, 409]
+    expect sack("village", 3_000).file(ann).status() == 201
+  })
+}
+
+test "whatever fails, an acknowledged report is kept and a retry doesn't save it twice" {
+  set_time_limit(5m)
+  with_server(() => {
+    ann = add_trader(open_markets(), "ann", ["town"])
+    form = sack("town", 3_000)
+    senders = ["a", "b"].map(key => ann.with_header("idempotency-key", key))
+    replies = simulate(() => tasks.map_index(2, i => form.file(senders[i])))
+
+    saved = ann.get("/reports")
+    for reply in replies {
+      if reply.end is :status(201) { expect saved.contains(reply.text_at("id")) }
+    }
+
+    for sender in senders { expect form.file(sender).status() == 201 }
+    expect ann.get("/reports").int_at("items.size") == 2
+  })
+}
