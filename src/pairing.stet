@@ -1,0 +1,144 @@
+// Finds the sales that both their buyer and their seller reported, so that each counts once.
+import ./report { Side }
+import ./units { Amount, Milligrams }
+
+// A report whose measure has been converted to weight.
+pub data Weighed {
+  trader: Text,
+  side: Side,
+  counterparty: Text?,
+  weight: Milligrams,
+  amount: Amount,
+}
+
+// Two traders who name each other dealt with each other, even if they disagree about the figures.
+// With a name missing, only the same figures show that.
+fn may_be_one_sale(a: Weighed, b: Weighed) -> Bool {
+  if a.side == b.side or a.trader == b.trader { return false }
+  if a.counterparty == b.trader and b.counterparty == a.trader { return true }
+  a.weight == b.weight and a.amount == b.amount and a.allows(b.trader) and b.allows(a.trader)
+}
+
+fn Weighed.allows(self, trader: Str) -> Bool { @counterparty is none or @counterparty == trader }
+
+// For each report, `partners` has the position of the other report of its sale, if there is one.
+pub type Pairing { pub readonly reports: List<Weighed>, pub readonly partners: List<Size?> }
+  claim @partners.size == @reports.size
+  claim every i in 0..@partners.size {
+    if @partners[i] is some(j) {
+      j < @partners.size and @partners[j] == i and may_be_one_sale(@reports[i], @reports[j])
+    }
+  }
+
+pub fn Pairing.new(take reports: List<Weighed>) -> Pairing {
+  claim result.reports == old reports
+
+  // No two reports that may be one sale are both left single.
+  tested claim every i in 0..result.reports.size {
+    every j in 0..i { not result.can_link(i, j) }
+  }
+
+  var pairing = Pairing { partners: List.filled(reports.size, none), reports }
+  for round in Round.all {
+    for _, group in pairing.groups(round) {
+      for (i, j) in line_up(pairing.reports, group, round) { pairing.link_if_possible(i, j) }
+    }
+  }
+
+  pairing
+}
+
+pub fn Pairing.sale_count(self) -> Int {
+  @reports.size - @partners.count(partner => partner is not none) / 2
+}
+
+fn Pairing.can_link(self, i: Size, j: Size) -> Bool {
+  @partners[i] is none and @partners[j] is none and may_be_one_sale(@reports[i], @reports[j])
+}
+
+fn Pairing.link_if_possible(edit self, i: Size, j: Size) {
+  if not @can_link(i, j) { return }
+  @partners[i] = j
+  @partners[j] = i
+}
+
+// Comparing every two reports would be too slow for a busy market. So each round groups the reports
+// that are still single by what they say about their sale, and the surest matches come first.
+type Round = both_named | buyer_named | seller_named | neither_named | figures_differ
+
+// What the reports in a group agree on.
+data Description {
+  seller: Text? = none,
+  buyer: Text? = none,
+  figures: (Milligrams, Amount)? = none,
+}
+
+// The positions of a group's reports.
+data Group { sold: List<Size> = [], bought: List<Size> = [] }
+
+// Returns none if the report takes no part in this round.
+fn Weighed.describe(self, round: Round) -> Description? {
+  (seller, buyer) = match @side {
+    :sold => (some(@trader), @counterparty)
+    :bought => (@counterparty, some(@trader))
+  }
+
+  (is_naming, figures) = (@counterparty is not none, some((@weight, @amount)))
+  match round {
+    :both_named if is_naming => Description { seller, buyer, figures }
+    :buyer_named if is_naming == (@side is :sold) => Description { buyer, figures }
+    :seller_named if is_naming == (@side is :bought) => Description { seller, figures }
+    :neither_named if not is_naming => Description { figures }
+    :figures_differ if is_naming => Description { seller, buyer }
+    else => none
+  }
+}
+
+fn Pairing.groups(self, round: Round) -> Map<Description, Group> {
+  var groups = Map<Description, Group>()
+  for at, report in @reports {
+    if @partners[at] is not none { continue }
+    edit group = groups.get_or_insert(report.describe(round) else continue, Group {})
+    match report.side {
+      :sold => group.sold.push(at)
+      :bought => group.bought.push(at)
+    }
+  }
+
+  groups
+}
+
+// Proposes a partner for each report on the group's smaller side.
+fn line_up(reports: [Weighed], take group: Group, round: Round) -> List<(Size, Size)> {
+  var fewer = group.sold, more = group.bought
+  if fewer.size > more.size { swap(edit fewer, edit more) }
+  if round is :figures_differ {
+    face_closest_weights(reports, fewer, edit more)
+  } else {
+    face_other_traders(reports, fewer, edit more)
+  }
+
+  List.filled_by(fewer.size, place => (fewer[place], more[place]))
+}
+
+fn face_closest_weights(reports: [Weighed], fewer: [Size], edit more: List<Size>) {
+  for place, at in fewer {
+    closest = more[place..].find_min_by(other => (reports[other].weight - reports[at].weight).abs())
+      else panic("the larger side has a report left")
+    more.swap(place, place + closest)
+  }
+}
+
+// A middleman may have bought and sold on the same terms, and mustn't face their own report.
+fn face_other_traders(reports: [Weighed], fewer: [Size], edit more: List<Size>) {
+  for place, at in fewer {
+    trader = reports[at].trader
+    if reports[more[place]].trader != trader { continue }
+    for other in 0..more.size {
+      faces_trader = fewer.get(other) is some(facing) and reports[facing].trader == trader
+      if faces_trader or reports[more[other]].trader == trader { continue }
+      more.swap(place, other)
+      break
+    }
+  }
+}
