@@ -1,0 +1,20 @@
+fn quotes_of(pairs: [(Price, Weight)]) -> List<Quote> {
+  pairs.map(((price, weight)) => Quote { price, weight })
+}
+
+fn capped(weights: [Weight]) -> List<Int> {
+  cap(weights.map(weight => Quote { price: 1, weight })).map(quote => Int(quote.weight))
+}
+
+expect mean(quotes_of([(30, 1), (40, 3)])) == 37.5
+expect mean(quotes_of([(0.01, 1), (0.02, 1)])) == 0.02
+
+expect median(quotes_of([(50, 1), (30, 1), (40, 1)])) == 40
+expect median(quotes_of([(50, 3), (30, 1), (40, 1)])) == 50
+expect median(quotes_of([(50, 1), (30, 1)])) == 30
+
+expect capped([400, 300, 300]) == [400, 300, 300]
+expect capped([1_000_000, 300, 300]) == [400, 300, 300]
+
+// Capping the first puts the second over its share.
+expect capped([1_000_000, 5_000, 100]) == [200, 200, 100]
