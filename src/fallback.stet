@@ -1,0 +1,102 @@
+// What's published when too few traders support a price: an estimate from nearby markets, or else
+// the market's own price from an earlier day.
+import time { Date }
+import ./fixing { Carried, Estimate, Fixing, Source }
+import ./units { Money, Price }
+
+// How far back a usual difference looks. No fallback looks further.
+pub const history_days = 28
+
+const min_shared_days = 3
+const max_carried_days = 7
+
+// One market's observed prices for a product. Fallbacks are worked out from Histories alone, and a
+// History can't hold a fallback.
+pub type History { pub readonly market: Text, pub readonly prices: Map<Date, Price> }
+
+pub fn History.new(market: Str, fixings: Map<Date, Fixing>) -> History {
+  claim result.market == market
+  claim every day: Date {
+    match fixings.get(day) {
+      some(:observed(observation)) => result.prices.get(day) == observation.price
+      else => not result.prices.has(day)
+    }
+  }
+
+  var prices = Map<Date, Price>()
+  for day, fixing in fixings {
+    if fixing.observed_price() is some(price) { prices[day] = price }
+  }
+
+  History { market, prices }
+}
+
+pub fn fall_back(day: Date, own: History, nearby: [History]) -> Fixing {
+  claim match result {
+    :observed(_) => false
+    :nearby_markets(estimate) => estimate.sources.size > 0 and every source in estimate.sources {
+      any other in nearby {
+        other.market == source.market and other.prices.get(day) == source.observed_price
+      }
+    }
+    :earlier_day(carried) => own.prices.get(carried.observed_on) == carried.price
+      and 1 <= time.days_between(carried.observed_on, day) <= 7
+    :unavailable => every earlier, _ in own.prices {
+      not (1 <= time.days_between(earlier, day) <= 7)
+    }
+  }
+
+  // Nearby markets come before earlier days.
+  claim (result is :nearby_markets(_))
+    == any other in nearby { compare(day, own, other) is not none }
+
+  sources = nearby.filter_map(other => compare(day, own, other))
+  if not sources.is_empty() {
+    price = median(sources.map(source => source.observed_price + source.usual_difference))
+    return :nearby_markets(Estimate { price, sources })
+  }
+
+  :earlier_day(carry_forward(day, own) else return :unavailable)
+}
+
+// Returns none if the other market can't suggest a price for this day.
+fn compare(day: Date, own: History, other: History) -> Source? {
+  claim if result is some(source) {
+    source.market == other.market
+      and other.prices.get(day) == source.observed_price
+      and source.observed_price + source.usual_difference > 0
+  }
+
+  observed_price = try other.prices.get(day)
+  var differences = List<Money>()
+  for earlier, price in own.prices {
+    if not is_recent(earlier, day, history_days) { continue }
+    if other.prices.get(earlier) is some(other_price) { differences.push(price - other_price) }
+  }
+
+  if differences.size < min_shared_days { return none }
+  usual_difference = median(differences)
+
+  // After a collapse in prices, the usual discount may be more than the whole price.
+  suggested = try Price.of(observed_price + usual_difference)
+  if suggested == 0 { return none }
+  Source { market: other.market, observed_price, usual_difference, shared_days: differences.size }
+}
+
+fn carry_forward(day: Date, own: History) -> Carried? {
+  recent_days = own.prices.keys().filter(earlier => is_recent(earlier, day, max_carried_days))
+  observed_on = try recent_days.max()
+  Carried { price: own.prices.get(observed_on) else panic("that's one of its days"), observed_on }
+}
+
+fn is_recent(earlier: Date, day: Date, max_days: Int) -> Bool {
+  1 <= time.days_between(earlier, day) <= max_days
+}
+
+// For an even number of amounts, this is halfway between the middle two.
+fn median(amounts: [Money]) -> Money {
+  require not amounts.is_empty()
+
+  rising = amounts.sorted()
+  (rising[(rising.size - 1) / 2] + rising[rising.size / 2]).div(2, :half_up)
+}

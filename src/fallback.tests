@@ -1,0 +1,79 @@
+import ./observation { Observation }
+
+fn days_ago(days: Int) -> Date {
+  Date.of(2027, 3, 1)?.plus_days(-days) else panic("that's a date")
+}
+
+fn observed(price: Price) -> Fixing {
+  :observed(Observation {
+    price,
+    reports: 3,
+    sales: 3,
+    trimmed_reports: 0,
+    traders: 3,
+    capped_traders: 0,
+  })
+}
+
+// Each pair says how many days ago a price was observed.
+fn history(market: Str, prices: [(Int, Price)]) -> History {
+  History(market, Map.of(prices, ((age, price)) => (days_ago(age), observed(price))))
+}
+
+fn village_price(own: [(Int, Price)], nearby: [History]) -> Fixing {
+  fall_back(days_ago(0), history("village", own), nearby)
+}
+
+const steady: List<(Int, Price)> = [(1, 30), (2, 30), (3, 30)]
+
+fn yesterday_at(price: Price) -> Fixing {
+  :earlier_day(Carried { price, observed_on: days_ago(1) })
+}
+
+test "the usual difference is the median, which one odd day doesn't move" {
+  town = history("town", [(0, 50), (1, 34), (2, 35), (3, 90)])
+  source = Source { market: "town", observed_price: 50, usual_difference: -5, shared_days: 3 }
+  expect village_price(steady, [town]) == :nearby_markets(Estimate { price: 45, sources: [source] })
+}
+
+test "several nearby markets give the median of what they suggest" {
+  today: List<Price> = [40, 45, 400]
+  nearby = today.map(price => history("at {price}", [(0, price), (1, 30), (2, 30), (3, 30)]))
+  expect village_price(steady, nearby[..2]) is :nearby_markets(of_two) and of_two.price == 42.5
+  expect village_price(steady, nearby) is :nearby_markets(of_three) and of_three.price == 45
+}
+
+test "a usual difference needs three shared days in the 28 before" {
+  for (age, counts) in [(28, true), (29, false), (-1, false)] {
+    town = history("town", [(0, 50), (1, 35), (2, 35), (age, 35)])
+    expect (village_price([(1, 30), (2, 30), (age, 30)], [town]) is :nearby_markets(_)) == counts
+  }
+}
+
+test "a nearby market is no use unless it was observed on the day" {
+  expect village_price(steady, [history("town", steady)]) == yesterday_at(30)
+}
+
+test "a nearby market never suggests a price of zero or less" {
+  today: List<Price> = [20, 5]
+  for price in today {
+    expect village_price(steady, [history("town", [(0, price), (1, 50), (2, 50), (3, 50)])])
+      == yesterday_at(30)
+  }
+}
+
+test "the latest observed price is carried for seven days" {
+  expect village_price([(5, 20), (1, 30), (3, 25)], []) == yesterday_at(30)
+  expect village_price([(7, 30)], []) is :earlier_day(_)
+  expect village_price([(8, 30), (-1, 30)], []) is :unavailable
+  expect village_price([], []) is :unavailable
+}
+
+test "a fallback is neither today's evidence nor a shared day" {
+  var fixings = Map.of([0, 1, 2, 3], age => (days_ago(age), observed(35)))
+  expect village_price(steady, [History("town", fixings)]) is :nearby_markets(_)
+
+  estimate = Fixing.nearby_markets(Estimate { price: 35, sources: [] })
+  fixings[days_ago(each(0, 2))] = each(estimate, yesterday_at(35))
+  expect village_price(steady, [History("town", fixings)]) == yesterday_at(30)
+}

@@ -1,0 +1,29 @@
+// A published price, and how it was reached. All of it is public, so it mustn't name a trader or a
+// sale.
+import json { Json }
+import time { Date }
+import ./observation { Observation }
+import ./units { Money, Price }
+
+pub type Fixing = observed(Observation) | nearby_markets(Estimate) | earlier_day(Carried) | unavailable
+pub Fixing is Json { tag = :member("basis") }
+
+// The median of what the sources suggest.
+pub data Estimate { price: Price, sources: List<Source> }
+
+// A nearby market's price on the same day, and how much more this market has usually paid on the
+// days when both were observed.
+pub data Source { market: Text, observed_price: Price, usual_difference: Money, shared_days: Int }
+
+// The market's own latest observed price.
+pub data Carried { price: Price, observed_on: Date }
+
+// This is all that a fixing can give as evidence for another.
+pub fn Fixing.observed_price(self) -> Price? {
+  claim match self {
+    :observed(observation) => result == observation.price
+    else => result is none
+  }
+
+  if self is :observed(observation) { observation.price } else { none }
+}
