@@ -2,7 +2,7 @@
 import error
 import server/http
 import server/private_rows { Private }
-import ./report { Report }
+import ./report { Lot, Report }
 import ./state { State }
 
 pub fn require_license(state: State, market: Str, member_id: Str) {
@@ -21,4 +21,14 @@ pub fn read_own(caller: http.SignedIn<Text>, stored: Private<Report>) -> Report?
   claim (result is not none) == (stored.owner == caller.id)
 
   stored.read(private_rows.read_as(caller.id))
+}
+
+// Returns a closed lot's reports, each with its author. package.stet keeps this for the closing.
+pub fn unseal(state: State, lot: Lot) -> List<(Text, Report)> {
+  if not state.calendar.is_closed(lot.day) { panic("reports are sealed until closing") }
+  state.reports.all().under(lot).map(row => {
+    stored = row.value()
+    report = stored.read(private_rows.read_as(stored.owner)) else panic("that's its owner")
+    (copy stored.owner, copy report)
+  })
 }

@@ -5,7 +5,12 @@ import time { Date }
 import ./observation { Observation }
 import ./units { Money, Price }
 
-pub type Fixing = observed(Observation) | nearby_markets(Estimate) | earlier_day(Carried) | unavailable
+pub type Fixing =
+  | observed(Observation)
+  | nearby_markets(Estimate)
+  | earlier_day(Carried)
+  | unavailable
+
 pub Fixing is Json { tag = :member("basis") }
 
 // The median of what the sources suggest.

@@ -6,12 +6,15 @@ import system
 import server/auth
 import server/config
 import server/http
+import server/jobs
 import server/members
 import server/private_rows
+import server/rules
 import server/saved_state
 import server/saved_state_disk
 import ./access
 import ./accounts
+import ./closing
 import ./licenses
 import ./markets
 import ./reporting
@@ -20,7 +23,7 @@ import ./state { admin_role, database }
 import ./status
 
 // There's no other way to look inside a stored report.
-claim never uses private_rows.read_as except [access.read_own]
+claim never uses private_rows.read_as except [access.read_own, access.unseal]
 
 fn add_routes(edit router: http.Router<Text>) {
   accounts.add_routes(edit router)
@@ -29,6 +32,13 @@ fn add_routes(edit router: http.Router<Text>) {
   reporting.add_routes(edit router)
   status.add_routes(edit router)
   router.health("/healthz", () => true)
+  router.background(
+    () => jobs.when_due(
+      database,
+      state => state.calendar.days.times(it => it.due),
+      (state, _, day) => closing.step(edit state, settings.Given<Schedule>.get(), day),
+    )
+  )
 }
 
 fn sign_in(request: http.SignInRequest) -> auth.SignIn<Text> {
@@ -49,6 +59,7 @@ fn main() {
   with settings.Given = settings.give(schedule),
       saved_state.Store = saved_state_disk.open(database) {
     members.add_admin_from_env("ADMIN_NAME", "ADMIN_PASSWORD", database, admin_role)
+    database.change(rules.no_caller(), (state, tx) => closing.plan(edit state, schedule, tx.now))
 
     // Up to four cores serve requests. They share what's provided above, and each has its own
     // copy of anything that's created inside this call.

@@ -4,14 +4,17 @@ import time { Date, TimeOfDay }
 import tzdata
 import zone { LocalTime, Zone }
 
-const usual_closing = TimeOfDay { hour: 18, minute: 0, second: 0, ms: 0 }
-
 pub type Schedule { local: Zone, closes_at: TimeOfDay }
 
+pub fn Schedule.usual() -> Schedule {
+  Schedule { local: Zone.new_utc(), closes_at: TimeOfDay { hour: 18, minute: 0, second: 0, ms: 0 } }
+}
+
 pub fn Schedule.from_settings() -> Schedule {
+  usual = Schedule.usual()
   local = settings.parsed("TIME_ZONE", tzdata.load, "a zone such as Africa/Nairobi")
   closes_at = settings.parsed("CLOSES_AT", parse_closing, "a time after 00:00, such as 18:00")
-  Schedule { local: local else Zone.new_utc(), closes_at: closes_at else usual_closing }
+  Schedule { local: local else usual.local, closes_at: closes_at else usual.closes_at }
 }
 
 // A day that closed at 00:00 would never be open.

@@ -2,8 +2,10 @@
 import server/private_rows { Private }
 import server/saved_state { Tx }
 import server/store
+import ./calendar { Calendar }
+import ./fixing { Fixing }
 import ./names { Slug, Title }
-import ./report { Report, ReportKey }
+import ./report { Lot, Report, ReportKey }
 import ./units { Kilograms }
 
 pub const admin_role = 1
@@ -47,6 +49,8 @@ pub type State {
   // By market and member id.
   pub licenses: store.Table<(Text, Text), License> = store.Table(),
   pub reports: store.Table<ReportKey, Private<Report>, store.OnDisk, ReportIndexes> = store.Table(),
+  pub prices: store.Table<Lot, Fixing, store.OnDisk> = store.Table(),
+  pub calendar: Calendar = Calendar {},
 }
 
 pub State is store.Tables
@@ -64,7 +68,7 @@ pub State is saved_state.Stored {
   // saved.
   fn rules(before: State, after: State, edit tx: Tx) {
     // A new table won't compile until it's listed here.
-    State { markets: _, listings: _, licenses: _, reports: _ } = after
+    State { markets: _, listings: _, licenses: _, reports: _, prices: _, calendar: _ } = after
     guard_setup(before, after, edit tx)
     guard_reports(before, after, edit tx)
   }

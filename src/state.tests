@@ -1,7 +1,6 @@
 // These tests break each rule in `State.rules` on purpose. The routes never do, so nothing else
 // would notice if a rule were weakened or removed.
 import time
-import ./report { Lot }
 
 // Returns the rule that `user_id` would break by this edit, if any.
 fn broken_rule(before: State, user_id: Str, make_edit: fn(edit State)) -> Text? {

@@ -1,0 +1,38 @@
+// How far the closing of each trading day has got. Days close strictly in order, since a fallback
+// needs the days before it.
+import time { Date }
+import server/store
+
+// Every observed price is saved before any fallback is worked out.
+pub type Stage = open | observing | falling_back | published
+
+// `due` is when the day's next step of closing runs, and `last_done` is the last listing that this
+// stage has dealt with.
+pub data Progress { stage: Stage, due: Moment?, last_done: (Text, Text)? = none }
+
+pub data DayIndexes { due: store.Due }
+
+pub DayIndexes is store.Indexes<Date, Progress> {
+  fn add_keys(edit self, _day: Date, progress: Progress) { @due.add(progress.due) }
+}
+
+// A day gets its row when the one before is published, so only the last row is unfinished.
+pub data Calendar { days: store.Table<Date, Progress, store.InMemory, DayIndexes> = store.Table() }
+pub Calendar is store.Tables
+
+// Returns none only before the server's first start.
+pub fn Calendar.unfinished(self) -> (Date, Progress)? {
+  @days.all().reversed().limit(1).to_list().first()
+}
+
+// Whether the day's closing has begun. It's saved, so setting the clock back doesn't undo it.
+pub fn Calendar.is_closed(self, day: Date) -> Bool {
+  (unfinished, progress) = @unfinished() else return false
+  day < unfinished or (day == unfinished and progress.stage is not :open)
+}
+
+pub fn Calendar.is_published(self, day: Date) -> Bool { @days.get(day)?.stage == :published }
+
+pub fn Calendar.first_day(self) -> Date? { @days.all().limit(1).keys().first() }
+
+pub fn Calendar.latest_published(self) -> Date? { @days.all().reversed().limit(2).keys().get(1) }

@@ -1,0 +1,104 @@
+import server/private_rows { Private }
+import ./fixing { Fixing }
+import ./state { License, Listing, Market, Nearby }
+import ./units { Amount, Kilograms }
+
+const traders: List<Text> = ["ann", "bo", "cy"]
+
+fn march(day: Int) -> Date { Date.of(2027, 3, day) else panic("that's a date") }
+
+fn maize(market: Str, day: Int) -> Lot { Lot { market, product: "maize", day: march(day) } }
+
+fn set_sack(edit state: State, market: Str, weight: Kilograms) {
+  state.listings.put((market, "maize"), Listing { measures: Map.of_pairs([("sack", weight)]) })
+}
+
+fn add_market(edit state: State, market: Str, take nearby: Nearby = []) {
+  state.markets.put(market, Market { name: "A market", nearby })
+  set_sack(edit state, market, 100)
+  for trader in traders {
+    state.licenses.put((market, trader), License { since: Moment.epoch() })
+  }
+}
+
+fn all_sell(edit state: State, market: Str, day: Int, amount: Amount) {
+  report = Report { side: :sold, quantity: 1, measure: "sack", amount, counterparty: none }
+  for trader in traders {
+    state.reports.insert((maize(market, day), trader, "{market} {day}"), Private(trader, report))
+  }
+}
+
+fn close_through(edit state: State, last_day: Int) {
+  schedule = Schedule.usual()
+  plan(edit state, schedule, schedule.closing_of(march(1)))
+  for day in 1..=last_day {
+    while not state.calendar.is_published(march(day)) { step(edit state, schedule, march(day)) }
+  }
+}
+
+fn fixing_at(state: State, market: Str, day: Int) -> Fixing {
+  state.prices.get(maize(market, day)) else panic("every listing gets one")
+}
+
+test "every listing is fixed, however many steps that takes" {
+  var state = State {}
+  for i in 0..45 {
+    add_market(edit state, "{i}")
+    if i % 2 == 0 { all_sell(edit state, "{i}", 1, 3_000) }
+  }
+
+  close_through(edit state, 1)
+  for i in 0..45 {
+    expect (fixing_at(state, "{i}", 1).observed_price() == 30) == (i % 2 == 0)
+  }
+
+  expect state.calendar.is_closed(march(1)) and not state.calendar.is_closed(march(2))
+}
+
+test "each market's measures are taken as they stand at closing" {
+  var state = State {}
+  for market in ["town", "village"] {
+    add_market(edit state, market)
+    all_sell(edit state, market, 1, 3_000)
+  }
+
+  set_sack(edit state, "village", 50)
+  close_through(edit state, 1)
+  expect fixing_at(state, "town", 1).observed_price() == 30
+  expect fixing_at(state, "village", 1).observed_price() == 60
+}
+
+test "a trader who lost their license before closing doesn't count" {
+  var state = State {}
+  add_market(edit state, "town")
+  all_sell(edit state, "town", 1, 3_000)
+  state.licenses.remove(("town", "cy"))
+  close_through(edit state, 1)
+  expect fixing_at(state, "town", 1) is :unavailable
+}
+
+test "an estimate doesn't travel along a chain of markets, in either order of closing" {
+  (busy, far) = each(("a", "c"), ("c", "a"))
+  var state = State {}
+  add_market(edit state, busy)
+  add_market(edit state, "b", nearby: [busy])
+  add_market(edit state, far, nearby: ["b"])
+  for day in 1..=3 {
+    all_sell(edit state, busy, day, 3_000)
+    all_sell(edit state, "b", day, 2_800)
+    all_sell(edit state, far, day, 2_500)
+  }
+
+  for day in [4, 29, 30] { all_sell(edit state, busy, day, 4_000) }
+  close_through(edit state, 30)
+  expect fixing_at(state, "b", 4) is :nearby_markets(estimate) and estimate.price == 38
+  expect fixing_at(state, far, 4) is :earlier_day(carried) and carried.price == 25
+
+  // The estimate isn't carried to the next day, and carrying a price doesn't keep it fresh.
+  expect fixing_at(state, "b", 5) is :earlier_day(own) and own.price == 28
+  expect fixing_at(state, far, 10) is :earlier_day(_) and fixing_at(state, far, 11) is :unavailable
+
+  // The first shared day is 28 days old, and then too old.
+  expect fixing_at(state, "b", 29) is :nearby_markets(_)
+    and fixing_at(state, "b", 30) is :unavailable
+}
