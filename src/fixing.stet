@@ -15,13 +15,16 @@ pub Fixing is Json { tag = :member("basis") }
 
 // The median of what the sources suggest.
 pub data Estimate { price: Price, sources: List<Source> }
+pub Estimate is Json
 
 // A nearby market's price on the same day, and how much more this market has usually paid on the
 // days when both were observed.
 pub data Source { market: Text, observed_price: Price, usual_difference: Money, shared_days: Int }
+pub Source is Json
 
 // The market's own latest observed price.
 pub data Carried { price: Price, observed_on: Date }
+pub Carried is Json
 
 // This is all that a fixing can give as evidence for another.
 pub fn Fixing.observed_price(self) -> Price? {

@@ -17,6 +17,7 @@ import ./accounts
 import ./closing
 import ./licenses
 import ./markets
+import ./prices
 import ./reporting
 import ./schedule { Schedule }
 import ./state { admin_role, database }
@@ -30,6 +31,7 @@ fn add_routes(edit router: http.Router<Text>) {
   markets.add_routes(edit router)
   licenses.add_routes(edit router)
   reporting.add_routes(edit router)
+  prices.add_routes(edit router)
   status.add_routes(edit router)
   router.health("/healthz", () => true)
   router.background(

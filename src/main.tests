@@ -33,6 +33,7 @@ test "each route keeps traders apart" {
   set_time_limit(5m)
   access_test.run(with_server, set_up_trader, [
     :shared("/markets/*"),
+    :shared("/prices/*"),
     :shared("/status"),
     :shared_input("POST /reports", "counterparty"),  // A market's traders may name each other.
   ])

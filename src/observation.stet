@@ -1,5 +1,6 @@
 // Turns one lot's reports into an observed price: it pairs them, trims the extremes, and caps each
 // trader's influence.
+import json { Json }
 import ./pairing { Pairing, Weighed }
 import ./units { Price, price_per_kilogram }
 import ./weighting { Quote, cap, is_balanced, is_mean, mean, median, min_traders }
@@ -18,6 +19,8 @@ pub data Observation {
   traders: EnoughTraders,
   capped_traders: Int,
 }
+
+pub Observation is Json
 
 // Returns none if too few traders support a price.
 pub fn observe(reports: [Weighed]) -> Observation? {

@@ -1,5 +1,6 @@
 // Steps that the tests of the routes share. They run the real server on a simulated network, disk
 // and clock, which starts on 2027-03-01 just after 09:00 UTC.
+import arrays
 import json
 import server/scenarios { Reply, TestClient, anonymous, as_user }
 import ./main
@@ -48,6 +49,10 @@ pub fn open_markets() -> TestClient {
   add_market(admin, "town", nearby: ["village"])
   for market in ["town", "village"] { list_maize(admin, market) }
   admin
+}
+
+pub fn add_three_traders(admin: TestClient) -> [TestClient; 3] {
+  arrays.map(["ann", "bo", "cy"], name => add_trader(admin, name, ["town", "village"]))
 }
 
 // The body of a report, with none of the limits on its fields.

@@ -30,6 +30,12 @@ pub fn Listing.has_measures_of(self, earlier: Listing) -> Bool {
   earlier.measures.all((measure, _) => @measures.has(measure))
 }
 
+pub data ListingIndexes { product: store.Index<Text> }
+
+pub ListingIndexes is store.Indexes<(Text, Text), Listing> {
+  fn add_keys(edit self, key: (Text, Text), _listing: Listing) { @product.add(key.1) }
+}
+
 pub data License { since: Moment }
 
 // `author` finds a report by its trader and its id.
@@ -45,7 +51,7 @@ pub ReportIndexes is store.Indexes<ReportKey, Private<Report>> {
 pub type State {
   pub markets: store.Table<Text, Market> = store.Table(),
   // By market and product.
-  pub listings: store.Table<(Text, Text), Listing> = store.Table(),
+  pub listings: store.Table<(Text, Text), Listing, store.InMemory, ListingIndexes> = store.Table(),
   // By market and member id.
   pub licenses: store.Table<(Text, Text), License> = store.Table(),
   pub reports: store.Table<ReportKey, Private<Report>, store.OnDisk, ReportIndexes> = store.Table(),

@@ -5,14 +5,22 @@ import time { Date }
 import server/http { Anyone }
 import server/verbs { Verbs }
 import ./schedule { Schedule }
+import ./state { database }
 
 pub fn add_routes(edit router: http.Router<Text>) { router.read("GET /status", show) }
 
-data Status { today: Date, closes_at: Moment, is_open: Bool }
+data Status { today: Date, closes_at: Moment, is_open: Bool, latest_published: Date? }
 Status is Json { writes_null = true }
 
 fn show(_: Anyone) -> Status {
   (schedule, now) = (settings.Given<Schedule>.get(), Clock.now())
+  state = database.state()
+  calendar = state.calendar
   today = schedule.day_at(now)
-  Status { today, closes_at: schedule.closing_of(today), is_open: schedule.is_open(today, now) }
+  Status {
+    today,
+    closes_at: schedule.closing_of(today),
+    is_open: schedule.is_open(today, now),
+    latest_published: calendar.latest_published(),
+  }
 }

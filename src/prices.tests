@@ -1,0 +1,82 @@
+import server/scenarios { anonymous, day, kill, start, wait }
+import ./scenes { Form, add_three_traders, open_markets, sack, sell, with_server }
+
+with scenarios
+
+test "prices appear at closing, and say how they were reached" {
+  with_server(() => {
+    [ann, bo, cy] = add_three_traders(open_markets())
+
+    // Ann's sack is the five tins that Bo bought.
+    _ = sell(ann, "town", 2_700)
+    expect Form { ..sack("town", 2_700), side: "bought", quantity: 5, measure: "tin" }.file(bo)
+        .status()
+      == 201
+    _ = sell(cy, "town", 3_150)
+    expect Form { ..sack("town", 3_150), measure: "tin" }.file(cy).status() == 201
+    expect anonymous().get("/prices/maize").status() == 404
+    expect anonymous().get("/prices/maize/town").int_at("items.size") == 0
+
+    wait(10h)
+    prices = anonymous().get("/prices/maize")
+    expect prices.json_at("items.0")
+      == `{"basis":"observed","market":"town","product":"maize","day":"2027-03-01","price":32.00,`
+        + `"reports":4,"sales":3,"trimmed_reports":1,"traders":3,"capped_traders":1}`
+    expect prices.json_at("items.1")
+      == `{"basis":"unavailable","market":"village","product":"maize","day":"2027-03-01"}`
+    expect anonymous().get("/markets/town/prices").json_at("items.0") == prices.json_at("items.0")
+    expect anonymous().get("/status").text_at("latest_published") == "2027-03-01"
+
+    for path in [
+      "/prices/beans", "/prices/maize/port", "/markets/port/prices", "/prices/maize?day=2027-03-02",
+      "/prices/maize?day=2027-02-28",
+    ] {
+      expect anonymous().get(path).status() == 404
+    }
+  })
+}
+
+test "a quiet market falls back on its neighbor, and then on its own last price" {
+  set_time_limit(120s)
+  with_server(() => {
+    traders = add_three_traders(open_markets())
+    for date in 1..=4 {
+      for trader in traders {
+        _ = sell(trader, "town", if date < 4 { 2_700 } else { 3_600 }, "2027-03-0{date}")
+        if date < 4 { _ = sell(trader, "village", 2_250, "2027-03-0{date}") }
+      }
+
+      wait(day)
+    }
+
+    wait(day)
+    newest = anonymous().get("/prices/maize/village?limit=2")
+    expect newest.json_at("items.0")
+      == `{"basis":"earlier_day","market":"village","product":"maize","day":"2027-03-05",`
+        + `"price":25.00,"observed_on":"2027-03-03"}`
+    expect newest.json_at("items.1")
+      == `{"basis":"nearby_markets","market":"village","product":"maize","day":"2027-03-04",`
+        + `"price":35.00,"sources":[{"market":"town","observed_price":40.00,`
+        + `"usual_difference":-5.00,"shared_days":3}]}`
+    expect anonymous()
+        .get("/prices/maize/village?from={newest.text_at("next")}")
+        .int_at("items.size")
+      == 3
+    expect anonymous().get("/markets/village/prices?day=2027-03-04").json_at("items.0")
+      == newest.json_at("items.1")
+  })
+}
+
+test "days that ended while the server was down are closed when it starts" {
+  with_server(() => {
+    for trader in add_three_traders(open_markets()) { _ = sell(trader, "town", 2_700) }
+    kill()
+    wait(day * 3)
+    start([])
+    wait(1m)
+
+    prices = anonymous().get("/prices/maize/town")
+    expect [0, 1, 2].map(i => prices.text_at("items.{i}.basis"))
+      == ["earlier_day", "earlier_day", "observed"]
+  })
+}
