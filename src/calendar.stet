@@ -2,6 +2,7 @@
 // needs the days before it.
 import time { Date }
 import server/store
+import ./schedule { Schedule }
 
 // Every observed price is saved before any fallback is worked out.
 pub type Stage = open | observing | falling_back | published
@@ -36,3 +37,7 @@ pub fn Calendar.is_published(self, day: Date) -> Bool { @days.get(day)?.stage ==
 pub fn Calendar.first_day(self) -> Date? { @days.all().limit(1).keys().first() }
 
 pub fn Calendar.latest_published(self) -> Date? { @days.all().reversed().limit(2).keys().get(1) }
+
+pub fn Calendar.takes_reports(self, schedule: Schedule, day: Date, now: Moment) -> Bool {
+  schedule.is_open(day, now) and not @is_closed(day)
+}

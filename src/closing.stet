@@ -63,6 +63,8 @@ fn next_lots(state: State, day: Date, last_done: (Text, Text)?) -> List<Lot> {
 fn observe_some(edit state: State, day: Date, last_done: (Text, Text)?) -> (Text, Text)? {
   var reached: (Text, Text)? = none, reports_read = 0
   for lot in next_lots(state, day, last_done) {
+    invariant keeps_prices(old state, state)
+
     reports = access.unseal(state, lot)
     if observe(weigh_licensed(state, lot, reports)) is some(observation) {
       state.prices.insert(lot, :observed(observation))
@@ -92,6 +94,8 @@ fn weigh_licensed(state: State, lot: Lot, reports: [(Text, Report)]) -> List<Wei
 fn fall_back_on_some(edit state: State, day: Date, last_done: (Text, Text)?) -> (Text, Text)? {
   lots = next_lots(state, day, last_done)
   for lot in lots {
+    invariant keeps_prices(old state, state)
+
     if state.prices.has(lot) { continue }
     market = state.markets.get(lot.market) else panic("a market is never removed")
     nearby = market.nearby.map(other => history_up_to(state, Lot { ..lot, market: other }))
@@ -112,4 +116,10 @@ fn history_up_to(state: State, lot: Lot) -> History {
       ((earlier, fixing)) => (earlier.day, fixing),
     ),
   )
+}
+
+spec fn keeps_prices(before: State, after: State) -> Bool {
+  every lot: Lot {
+    before.prices.row(lot) is none or identical(after.prices.row(lot), before.prices.row(lot))
+  }
 }

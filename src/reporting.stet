@@ -74,7 +74,7 @@ fn file(caller: SignedIn<Text>, request: Request, new: NewReport) -> Response {
     )
     access.require_license(state, market, tx.user_id)
     _ = error.check_field("measure", listing.measures.get(measure), "isn't listed for that product")
-    require_open(day, tx.now)
+    require_open(state, day, tx.now)
 
     counterparty = find_counterparty(state, tx, new)
     id = tx.new_id()
@@ -96,8 +96,8 @@ fn find_counterparty(state: State, tx: Tx, new: NewReport) -> Text? {
   fail error.with_field(error.bad_request("must be another trader at that market"), "counterparty")
 }
 
-fn require_open(day: Date, now: Moment) {
-  if not settings.Given<Schedule>.get().is_open(day, now) {
+fn require_open(state: State, day: Date, now: Moment) {
+  if not state.calendar.takes_reports(settings.Given<Schedule>.get(), day, now) {
     fail error.conflict("that day isn't open for reports", code: "not_open")
   }
 }
@@ -119,7 +119,7 @@ fn withdraw(caller: SignedIn<Text>, request: Request, id: Str) -> Response {
   database.write(request, caller, (state, tx) => {
     ((lot, _, _), _) = error.found(state.reports.find(it => it.author, (tx.user_id, id)))
     access.require_license(state, lot.market, tx.user_id)
-    require_open(lot.day, tx.now)
+    require_open(state, lot.day, tx.now)
     state.reports.remove((lot, tx.user_id, id))
     http.empty(204)
   })

@@ -1,5 +1,5 @@
 import tasks
-import server/scenarios { anonymous, wait }
+import server/scenarios { anonymous, move_clock, start, wait }
 import ./scenes { add_trader, first_day, open_markets, sack, second_day, sell, with_server }
 
 with scenarios
@@ -102,5 +102,26 @@ test "whatever fails, an acknowledged report is kept and a retry doesn't save it
 
     for sender in senders { expect form.file(sender).status() == 201 }
     expect ann.get("/reports").int_at("items.size") == 2
+  })
+}
+
+test "neither a later closing time nor a clock set back reopens a day" {
+  with_server(() => {
+    ann = add_trader(open_markets(), "ann", ["town"])
+    id = sell(ann, "town", 3_000).text_at("id")
+    wait(10h)
+    if each(true, false) { start(["CLOSES_AT=23:00"]) } else { move_clock(-5h) }
+    expect anonymous().get("/status").json_at("is_open") == "false"
+    expect sack("town", 3_000).file(ann).status() == 409
+    expect ann.delete("/reports/{id}").status() == 409
+  })
+}
+
+test "a new closing time applies to the day that's still open" {
+  with_server(() => {
+    ann = add_trader(open_markets(), "ann", ["town"])
+    start(["CLOSES_AT=23:00"])
+    wait(10h)
+    expect sack("town", 3_000).file(ann).status() == 201
   })
 }

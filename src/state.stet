@@ -6,7 +6,7 @@ import ./calendar { Calendar }
 import ./fixing { Fixing }
 import ./names { Slug, Title }
 import ./report { Lot, Report, ReportKey }
-import ./units { Kilograms }
+import ./units { Kilograms, Price }
 
 pub const admin_role = 1
 
@@ -74,9 +74,23 @@ pub State is saved_state.Stored {
   // saved.
   fn rules(before: State, after: State, edit tx: Tx) {
     // A new table won't compile until it's listed here.
-    State { markets: _, listings: _, licenses: _, reports: _, prices: _, calendar: _ } = after
+    State { markets: _, listings: _, licenses: _, reports, prices, calendar: _ } = after
+
+    are_in_time = reports.all_changes(before.reports, ((lot, _, _), _, _) => {
+      not before.calendar.is_closed(lot.day)
+    })
+
+    kept_reports = tx.keeps_rule("a closed day's reports never change", are_in_time)
+    proved require kept_reports
+
+    are_final = prices.all_old_rows(before.prices, _ => false)
+    kept_prices = tx.keeps_rule("a fixed price never changes", are_final)
+    proved require kept_prices
+
     guard_setup(before, after, edit tx)
     guard_reports(before, after, edit tx)
+    guard_closing(before, after, edit tx)
+    guard_fallbacks(before, after, edit tx)
   }
 }
 
@@ -123,4 +137,38 @@ fn guard_reports(before: State, after: State, edit tx: Tx) {
     has_room,
     message: "You have too many reports of that today.",
   )
+}
+
+fn guard_closing(before: State, after: State, edit tx: Tx) {
+  State { prices, calendar, .. } = after
+
+  are_from_closing = prices.all_changes(before.prices, (lot, _, _) => {
+    before.calendar.is_closed(lot.day) and not before.calendar.is_published(lot.day)
+  })
+
+  tx.guard_rule("prices are fixed only while their day is closing", are_from_closing)
+
+  goes_forward = calendar.days.all_changes(before.calendar.days, (_, old_row, new_row) => {
+    earlier = old_row else return true
+    new_row is some(progress) and Int(progress.stage) >= Int(earlier.stage)
+  })
+
+  tx.guard_rule("a day never reopens", goes_forward)
+}
+
+fn guard_fallbacks(before: State, after: State, edit tx: Tx) {
+  are_grounded = after.prices.all_changes(before.prices, (lot, _, fixing) => match fixing {
+    some(:nearby_markets(estimate)) => estimate.sources.all(source => {
+      after.was_observed(Lot { ..lot, market: source.market }, source.observed_price)
+    })
+    some(:earlier_day(carried)) =>
+      after.was_observed(Lot { ..lot, day: carried.observed_on }, carried.price)
+    some(:observed(_)) | some(:unavailable) | none => true
+  })
+
+  tx.guard_rule("a fallback cites only observed prices", are_grounded)
+}
+
+fn State.was_observed(self, lot: Lot, price: Price) -> Bool {
+  @prices.get(lot) is some(:observed(observation)) and observation.price == price
 }

@@ -1,6 +1,9 @@
 // These tests break each rule in `State.rules` on purpose. The routes never do, so nothing else
 // would notice if a rule were weakened or removed.
 import time
+import ./calendar { Progress, Stage }
+import ./fixing { Carried, Estimate, Source }
+import ./observation { Observation }
 
 // Returns the rule that `user_id` would break by this edit, if any.
 fn broken_rule(before: State, user_id: Str, make_edit: fn(edit State)) -> Text? {
@@ -70,4 +73,75 @@ test "only its licensed author files or withdraws a report" {
   add_report(edit before, "0", owner: "0")
   expect broken_rule(before, "0", state => _ = state.reports.remove_range(:all)) is none
   expect broken_rule(before, "admin", state => _ = state.reports.remove_range(:all)) == rule
+}
+
+fn set_stage(edit state: State, day: Int, stage: Stage) {
+  state.calendar.days.put(march(day), Progress { stage, due: none })
+}
+
+fn fix(edit state: State, market: Str, day: Int, take fixing: Fixing) {
+  state.prices.put(Lot { market, product: "maize", day: march(day) }, fixing)
+}
+
+test "a day that has begun to close takes no reports, and never reopens" {
+  var before = State {}
+  license_traders(edit before, 1)
+  set_stage(edit before, 2, :observing)
+  expect broken_rule(before, "0", state => add_report(edit state, "0", "0", day: 3)) is none
+  for day in [1, 2] {
+    expect broken_rule(before, "0", state => add_report(edit state, "0", "0", day))
+      == "a closed day's reports never change"
+  }
+
+  expect broken_rule(before, "", state => set_stage(edit state, 2, :falling_back)) is none
+  expect broken_rule(before, "", state => set_stage(edit state, 2, :open)) == "a day never reopens"
+  expect broken_rule(before, "", state => state.calendar.days.remove(march(2)))
+    == "a day never reopens"
+}
+
+test "a price is fixed once, while its day is closing" {
+  var before = State {}
+  set_stage(edit before, 1, :published)
+  set_stage(edit before, 2, :falling_back)
+  expect broken_rule(before, "", state => fix(edit state, "town", 2, :unavailable)) is none
+  for day in [1, 3] {
+    expect broken_rule(before, "", state => fix(edit state, "town", day, :unavailable))
+      == "prices are fixed only while their day is closing"
+  }
+
+  fix(edit before, "town", 2, :unavailable)
+  expect broken_rule(before, "", state => fix(edit state, "town", 2, observed_at(30)))
+    == "a fixed price never changes"
+}
+
+fn observed_at(price: Price) -> Fixing {
+  :observed(Observation {
+    price,
+    reports: 3,
+    sales: 3,
+    trimmed_reports: 0,
+    traders: 3,
+    capped_traders: 0,
+  })
+}
+
+fn estimate_from(market: Str, observed_price: Price) -> Fixing {
+  source = Source { market, observed_price, usual_difference: 0, shared_days: 3 }
+  :nearby_markets(Estimate { price: observed_price, sources: [source] })
+}
+
+test "a fallback cites only observed prices" {
+  var before = State {}
+  set_stage(edit before, 2, :falling_back)
+  fix(edit before, "town", 2, observed_at(30))
+  fix(edit before, "village", 2, estimate_from("town", 30))
+  fix(edit before, "farm", 1, estimate_from("town", 30))
+  expect broken_rule(before, "", state => fix(edit state, "farm", 2, estimate_from("town", 30)))
+    is none
+
+  carried = Fixing.earlier_day(Carried { price: 30, observed_on: march(1) })
+  for bad in [estimate_from("village", 30), estimate_from("town", 31), carried] {
+    expect broken_rule(before, "", state => fix(edit state, "farm", 2, bad))
+      == "a fallback cites only observed prices"
+  }
 }

@@ -20,7 +20,7 @@ fn show(_: Anyone) -> Status {
   Status {
     today,
     closes_at: schedule.closing_of(today),
-    is_open: schedule.is_open(today, now),
+    is_open: calendar.takes_reports(schedule, today, now),
     latest_published: calendar.latest_published(),
   }
 }
