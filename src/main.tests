@@ -58,3 +58,19 @@ test "nobody can tell that a report exists, not even its counterparty or an admi
     _ = scenes.Form { ..sack("town", 3_000), side: "bought" }.naming("ann").file(bo)
   })
 }
+
+test "a report that's too lonely to make a price stays secret after closing" {
+  set_time_limit(5m)
+  two_worlds.run(with_server, worlds => {
+    admin = open_markets()
+    (ann, bo) = (add_trader(admin, "ann", ["town"]), add_trader(admin, "bo", ["town"]))
+    _ = sell(bo, "town", 3_100)
+    _ = worlds.secretly(
+      owner: ann,
+      outsiders: [bo, admin, anonymous()],
+      () => sell(ann, "town", 3_000),
+    )
+    scenarios.wait(10h)
+    expect anonymous().get("/prices/maize").status() == 200
+  })
+}

@@ -1,4 +1,6 @@
-import server/scenarios { anonymous, day, kill, start, wait }
+import sim
+import tasks
+import server/scenarios { anonymous, day, kill, move_clock, start, wait }
 import ./scenes { Form, add_three_traders, open_markets, sack, sell, with_server }
 
 with scenarios
@@ -78,5 +80,47 @@ test "days that ended while the server was down are closed when it starts" {
     prices = anonymous().get("/prices/maize/town")
     expect [0, 1, 2].map(i => prices.text_at("items.{i}.basis"))
       == ["earlier_day", "earlier_day", "observed"]
+  })
+}
+
+test "whatever fails during closing, the day's prices appear together and are right" {
+  set_time_limit(5m)
+  with_server(() => {
+    for trader in add_three_traders(open_markets()) { _ = sell(trader, "town", 2_700) }
+    simulate(() => {
+      move_clock(9h)
+      wait(3s)
+      meanwhile = anonymous().get("/prices/maize")
+      if meanwhile.end is :status(200) { expect meanwhile.int_at("items.size") == 2 }
+    })
+
+    wait(2m)
+    prices = anonymous().get("/prices/maize")
+    expect prices.json_at("items.0.price") == "30.00" and prices.int_at("items.0.reports") == 3
+    expect prices.text_at("items.1.basis") == "unavailable"
+  })
+}
+
+test "of the reports that race with closing, just the accepted ones are counted" {
+  set_time_limit(5m)
+  with_server(() => {
+    traders = add_three_traders(open_markets())
+    for trader in traders { _ = sell(trader, "town", 2_700) }
+    closes_at =
+      time.parse(anonymous().get("/status").text_at("closes_at")) else panic("it's a time")
+    wait(closes_at - Clock.now() - 1s)
+
+    // They're sent from 64 ms before closing to 64 ms after. A longer delay would make them all
+    // late.
+    sim.set_max_delay(2ms)
+    statuses = simulate(only: [], () => tasks.map_index(9, i => {
+      wait(closes_at - Clock.now() + 1ms * (i - 4).pow(3))
+      sack("town", 2_700).file(traders[i % 3]).status()
+    }))
+
+    wait(1m)
+    expect statuses.all(status => status is 201 | 409) and statuses[0] == 201 and statuses[8] == 409
+    expect anonymous().get("/prices/maize").int_at("items.0.reports")
+      == 3 + statuses.count(status => status == 201)
   })
 }
