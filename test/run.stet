@@ -1,31 +1,97 @@
-// Runs the built server, for what a simulation can't show: real sockets, files, time and memory.
-// It starts in an empty folder, with the program's path in PROGRAM and its address in URL.
+// Runs the built server on the largest lot that its quotas allow: 500 traders, each with 100
+// reports of the largest sale. It starts in an empty folder, with the program's path in PROGRAM and
+// its address in URL.
+import client
 import exec
 import json { Json }
 import settings
-import web
+import system { Setting }
+import tasks
+import time { Date }
+import web { Http }
 
-data Login is Json { name: Text, password: Text }
+const trader_count = 500
+const reports_each = 100
+
+data Login is Json { name: Text, password: Text = "a long password" }
 data Joined is Json { token: Text }
+data Status is Json { today: Date, latest_published: Date? }
 
 // Starts the server, and waits until it says that it's ready.
-fn start() -> exec.Child {
+fn start(time_zone: Setting, closes_at: Setting) -> exec.Child {
   program = settings.program("PROGRAM") else panic("PROGRAM isn't set")
-  options = exec.Start { output: :pipe, error: :inherit, overrides: exec.any_environment() }
+  options = exec.Start {
+    output: :pipe,
+    overrides: exec.any_environment(),
+    settings: [
+      exec.EnvVar { name: "ADMIN_NAME", value: "boss" },
+      exec.EnvVar { name: "ADMIN_PASSWORD", value: "a long password" },
+      exec.EnvVar { name: "TIME_ZONE", value: time_zone },
+      exec.EnvVar { name: "CLOSES_AT", value: closes_at },
+    ],
+  }
+
   :started(server) = exec.start(program, options) else panic("the server didn't start")
   if Exec.stream(server, :output)?.next() is none { panic("the server didn't start") }
   server
 }
 
+fn sign_in(url: Url, path: Url, name: Str) -> web.Client {
+  var api = web.Client { site: web.site(url) }
+  token = api.post_json<Joined>(path, json.encode(Login { name })).token
+  api.auth = web.bearer_from_secret(copy token, url)
+  api
+}
+
+fn put(admin: web.Client, path: Url, body: json.Whole) {
+  _ = admin.request(path, web.Request { method: "PUT", body: :json(body) })
+}
+
+// Each trader is a middleman, who buys as often as they sell.
+fn trade(url: Url, admin: web.Client, name: Str, day: Date) {
+  trader = sign_in(url, "/join", name)
+  put(admin, "/markets/town/traders/{name}", `{}`)
+  for i in 0..reports_each {
+    report = json.object()
+      .put("day", "{day}")
+      .put("market", "town")
+      .put("product", "maize")
+      .put("side", if i % 2 == 0 { "sold" } else { "bought" })
+      .put("quantity", 100_000)
+      .put("measure", "ton")
+      .put("amount", 1_000_000_000)
+    _ = trader.post("/reports", :json(report.finish()))
+  }
+}
+
+fn fix_largest_lot(url: Url) {
+  // In this zone, it's at least three hours from midnight.
+  hour = (Clock.now() - Moment.epoch()).seconds() / 3_600 % 24
+  time_zone: Setting = if 3 <= hour < 21 { "UTC" } else { "Etc/GMT-12" }
+  var server = start(time_zone, closes_at: "23:59")
+
+  admin = sign_in(url, "/login", "boss")
+  put(admin, "/markets/town", `{"name":"Town"}`)
+  put(admin, "/markets/town/products/maize", `{"measures":{"ton":1000}}`)
+  today = admin.get_json<Status>("/status").today
+  _ = tasks.map_index(trader_count, max_tasks: 16, i => trade(url, admin, "trader-{i}", today))
+
+  // The reports outlast a kill, and the new closing time has already passed.
+  _ = exec.stop(server, :kill, 0s)
+  server = start(time_zone, closes_at: "00:01")
+  began = Clock.monotonic()
+  while admin.get_json<Status>("/status").latest_published != today {
+    if Clock.monotonic() - began > 60s { panic("the day wasn't published") }
+    _ = tasks.sleep(50ms)
+  }
+
+  Console.print("Closing took {Clock.monotonic() - began}.")
+  expected = `"price":10.00,"reports":50000,"sales":25000,"trimmed_reports":0,"traders":500,`
+  if not admin.get("/prices/maize").body.contains(expected) { panic("the price is wrong") }
+  if exec.stop(server, :term, 10s) is not :exited(0) { panic("the server didn't stop cleanly") }
+}
+
 fn main() {
   url = settings.url("URL") else panic("URL isn't set")
-  api = web.Client { site: web.site(url) }
-  var server = start()
-  login = json.encode(Login { name: "ann", password: "a long password" })
-  _ = api.post_json<Joined>("/join", login)
-
-  _ = exec.stop(server, :kill, 0s)
-  server = start()
-  _ = api.post_json<Joined>("/login", login)
-  if exec.stop(server, :term, 10s) is not :exited(0) { panic("the server didn't stop cleanly") }
+  with Http = client.new_pool() { fix_largest_lot(url) }
 }
