@@ -65,12 +65,15 @@ test "a report that's too lonely to make a price stays secret after closing" {
     admin = open_markets()
     (ann, bo) = (add_trader(admin, "ann", ["town"]), add_trader(admin, "bo", ["town"]))
     _ = sell(bo, "town", 3_100)
-    _ = worlds.secretly(
+    secret = worlds.secretly(
       owner: ann,
       outsiders: [bo, admin, anonymous()],
       () => sell(ann, "town", 3_000),
     )
     scenarios.wait(10h)
     expect anonymous().get("/prices/maize").status() == 200
+    for outsider in [bo, admin] {
+      expect outsider.delete("/reports/{secret.text_at("id")}").status() == 404
+    }
   })
 }

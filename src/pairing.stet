@@ -14,6 +14,8 @@ pub data Weighed {
 // Two traders who name each other dealt with each other, even if they disagree about the figures.
 // With a name missing, only the same figures show that.
 fn may_be_one_sale(a: Weighed, b: Weighed) -> Bool {
+  claim if result { a.side != b.side and a.trader != b.trader }
+
   if a.side == b.side or a.trader == b.trader { return false }
   if a.counterparty == b.trader and b.counterparty == a.trader { return true }
   a.weight == b.weight and a.amount == b.amount and a.allows(b.trader) and b.allows(a.trader)
