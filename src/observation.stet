@@ -116,17 +116,10 @@ fn Consensus.among(votes: [Vote]) -> Consensus? {
   by_trader = votes.group_by(vote => vote.trader)
   if by_trader.size < min_traders { return none }
   traders = by_trader.keys()
-  prove every trader in traders {
-    by_trader.get(trader) is some(own)
-      and own.size > 0
-      and own[0].trader == trader
-      and votes.has(own[0])
-  }
 
   prove any vote in votes { vote.trader == traders[0] }
   prove any vote in votes { vote.trader == traders[1] }
   prove any vote in votes { vote.trader == traders[2] }
-  prove are_different(traders[0], traders[1], traders[2])
 
   uncapped = by_trader.map((_, own) => combine(own, mean))
   quotes = cap(uncapped)

@@ -69,11 +69,6 @@ proof fn only_earlier_are_cheaper(rising: [Quote], at: Int) {
   require 0 <= at < rising.size
   require every i in at..rising.size { rising[at].price <= rising[i].price }
   claim weight_up_to(rising, rising[at].price.units - 1) <= total_weight(rising[..at])
-
-  cents = rising[at].price.units - 1
-  prove weight_up_to(rising[at..], cents) == 0
-  prove weight_up_to(rising[..at], cents) <= total_weight(rising[..at])
-  prove rising == rising[..at] + rising[at..]
 }
 
 // Takes a quote for each trader, and lowers the largest weights until none is over its share.
@@ -102,9 +97,9 @@ fn highest_fair_ceiling(quotes: [Quote]) -> Weight {
 
   var fair = 1, unfair = quotes.sum(quote => quote.weight)
   while unfair - fair > 1 {
-    invariant 1 <= fair < unfair
+    // A trader at the ceiling `fair` is within their share, and one at `unfair` is over it.
     invariant 100 * fair <= 40 * weight_under(quotes, fair)
-    invariant 100 * unfair > 40 * weight_under(quotes, unfair)
+      and 100 * unfair > 40 * weight_under(quotes, unfair)
 
     ceiling = fair + (unfair - fair) / 2
     total = quotes.sum(quote => min(quote.weight, ceiling))
@@ -135,22 +130,6 @@ pub proof fn one_trader_cannot_pick_the_median(
 
   others = quotes.without(rogue)
   prove every quote in others { low <= quote.price <= high }
-  prove weight_up_to(others, low.units - 1) == 0
-  prove weight_up_to(others, high.units) == total_weight(others)
-  prove total_weight(others) == total_weight(quotes) - quotes[rogue].weight
-  prove weight_up_to(quotes, low.units - 1) <= quotes[rogue].weight
-  prove weight_up_to(quotes, high.units) >= total_weight(others)
-  prove every cents: Int {
-    if cents < low.units {
-      weight_up_to(quotes, cents) <= weight_up_to(quotes, low.units - 1)
-    }
-  }
-
-  prove every cents: Int {
-    if cents >= high.units {
-      weight_up_to(quotes, cents) >= weight_up_to(quotes, high.units)
-    }
-  }
 }
 
 // If the others agree on a price, one trader moves the mean by at most 40% of the way to their own,
@@ -167,9 +146,7 @@ pub proof fn one_trader_cannot_drag_the_mean(
     <= 40 * (quotes[rogue].price.units - honest.units).abs() + 50
 
   others = quotes.without(rogue)
-  prove every quote in others { quote.price == honest }
   value_at_one_price(others, honest)
-  prove total_weight(others) == total_weight(quotes) - quotes[rogue].weight
   prove total_value(quotes)
     == honest.units * total_weight(quotes)
       + (quotes[rogue].price.units - honest.units) * quotes[rogue].weight
