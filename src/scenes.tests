@@ -1,6 +1,5 @@
 // Steps that the tests of the routes share. They run the real server on a simulated network, disk
 // and clock, which starts on 2027-03-01 just after 09:00 UTC.
-import arrays
 import json
 import server/scenarios { Reply, TestClient, anonymous, as_user }
 import ./main
@@ -52,7 +51,8 @@ pub fn open_markets() -> TestClient {
 }
 
 pub fn add_three_traders(admin: TestClient) -> [TestClient; 3] {
-  arrays.map(["ann", "bo", "cy"], name => add_trader(admin, name, ["town", "village"]))
+  traders = ["ann", "bo", "cy"].map(name => add_trader(admin, name, ["town", "village"]))
+  [traders[0], traders[1], traders[2]]
 }
 
 // The body of a report, with none of the limits on its fields.
