@@ -1,4 +1,5 @@
-import ./units { Money }
+import ./report { Side }
+import ./units { Amount, Money }
 
 fn sold(trader: Str, kilograms: Int, price: Money) -> Weighed {
   Weighed {
@@ -81,6 +82,78 @@ test "a buyer's wild figure doesn't take the seller's report down with it" {
     traders: 4,
     capped_traders: 0,
   }
+}
+
+fn sack(trader: Str, side: Side, amount: Amount, naming: Text? = none) -> Weighed {
+  Weighed { trader, side, counterparty: naming, weight: 90_000_000, amount }
+}
+
+fn expect_in_any_order(reports: [Weighed], price: Price, sales: Int, traders: EnoughTraders) {
+  var filed = List<Weighed>()
+  for report in reports { filed.insert(each(0..=filed.size), report) }
+  expect observe(filed) == Observation {
+    price,
+    reports: reports.size,
+    sales,
+    trimmed_reports: 0,
+    traders,
+    capped_traders: 0,
+  }
+}
+
+test "a disputed sale counts once, though its seller made another on the buyer's figures" {
+  reports = [
+    sack("ann", :sold, 2_800, naming: "bo"),
+    sack("bo", :bought, 2_700, naming: "ann"),
+    sack("ann", :sold, 2_700),
+    sack("cy", :bought, 2_700),
+    sack("di", :sold, 3_300),
+  ]
+  expect_in_any_order(reports, price: 32.41, sales: 3, traders: 4)
+}
+
+test "a disputed sale counts once, though its buyer made another on the seller's figures" {
+  reports = [
+    sack("ann", :sold, 2_700, naming: "bo"),
+    sack("bo", :bought, 2_750, naming: "ann"),
+    sack("cy", :sold, 2_700),
+    sack("bo", :bought, 2_700),
+    sack("di", :sold, 3_300),
+  ]
+  expect_in_any_order(reports, price: 32.32, sales: 3, traders: 4)
+}
+
+test "two pairs come before one that agrees on both names and figures" {
+  reports = [
+    sack("ann", :sold, 2_700, naming: "bo"),
+    sack("bo", :bought, 2_600, naming: "ann"),
+    sack("ann", :sold, 2_700),
+    sack("bo", :bought, 2_700, naming: "ann"),
+    sack("di", :sold, 3_300),
+  ]
+  expect_in_any_order(reports, price: 32.04, sales: 3, traders: 3)
+}
+
+test "two pairs come before one whose traders name each other" {
+  reports = [
+    sack("ann", :sold, 2_700, naming: "bo"),
+    sack("bo", :bought, 2_700),
+    Weighed { ..sack("ann", :sold, 5_400), weight: 180_000_000 },
+    Weighed { ..sack("bo", :bought, 5_400, naming: "ann"), weight: 180_000_000 },
+    sack("di", :sold, 3_300),
+  ]
+  expect_in_any_order(reports, price: 31.67, sales: 3, traders: 3)
+}
+
+test "reports that can't be one sale stay single" {
+  reports = [
+    sack("ann", :sold, 2_700, naming: "bo"),
+    sack("cy", :bought, 2_700),
+    sack("cy", :sold, 2_700),
+    sack("bo", :bought, 2_750),
+    sack("di", :sold, 3_300),
+  ]
+  expect_in_any_order(reports, price: 31.45, sales: 5, traders: 4)
 }
 
 type Kilos = Int where 1 <= it <= 2_000
