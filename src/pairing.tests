@@ -1,3 +1,4 @@
+import graph
 import random
 import ./units { Money }
 
@@ -87,5 +88,76 @@ test "when buyers misreport or stay silent, no pair is left single" (
   pairing = Pairing(reports)
   for i in 0..reports.size {
     for j in 0..i { expect not pairing.can_link(i, j) }
+  }
+}
+
+// Each of these fits step 2 of README.md, since the two sides of a dispute name each other.
+type Telling = alike | disputed | seller_only | buyer_only
+
+fn Deal.told(self, telling: Telling) -> List<Weighed> {
+  match telling {
+    :alike => @reports()
+    :disputed => Deal { ..self, names_buyer: true, names_seller: true }.reports(misreported_by: 50)
+    :seller_only => [@reports()[0]]
+    :buyer_only => [@reports()[1]]
+  }
+}
+
+test "there are never more sales than were really made, in any order" (
+  deals: List<(Deal, Telling)>,
+  seed: u64,
+) {
+  var reports = deals.flat_map(((deal, telling)) => deal.told(telling)), rng = random.new(seed)
+  rng.shuffle(edit reports)
+  expect sales(reports) <= deals.size
+}
+
+// A plain version of step 2 of README.md, which compares every two reports.
+fn plain_fit(sale: Weighed, purchase: Weighed) -> Bool {
+  if sale.side != :sold or purchase.side != :bought or sale.trader == purchase.trader {
+    return false
+  }
+
+  same_figures = (sale.weight, sale.amount) == (purchase.weight, purchase.amount)
+  match (sale.counterparty, purchase.counterparty) {
+    (some(buyer), some(seller)) => buyer == purchase.trader and seller == sale.trader
+    (some(buyer), none) => buyer == purchase.trader and same_figures
+    (none, some(seller)) => seller == sale.trader and same_figures
+    (none, none) => same_figures
+  }
+}
+
+fn plain_sales(reports: [Weighed]) -> Int {
+  var fits = List<(Int, Int)>()
+  for i, sale in reports {
+    for j, purchase in reports {
+      if plain_fit(sale, purchase) { fits.push((i, j)) }
+    }
+  }
+
+  network = graph.Network.undirected(reports.size, fits) else panic("each report is a node")
+  reports.size - network.maximum_matching().count(partner => partner is not none) / 2
+}
+
+// Unrelated reports with so few traders and figures that they compete for partners.
+fn crowded_day(seed: u64) -> List<Weighed> {
+  var rng = random.new(seed)
+  (traders, figures, naming_percent) = (1 + rng.below(9), 1 + rng.below(4), 25 * rng.below(5))
+  List.filled_by(rng.below(60), _ => {
+    (trader, figure) = ("{rng.below(traders)}", rng.below(figures))
+    other: Text? = if rng.below(100) < naming_percent { "{rng.below(traders)}" } else { none }
+    sale = sold(trader, 90 + figure / 2, if figure % 2 == 0 { 2_700 } else { 2_800 }, other)
+    if rng.below(2) == 0 { sale } else { Weighed { ..sale, side: :bought } }
+  })
+}
+
+test "it makes as many pairs as the plain version, and only ones that fit" (seed: u64) {
+  reports = crowded_day(seed)
+  pairing = Pairing(reports)
+  expect pairing.sale_count() == plain_sales(reports)
+  for i, partner in pairing.partners {
+    if partner is some(j) {
+      expect plain_fit(reports[i], reports[j]) or plain_fit(reports[j], reports[i])
+    }
   }
 }
