@@ -11,12 +11,13 @@ SPEC.md gives no numbers or roles, so these are choices for the owner to confirm
 - **Is three enough to keep a report secret?** Two traders who compare their own reports can work out roughly what a third charged from the published price. A higher minimum would hide more, but leave more markets on fallbacks.
 
 ## Rules that must always hold
-1. A sale that both its buyer and its seller report counts once.
+1. A sale that both its buyer and its seller report counts once: if the two reports of each such sale fit step 2 of README.md, `sales` is never more than the number of sales really reported, whatever else was reported, and in whatever order.
 2. A price is labeled as observed only when at least three different traders support it.
 3. No trader carries more than 40% of an observed price, however much they report.
 4. A fallback rests on observed prices alone, and says which. It is never evidence for another fallback.
 5. Nobody but its author can read or withdraw a report.
 6. Once a day has closed, its reports and its published prices never change.
+7. A report is paired with at most one other, from the other side and another trader.
 
 ## Other rules
 - All markets share one currency, time zone and closing time, and every day is a trading day.
@@ -24,7 +25,8 @@ SPEC.md gives no numbers or roles, so these are choices for the owner to confirm
 - Measures and licenses count as they stand at closing. A trader whose license was revoked can read their reports, but not withdraw them.
 - Markets, products and measures can be added and corrected, but not removed. Accounts and closed days' reports are kept.
 - `nearby` goes one way, so list each of two markets in the other.
-- Reports with the same figures are paired first. Those that name each other but disagree are then paired by closest weight, and each keeps its own price.
+- Pairing prefers the same figures, with names before without, and then the closest weight among reports that name each other. Those choices give way only if more pairs can be made, and a report that they paired stays paired, perhaps with another.
+- Each report of a pair keeps its own price.
 - When the weight splits evenly, a weighted median is the lower price.
 - A nearby market that would suggest a price of zero or less is passed over.
 - A day's prices appear together, moments after closing. Days that ended while the server was down are closed when it starts.

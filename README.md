@@ -59,9 +59,11 @@ Lists take `?limit=` (up to 200) and `?from=`, which is the `next` of the page b
 ## How a price is reached
 
 1. **Convert** each report to a weight and a price per kilogram, by that market's measures.
-2. **Pair** a seller's report with a buyer's if they name each other, or if they give the same weight and amount and name nobody else. Each of the two then carries half of its weight.
+2. **Pair** a seller's report with a buyer's if they name each other, or if they give the same weight and amount and name nobody else. Where there are several ways to pair the reports, one that makes the most pairs is taken. Each report of a pair then carries half of its weight.
 3. **Trim** reports that are over 30% from the middle price. That's the weighted median of the traders' own weighted medians, with weights capped as below.
 4. **Cap** each trader at 40% of the remaining weight, and take the weighted mean.
+
+Reports can't always show whether two sales were really one, so separate sales may be taken for one. Two reports with different figures are paired only if each names the other's author, and otherwise count as two sales.
 
 The first `basis` that applies is published:
 
@@ -85,7 +87,7 @@ Proved, for calls that return:
 Checked on every write: that a fallback cites only observed prices, that a day never reopens, who may change what, and the quotas.
 
 Only tested:
-- That pairing finds just the pairs of step 2, and misses none (on generated sales).
+- That pairing makes only pairs that step 2 allows, and as many as possible (against a plain version). So `sales` is never more than the sales really reported, if the two reports of each fit step 2 (on generated sales).
 - Trimming, combining a trader's reports into one quote, and putting the steps together (against a plain version, and with a generated cheat).
 - Converting measures, the amounts of estimates, the published counts, and which rows closing feeds to the proved functions.
 - Closing times, and closing through crashes, downtime and races.

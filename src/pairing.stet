@@ -1,4 +1,5 @@
 // Finds the sales that both their buyer and their seller reported, so that each counts once.
+import graph
 import ./report { Side }
 import ./units { Amount, Milligrams }
 
@@ -32,6 +33,8 @@ pub type Pairing { pub readonly reports: List<Weighed>, pub readonly partners: L
     }
   }
 
+// Makes as many pairs as possible. The real sales are one way to pair the reports, so any fewer
+// could count a sale twice.
 pub fn Pairing.new(take reports: List<Weighed>) -> Pairing {
   claim result.reports == old reports
 
@@ -40,7 +43,25 @@ pub fn Pairing.new(take reports: List<Weighed>) -> Pairing {
     every j in 0..i { not result.can_link(i, j) }
   }
 
-  var pairing = Pairing { partners: List.filled(reports.size, none), reports }
+  draft = Pairing.surest_first(reports)
+  var pairing = Pairing.all_single(reports)
+  for (i, j) in draft.improvements(pairing.fitting_groups()) { pairing.link_if_possible(i, j) }
+
+  // The draft's pairs stand wherever their reports didn't get new partners.
+  for i, partner in draft.partners {
+    if partner is some(j) { pairing.link_if_possible(i, j) }
+  }
+
+  pairing
+}
+
+fn Pairing.all_single(take reports: List<Weighed>) -> Pairing {
+  Pairing { partners: List.filled(reports.size, none), reports }
+}
+
+// This may not make the most pairs, since a report can take the only partner that another has.
+fn Pairing.surest_first(take reports: List<Weighed>) -> Pairing {
+  var pairing = Pairing.all_single(reports)
   for round in Round.all {
     for _, group in pairing.groups(round) {
       for (i, j) in line_up(pairing.reports, group, round) { pairing.link_if_possible(i, j) }
@@ -143,4 +164,74 @@ fn face_other_traders(reports: [Weighed], fewer: [Size], edit more: List<Size>) 
       break
     }
   }
+}
+
+// Two single reports may be one sale just if one of these groups has them on opposite sides.
+fn Pairing.fitting_groups(self) -> List<Group> {
+  var fitting = List<Group>()
+  for round in Round.all {
+    for _, group in @groups(round) {
+      if group.has_both_sides() { fitting += separate_own_reports(@reports, group) }
+    }
+  }
+
+  fitting
+}
+
+fn Group.has_both_sides(self) -> Bool { not @sold.is_empty() and not @bought.is_empty() }
+
+// Splits a group into overlapping parts, in which each trader faces all the others but never
+// themself. Any two traders' numbers differ in some bit, so two parts for each bit are enough.
+fn separate_own_reports(reports: [Weighed], group: Group) -> List<Group> {
+  var numbers = Map<Text, Size>()
+  sold = group.sold.map(at => (at, numbers.get_or_insert(reports[at].trader, numbers.size)))
+  bought = group.bought.map(at => (at, numbers.get_or_insert(reports[at].trader, numbers.size)))
+
+  var parts = List<Group>()
+  for bit in 0..(numbers.size - 1).bit_width() {
+    for value in [0, 1] {
+      part = Group { sold: with_bit(sold, bit, value), bought: with_bit(bought, bit, 1 - value) }
+      if part.has_both_sides() { parts.push(part) }
+    }
+  }
+
+  parts
+}
+
+fn with_bit(numbered: [(Size, Size)], bit: Size, value: Int) -> List<Size> {
+  numbered.filter(((_, number)) => ((number >> bit) & 1) == value).map(((at, _)) => at)
+}
+
+// Returns the new pairs that it takes to reach the most possible, if it's short of that. They come
+// in chains: a single sale takes a paired purchase, whose partner takes another, and so on, up
+// to a single purchase. Each chain is one unit of a maximum flow, which goes from a sale to a
+// purchase through a node for their group, since an edge for every two reports would be too many.
+fn Pairing.improvements(self, groups: [Group]) -> List<(Size, Size)> {
+  (source, sink, first_group) = (@reports.size, @reports.size + 1, @reports.size + 2)
+  var edges = List<(Int, Int)>()
+  for at, report in @reports {
+    match report.side {
+      :sold => if @partners[at] is none { edges.push((source, at)) }
+      :bought => edges.push((at, @partners[at] else sink))
+    }
+  }
+
+  for number, group in groups {
+    for at in group.sold { edges.push((at, first_group + number)) }
+    for at in group.bought { edges.push((first_group + number, at)) }
+  }
+
+  network = graph.Network.from_edges(first_group + groups.size, edges)
+    else panic("a lot's reports and groups fit in a network")
+  flow = network.max_flow(source, sink, List.filled(edges.size, u32(1)))
+
+  // As many chains leave a group as enter it, and any of its sales fits any of its purchases.
+  var chosen = List.filled(groups.size, Group {})
+  for edge, (from, to) in edges {
+    if flow.edge_flows[edge] == 0 { continue }
+    if to >= first_group { chosen[to - first_group].sold.push(from) }
+    if from >= first_group { chosen[from - first_group].bought.push(to) }
+  }
+
+  chosen.flat_map(group => List.filled_by(group.sold.size, i => (group.sold[i], group.bought[i])))
 }

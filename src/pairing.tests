@@ -161,3 +161,12 @@ test "it makes as many pairs as the plain version, and only ones that fit" (seed
     }
   }
 }
+
+test "the surest pairs stand unless more can be made, and no paired report ends up single" (
+  seed: u64,
+) {
+  reports = crowded_day(seed)
+  (draft, pairing) = (Pairing.surest_first(reports), Pairing(reports))
+  expect (pairing.partners == draft.partners) == (draft.sale_count() == plain_sales(reports))
+  for i, partner in draft.partners { expect partner is none or pairing.partners[i] is not none }
+}
