@@ -92,4 +92,4 @@ Only tested:
 - Converting measures, the amounts of estimates, the published counts, and which rows closing feeds to the proved functions.
 - Closing times, and closing through crashes, downtime and races.
 - That replies give away nothing of a report until it's part of an observed price.
-- The largest lot, of 50,000 reports, on the built server.
+- That the built server closes two of the largest lots, of 50,000 reports each, within 10 seconds.

@@ -1,6 +1,6 @@
-// Runs the built server on the largest lot that its quotas allow: 500 traders, each with 100
-// reports of the largest sale. It starts in an empty folder, with the program's path in PROGRAM and
-// its address in URL.
+// Runs the built server on two of the largest lots that its quotas allow: 500 traders, each with
+// 100 reports. The town's are of the largest sale, and the village's compete for partners. It
+// starts in an empty folder, with the program's path in PROGRAM and its address in URL.
 import client
 import exec
 import json { Json }
@@ -16,6 +16,17 @@ const reports_each = 100
 data Login is Json { name: Text, password: Text = "a long password" }
 data Joined is Json { token: Text }
 data Status is Json { today: Date, latest_published: Date? }
+
+data Report is Json {
+  day: Date,
+  market: Text,
+  product: Text = "maize",
+  side: Text,
+  quantity: Int,
+  measure: Text,
+  amount: Int,
+  counterparty: Text? = none,
+}
 
 // Starts the server, and waits until it says that it's ready.
 fn start(time_zone: Setting, closes_at: Setting) -> exec.Child {
@@ -47,24 +58,55 @@ fn put(admin: web.Client, path: Url, body: json.Whole) {
   _ = admin.request(path, web.Request { method: "PUT", body: :json(body) })
 }
 
-// Each trader is a middleman, who buys as often as they sell.
-fn trade(url: Url, admin: web.Client, name: Str, day: Date) {
+// The traders stand in a ring.
+fn name_at(place: Int) -> Text { "trader-{place.floor_mod(trader_count)}" }
+
+fn add_trader(url: Url, admin: web.Client, name: Str) -> web.Client {
   trader = sign_in(url, "/join", name)
-  put(admin, "/markets/town/traders/{name}", `{}`)
+  for market in ["town", "village"] { put(admin, "/markets/{market}/traders/{name}", `{}`) }
+  trader
+}
+
+fn file(trader: web.Client, report: Report) {
+  _ = trader.post("/reports", :json(json.encode(report)))
+}
+
+// Each trader is a middleman, who buys as often as they sell.
+fn trade_in_town(trader: web.Client, day: Date) {
   for i in 0..reports_each {
-    report = json.object()
-      .put("day", "{day}")
-      .put("market", "town")
-      .put("product", "maize")
-      .put("side", if i % 2 == 0 { "sold" } else { "bought" })
-      .put("quantity", 100_000)
-      .put("measure", "ton")
-      .put("amount", 1_000_000_000)
-    _ = trader.post("/reports", :json(report.finish()))
+    side = if i % 2 == 0 { "sold" } else { "bought" }
+    file(trader, Report {
+      day,
+      market: "town",
+      side,
+      quantity: 100_000,
+      measure: "ton",
+      amount: 1_000_000_000,
+    })
   }
 }
 
-fn fix_largest_lot(url: Url) {
+// Each sale to the next trader is disputed, and its buyer gives the figures of all the other sales.
+fn trade_in_village(trader: web.Client, place: Int, day: Date) {
+  sale = Report {
+    day,
+    market: "village",
+    side: "sold",
+    quantity: 1,
+    measure: "sack",
+    amount: 2_700,
+  }
+
+  purchase = Report { ..sale, side: "bought" }
+  for _ in 0..reports_each / 4 {
+    file(trader, Report { ..sale, amount: 2_800, counterparty: name_at(place + 1) })
+    file(trader, Report { ..purchase, counterparty: name_at(place - 1) })
+    file(trader, sale)
+    file(trader, purchase)
+  }
+}
+
+fn fix_largest_lots(url: Url) {
   // In this zone, it's at least three hours from midnight.
   hour = (Clock.now() - Moment.epoch()).seconds() / 3_600 % 24
   time_zone: Setting = if 3 <= hour < 21 { "UTC" } else { "Etc/GMT-12" }
@@ -73,25 +115,35 @@ fn fix_largest_lot(url: Url) {
   admin = sign_in(url, "/login", "boss")
   put(admin, "/markets/town", `{"name":"Town"}`)
   put(admin, "/markets/town/products/maize", `{"measures":{"ton":1000}}`)
+  put(admin, "/markets/village", `{"name":"Village"}`)
+  put(admin, "/markets/village/products/maize", `{"measures":{"sack":90}}`)
+  traders = tasks.map_index(trader_count, max_tasks: 16, i => add_trader(url, admin, name_at(i)))
   today = admin.get_json<Status>("/status").today
-  _ = tasks.map_index(trader_count, max_tasks: 16, i => trade(url, admin, "trader-{i}", today))
+  _ = tasks.map_index(trader_count, max_tasks: 16, i => {
+    trade_in_town(traders[i], today)
+    trade_in_village(traders[i], i, today)
+  })
 
   // The reports outlast a kill, and the new closing time has already passed.
   _ = exec.stop(server, :kill, 0s)
   server = start(time_zone, closes_at: "00:01")
   began = Clock.monotonic()
   while admin.get_json<Status>("/status").latest_published != today {
-    if Clock.monotonic() - began > 60s { panic("the day wasn't published") }
+    if Clock.monotonic() - began > 10s { panic("the day wasn't published in time") }
     _ = tasks.sleep(50ms)
   }
 
   Console.print("Closing took {Clock.monotonic() - began}.")
-  expected = `"price":10.00,"reports":50000,"sales":25000,"trimmed_reports":0,"traders":500,`
-  if not admin.get("/prices/maize").body.contains(expected) { panic("the price is wrong") }
+  counts = `"reports":50000,"sales":25000,"trimmed_reports":0,"traders":500,"capped_traders":0`
+  for (market, price) in [("town", `"price":10.00`), ("village", `"price":30.28`)] {
+    published = admin.get("/markets/{market}/prices").body
+    if not published.contains("{price},{counts}") { panic("the {market}'s price is wrong") }
+  }
+
   if exec.stop(server, :term, 10s) is not :exited(0) { panic("the server didn't stop cleanly") }
 }
 
 fn main() {
   url = settings.url("URL") else panic("URL isn't set")
-  with Http = client.new_pool() { fix_largest_lot(url) }
+  with Http = client.new_pool() { fix_largest_lots(url) }
 }
