@@ -1,14 +1,13 @@
 # Notes
 
 ## Open questions
-SPEC.md gives no numbers or roles, so these are choices for the owner to confirm.
-- **How many traders are enough?** Three. The buyer and the seller of one sale are two of them, though their sale counts once.
-- **How much influence may one have?** 40% of the weight behind a price.
-- **What is an extreme?** A price more than 30% from the middle of the day's prices.
-- **Who is a trader?** Someone whom an admin has licensed at that market. Otherwise one person with three accounts would be enough. The admin has to check that they are different people.
-- **When are two reports one sale?** When they name each other, or give the same weight and amount and name nobody else. So two separate sales on identical terms may be taken for one, which seemed safer than counting one twice.
-- **How old may evidence be?** A usual difference needs 3 shared days in the last 28. An earlier day's price lasts 7 days.
-- **Is three enough to keep a report secret?** Two traders who compare their own reports can work out roughly what a third charged from the published price. A higher minimum would hide more, but leave more markets on fallbacks.
+None. SPEC.md gives no numbers or roles, and the owner has settled these choices:
+- Three traders are enough, even though two of them can then roughly work out the third's price. The buyer and the seller of one sale are two of the three.
+- One trader may have 40% of the weight behind a price.
+- An extreme is a price more than 30% from the middle of the day's prices.
+- A trader is someone whom an admin has licensed at that market. The admin has to check that they are different people, or one person with three accounts would be enough.
+- Two reports may be one sale as in step 2 of README.md, even though separate sales may then be taken for one.
+- A usual difference needs 3 shared days in the last 28. An earlier day's price lasts 7 days.
 
 ## Rules that must always hold
 1. A sale that both its buyer and its seller report counts once: if the two reports of each such sale fit step 2 of README.md, `sales` is never more than the number of sales really reported, whatever else was reported, and in whatever order.

@@ -74,6 +74,8 @@ The first `basis` that applies is published:
 | `earlier_day` | This market was observed in the last 7 days | The latest such price, with `observed_on` |
 | `unavailable` | Otherwise | None |
 
+**A thin market doesn't keep prices secret.** When just three traders support a price, two of them who compare their own reports can roughly work out the third's price from the published one.
+
 ## What's proved, and what isn't
 
 Proved, for calls that return:
