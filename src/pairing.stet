@@ -16,10 +16,24 @@ pub data Weighed {
 // With a name missing, only the same figures show that.
 fn may_be_one_sale(a: Weighed, b: Weighed) -> Bool {
   claim if result { a.side != b.side and a.trader != b.trader }
+  claim result == (is_sale_to(a, b) or is_sale_to(b, a))
 
   if a.side == b.side or a.trader == b.trader { return false }
   if a.counterparty == b.trader and b.counterparty == a.trader { return true }
   a.weight == b.weight and a.amount == b.amount and a.allows(b.trader) and b.allows(a.trader)
+}
+
+// Step 2 of README.md.
+spec fn is_sale_to(sale: Weighed, purchase: Weighed) -> Bool {
+  same_figures = sale.weight == purchase.weight and sale.amount == purchase.amount
+  do_agree = match (sale.counterparty, purchase.counterparty) {
+    (some(buyer), some(seller)) => buyer == purchase.trader and seller == sale.trader
+    (some(buyer), none) => buyer == purchase.trader and same_figures
+    (none, some(seller)) => seller == sale.trader and same_figures
+    (none, none) => same_figures
+  }
+
+  sale.side is :sold and purchase.side is :bought and sale.trader != purchase.trader and do_agree
 }
 
 fn Weighed.allows(self, trader: Str) -> Bool { @counterparty is none or @counterparty == trader }
@@ -72,7 +86,40 @@ fn Pairing.surest_first(take reports: List<Weighed>) -> Pairing {
 }
 
 pub fn Pairing.sale_count(self) -> Int {
+  claim result == @reports.size - pair_count(@partners)
+
+  proof two_reports_to_a_pair(@partners)
   @reports.size - @partners.count(partner => partner is not none) / 2
+}
+
+pub spec fn pair_count(partners: [Size?]) -> Int {
+  range_list(0, partners.size).count(at => is_first_of_pair(partners, at))
+}
+
+spec fn is_first_of_pair(partners: [Size?], at: Int) -> Bool {
+  partners.get(at) is some(some(other)) and at < other
+}
+
+proof fn two_reports_to_a_pair(partners: [Size?]) {
+  require every i in 0..partners.size {
+    if partners[i] is some(j) {
+      j < partners.size and j != i and partners[j] is some(back) and back == i
+    }
+  }
+
+  decreases partners.count(partner => partner is not none)
+  claim partners.count(partner => partner is not none) == 2 * pair_count(partners)
+
+  if partners.find_where(partner => partner is not none) is some(i) and partners[i] is some(j) {
+    rest = partners.with_item_at(i, none).with_item_at(j, none)
+    two_reports_to_a_pair(rest)
+    count_differs_at(
+      range_list(0, partners.size),
+      i,
+      at => is_first_of_pair(partners, at),
+      at => is_first_of_pair(rest, at),
+    )
+  }
 }
 
 fn Pairing.can_link(self, i: Size, j: Size) -> Bool {
