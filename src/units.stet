@@ -19,14 +19,21 @@ pub type Milligrams = Int where 100 <= it <= 100_000_000_000_000
 
 const milligrams_per_kilogram = 1_000_000
 
+// Whether `cents` is the nearest whole number to the fraction, or the higher of two that tie.
+pub spec fn is_rounded(cents: Int, numerator: Int, denominator: Int) -> Bool {
+  -denominator < 2 * (cents * denominator - numerator) <= denominator
+}
+
 pub fn weigh(quantity: Quantity, measure: Kilograms) -> Milligrams {
+  // A quantity is in hundredths, and a measure in thousandths of a kilogram.
+  claim result * 100 * 1_000 == quantity.units * measure.units * 1_000_000
+
   // A hundredth of a gram is ten milligrams.
   quantity.units * measure.units * 10
 }
 
 pub fn price_per_kilogram(amount: Amount, weight: Milligrams) -> Price {
-  // It's within half a cent of the exact price.
-  claim 2 * (result.units * weight - amount.units * 1_000_000).abs() <= weight
+  claim is_rounded(result.units, amount.units * 1_000_000, weight)
 
   Money.units((amount.units * milligrams_per_kilogram + weight / 2) / weight)
 }

@@ -1,5 +1,5 @@
 // Averages of weighted prices, and the cap on any one weight.
-import ./units { Money, Price }
+import ./units { Money, Price, is_rounded }
 
 // The fewest different traders behind an observed price.
 pub const min_traders = 3
@@ -20,8 +20,13 @@ pub spec fn total_value(quotes: [Quote]) -> Int {
 
 // Whether `price` is the weighted mean, to the nearest cent.
 pub spec fn is_mean(price: Price, quotes: [Quote]) -> Bool {
-  excess = price.units * total_weight(quotes) - total_value(quotes)
-  -total_weight(quotes) < 2 * excess <= total_weight(quotes)
+  is_rounded(price.units, total_value(quotes), total_weight(quotes))
+}
+
+// Whether `price` is the lowest that has half of the weight at or below it.
+pub spec fn is_median(price: Price, quotes: [Quote]) -> Bool {
+  2 * weight_up_to(quotes, price.units - 1) < total_weight(quotes)
+    and 2 * weight_up_to(quotes, price.units) >= total_weight(quotes)
 }
 
 pub spec fn is_balanced(quotes: [Quote]) -> Bool {
@@ -41,11 +46,9 @@ pub fn mean(quotes: [Quote]) -> Price {
   Money.units(Int((2 * value + weight) / (2 * weight)))
 }
 
-// Returns the lowest price that has half of the weight at or below it.
 pub fn median(quotes: [Quote]) -> Price {
   require not quotes.is_empty()
-  claim 2 * weight_up_to(quotes, result.units - 1) < total_weight(quotes)
-  claim 2 * weight_up_to(quotes, result.units) >= total_weight(quotes)
+  claim is_median(result, quotes)
 
   total = quotes.sum(quote => i128(quote.weight))
   rising = quotes.sorted_by(quote => quote.price)
@@ -71,10 +74,25 @@ proof fn only_earlier_are_cheaper(rising: [Quote], at: Int) {
   claim weight_up_to(rising, rising[at].price.units - 1) <= total_weight(rising[..at])
 }
 
+// Whether `capped` is `quotes` with each weight held to the highest ceiling that is within its
+// share.
+pub spec fn is_capped(capped: [Quote], quotes: [Quote]) -> Bool {
+  capped.size == quotes.size and is_balanced(capped) and any ceiling: Int {
+    is_fair(ceiling, quotes) and not is_fair(ceiling + 1, quotes) and every i in 0..quotes.size {
+      capped[i].price == quotes[i].price and capped[i].weight == min(quotes[i].weight, ceiling)
+    }
+  }
+}
+
+// Whether a trader at this ceiling is within their share, once every weight is held to it.
+spec fn is_fair(ceiling: Int, quotes: [Quote]) -> Bool {
+  100 * ceiling <= 40 * weight_under(quotes, ceiling)
+}
+
 // Takes a quote for each trader, and lowers the largest weights until none is over its share.
 pub fn cap(quotes: [Quote]) -> List<Quote> {
   require quotes.size >= min_traders
-  claim result.size == quotes.size and is_balanced(result)
+  claim is_capped(result, quotes)
   claim every i in 0..quotes.size {
     result[i].price == quotes[i].price and result[i].weight <= quotes[i].weight
   }
@@ -92,14 +110,11 @@ pub fn cap(quotes: [Quote]) -> List<Quote> {
 // for one ceiling that suits them all.
 fn highest_fair_ceiling(quotes: [Quote]) -> Weight {
   require quotes.size >= min_traders
-  claim 100 * result <= 40 * weight_under(quotes, result)
-  claim 100 * (result + 1) > 40 * weight_under(quotes, result + 1)
+  claim is_fair(result, quotes) and not is_fair(result + 1, quotes)
 
   var fair = 1, unfair = quotes.sum(quote => quote.weight)
   while unfair - fair > 1 {
-    // A trader at the ceiling `fair` is within their share, and one at `unfair` is over it.
-    invariant 100 * fair <= 40 * weight_under(quotes, fair)
-      and 100 * unfair > 40 * weight_under(quotes, unfair)
+    invariant is_fair(fair, quotes) and not is_fair(unfair, quotes)
 
     ceiling = fair + (unfair - fair) / 2
     total = quotes.sum(quote => min(quote.weight, ceiling))
@@ -115,6 +130,24 @@ fn highest_fair_ceiling(quotes: [Quote]) -> Weight {
 
 spec fn weight_under(quotes: [Quote], ceiling: Int) -> Int {
   quotes.sum(quote => min(quote.weight, ceiling))
+}
+
+// So the ceiling that the search finds is the highest fair one.
+pub proof fn no_higher_ceiling_is_fair(quotes: [Quote], unfair: Weight, higher: Weight) {
+  require not is_fair(unfair, quotes), unfair <= higher
+  claim not is_fair(higher, quotes)
+
+  total_grows_no_faster(quotes, unfair, higher)
+}
+
+proof fn total_grows_no_faster(quotes: [Quote], ceiling: Weight, higher: Weight) {
+  require ceiling <= higher
+  claim ceiling * weight_under(quotes, higher) <= higher * weight_under(quotes, ceiling)
+
+  if quotes.last() is some(last) {
+    total_grows_no_faster(quotes[..quotes.size - 1], ceiling, higher)
+    prove ceiling * min(last.weight, higher) <= higher * min(last.weight, ceiling)
+  }
 }
 
 // Whatever one trader quotes, the median stays within the range of the others' prices.
