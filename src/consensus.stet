@@ -1,0 +1,103 @@
+// The price that a group of traders agree on. Each trader's votes make one quote, the quotes are
+// capped, and the price is their average.
+import ./units { Price }
+import ./weighting {
+  Quote, cap, is_balanced, is_capped, is_mean, is_median, mean, median, min_traders, total_weight,
+}
+
+// What one report counts for.
+pub data Vote { trader: Text, quote: Quote }
+
+pub type Average = mean | median
+
+fn Average.of(self, quotes: [Quote]) -> Price {
+  require not quotes.is_empty()
+  claim @gives(result, quotes)
+
+  match self {
+    :mean => mean(quotes)
+    :median => median(quotes)
+  }
+}
+
+spec fn Average.gives(self, price: Price, quotes: [Quote]) -> Bool {
+  match self {
+    :mean => is_mean(price, quotes)
+    :median => is_median(price, quotes)
+  }
+}
+
+// A price, with each trader's quote as it was before and after the cap.
+pub type Consensus {
+  pub readonly average: Average,
+  pub readonly price: Price,
+  pub readonly traders: List<Text>,
+  pub readonly capped_traders: Int,
+  uncapped: List<Quote>,
+  quotes: List<Quote>,
+}
+  claim @traders.size >= 3 and @quotes.size == @traders.size and @uncapped.size == @traders.size
+  claim every i in 0..@traders.size {
+    every j in 0..i { @traders[i] != @traders[j] }
+  }
+  claim is_capped(@quotes, @uncapped)
+  claim is_balanced(@quotes) and @average.gives(@price, @quotes)
+  claim @capped_traders
+    == range_list(0, @quotes.size).count(at => @quotes.get(at) != @uncapped.get(at))
+
+// Returns none if there are too few traders.
+pub fn Consensus.among(votes: [Vote], average: Average) -> Consensus? {
+  claim (result is not none) == has_three_traders(votes)
+  claim if result is some(consensus) { consensus.average == average and consensus.is_made_of(votes) }
+
+  by_trader = votes.group_by(vote => vote.trader)
+  if by_trader.size < min_traders { return none }
+  traders = by_trader.keys()
+
+  prove any vote in votes { vote.trader == traders[0] }
+  prove any vote in votes { vote.trader == traders[1] }
+  prove any vote in votes { vote.trader == traders[2] }
+
+  uncapped = by_trader.map((_, own) => combine(own, average))
+  quotes = cap(uncapped)
+
+  var capped_traders = 0
+  for at, quote in quotes {
+    invariant capped_traders == range_list(0, at).count(i => quotes.get(i) != uncapped.get(i))
+
+    if quote.weight < uncapped[at].weight { capped_traders += 1 }
+  }
+
+  Consensus { average, price: average.of(quotes), traders, capped_traders, uncapped, quotes }
+}
+
+pub spec fn has_three_traders(votes: [Vote]) -> Bool {
+  any a in votes {
+    any b in votes {
+      any c in votes { are_different(a.trader, b.trader, c.trader) }
+    }
+  }
+}
+
+pub spec fn are_different(a: Str, b: Str, c: Str) -> Bool { a != b and b != c and a != c }
+
+// Whether its traders are just those who voted, and each one's quote is made of all of their own
+// votes and nobody else's.
+pub spec fn Consensus.is_made_of(self, votes: [Vote]) -> Bool {
+  every vote in votes { @traders.has(vote.trader) } and every at, trader in @traders {
+    is_combined(@uncapped[at], votes.filter(vote => vote.trader == trader), @average)
+  }
+}
+
+spec fn is_combined(quote: Quote, own: [Vote], average: Average) -> Bool {
+  quotes = own.map(vote => vote.quote)
+  own.size > 0 and average.gives(quote.price, quotes) and quote.weight == total_weight(quotes)
+}
+
+// Makes a single quote of one trader's votes.
+fn combine(own: [Vote], average: Average) -> Quote {
+  claim is_combined(result, own, average)
+
+  quotes = own.map(vote => vote.quote)
+  Quote { price: average.of(quotes), weight: quotes.sum(quote => quote.weight) }
+}
