@@ -49,11 +49,13 @@ pub type Consensus {
 pub fn Consensus.among(votes: [Vote], average: Average) -> Consensus? {
   claim (result is not none) == has_three_traders(votes)
   claim if result is some(consensus) { consensus.average == average and consensus.is_made_of(votes) }
+  claim if result is some(consensus) { consensus.traders.size == trader_count(votes) }
 
   by_trader = votes.group_by(vote => vote.trader)
   if by_trader.size < min_traders { return none }
   traders = by_trader.keys()
 
+  proof counts_each_trader(traders, votes)
   prove any vote in votes { vote.trader == traders[0] }
   prove any vote in votes { vote.trader == traders[1] }
   prove any vote in votes { vote.trader == traders[2] }
@@ -69,6 +71,28 @@ pub fn Consensus.among(votes: [Vote], average: Average) -> Consensus? {
   }
 
   Consensus { average, price: average.of(quotes), traders, capped_traders, uncapped, quotes }
+}
+
+pub spec fn trader_count(votes: [Vote]) -> Int { different_traders(votes).size }
+
+spec fn different_traders(votes: [Vote]) -> [Text] {
+  claim result.all_distinct(trader => trader)
+  claim every vote in votes { result.has(vote.trader) }
+  claim every trader in result { any vote in votes { vote.trader == trader } }
+
+  last = votes.last() else return []
+  earlier = different_traders(votes[..votes.size - 1])
+  if earlier.has(last.trader) { earlier } else { earlier + [last.trader] }
+}
+
+proof fn counts_each_trader(traders: [Text], votes: [Vote]) {
+  require traders.all_distinct(trader => trader)
+  require every vote in votes { traders.has(vote.trader) }
+  require every trader in traders { any vote in votes { vote.trader == trader } }
+  claim traders.size == trader_count(votes)
+
+  pigeonhole(traders, trader => trader, different_traders(votes))
+  pigeonhole(different_traders(votes), trader => trader, traders)
 }
 
 pub spec fn has_three_traders(votes: [Vote]) -> Bool {

@@ -1,7 +1,7 @@
 // Turns one lot's reports into an observed price: it pairs them, trims the extremes, and caps each
 // trader's influence.
 import json { Json }
-import ./consensus { Consensus, Vote, are_different, has_three_traders }
+import ./consensus { Consensus, Vote, are_different, has_three_traders, trader_count }
 import ./pairing { Pairing, Weighed, pair_count }
 import ./units { Price, is_rounded, price_per_kilogram }
 import ./weighting { Quote, min_traders }
@@ -33,18 +33,32 @@ pub fn observe(reports: [Weighed]) -> Observation? {
     }
   }
 
-  pairing = Pairing(reports)
-  votes = cast_votes(pairing)
+  // Each step is named here by its function, whose own claims say what it gives.
+  spec paired = Pairing(reports)
+  spec left = trim(cast_votes(paired))
+  claim (result is not none) == has_three_traders(left)
+  claim if result is some(observed) {
+    observed.reports == reports.size
+      and observed.sales == reports.size - pair_count(paired.partners)
+      and observed.trimmed_reports == reports.size - left.size
+      and observed.traders == trader_count(left)
+  }
 
-  // The middle price is capped too, or one huge false sale would make the honest ones look extreme.
-  middle = try Consensus.among(votes, :median)
-  kept = votes.filter(vote => not is_extreme(vote.quote.price, middle.price))
+  claim if result is some(observed) {
+    Consensus.among(left, :mean) is some(agreed)
+      and agreed.is_made_of(left)
+      and observed.price == agreed.price
+      and observed.capped_traders == agreed.capped_traders
+  }
+
+  pairing = Pairing(reports)
+  kept = trim(cast_votes(pairing))
   consensus = try Consensus.among(kept, :mean)
   Observation {
     price: consensus.price,
     reports: reports.size,
     sales: pairing.sale_count(),
-    trimmed_reports: votes.size - kept.size,
+    trimmed_reports: reports.size - kept.size,
     traders: consensus.traders.size,
     capped_traders: consensus.capped_traders,
   }
@@ -55,11 +69,14 @@ pub fn observe(reports: [Weighed]) -> Observation? {
 fn cast_votes(pairing: Pairing) -> List<Vote> {
   claim result.size == pairing.reports.size
   claim every i in 0..result.size { result[i].trader == pairing.reports[i].trader }
-  claim every i in 0..result.size {
+  claim every i, report in pairing.reports {
+    is_rounded(result[i].quote.price.units, report.amount.units * 1_000_000, report.weight)
+  }
+
+  claim every i, report in pairing.reports {
     match pairing.partners[i] {
-      none => result[i].quote.weight == pairing.reports[i].weight
-      some(j) => result[i].quote.weight + result[j].quote.weight
-        == pairing.reports[i].weight / 2 + pairing.reports[j].weight / 2
+      none => result[i].quote.weight == report.weight
+      some(_) => result[i].quote.weight == report.weight / 2
     }
   }
 
@@ -76,6 +93,20 @@ fn cast_votes(pairing: Pairing) -> List<Vote> {
     share: Int = if pairing.partners[at] is none { weight } else { weight / 2 }
     Vote { trader, quote: Quote { price: price_per_kilogram(amount, weight), weight: share } }
   })
+}
+
+// Leaves out the extremes. With too few traders there's no middle price, and nothing is left.
+fn trim(votes: [Vote]) -> List<Vote> {
+  claim match Consensus.among(votes, :median) {
+    none => result.is_empty()
+    some(middle) => result == votes.filter(vote => {
+      70 * middle.price.units <= 100 * vote.quote.price.units <= 130 * middle.price.units
+    })
+  }
+
+  // The middle is capped too, or one huge false sale would make the honest ones look extreme.
+  middle = Consensus.among(votes, :median) else return []
+  votes.filter(vote => not is_extreme(vote.quote.price, middle.price))
 }
 
 fn is_extreme(price: Price, middle: Price) -> Bool {
