@@ -1,5 +1,7 @@
 // The price that a group of traders agree on. Each trader's votes make one quote, the quotes are
 // capped, and the price is their average.
+part proofs/consensus
+
 import ./units { Price }
 import ./weighting {
   Quote, cap, is_balanced, is_capped, is_mean, is_median, mean, median, min_traders, total_weight,
@@ -48,7 +50,10 @@ pub type Consensus {
 // Returns none if there are too few traders.
 pub fn Consensus.among(votes: [Vote], average: Average) -> Consensus? {
   claim (result is not none) == has_three_traders(votes)
-  claim if result is some(consensus) { consensus.average == average and consensus.is_made_of(votes) }
+  claim if result is some(consensus) {
+    consensus.average == average and consensus.is_made_of(votes)
+  }
+
   claim if result is some(consensus) { consensus.traders.size == trader_count(votes) }
 
   by_trader = votes.group_by(vote => vote.trader)
@@ -78,7 +83,9 @@ pub spec fn trader_count(votes: [Vote]) -> Int { different_traders(votes).size }
 spec fn different_traders(votes: [Vote]) -> [Text] {
   claim result.all_distinct(trader => trader)
   claim every vote in votes { result.has(vote.trader) }
-  claim every trader in result { any vote in votes { vote.trader == trader } }
+  claim every trader in result {
+    any vote in votes { vote.trader == trader }
+  }
 
   last = votes.last() else return []
   earlier = different_traders(votes[..votes.size - 1])
@@ -88,7 +95,10 @@ spec fn different_traders(votes: [Vote]) -> [Text] {
 proof fn counts_each_trader(traders: [Text], votes: [Vote]) {
   require traders.all_distinct(trader => trader)
   require every vote in votes { traders.has(vote.trader) }
-  require every trader in traders { any vote in votes { vote.trader == trader } }
+  require every trader in traders {
+    any vote in votes { vote.trader == trader }
+  }
+
   claim traders.size == trader_count(votes)
 
   pigeonhole(traders, trader => trader, different_traders(votes))

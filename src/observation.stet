@@ -112,3 +112,30 @@ fn trim(votes: [Vote]) -> List<Vote> {
 fn is_extreme(price: Price, middle: Price) -> Bool {
   100 * (price.units - middle.units).abs() > max_deviation_percent * middle.units
 }
+
+// Whatever one trader reports, and however often, an observed price is at most 12% outside the
+// range of the others' prices, plus half a cent of rounding.
+pub proof fn one_trader_cannot_set_the_price(
+  reports: [Weighed],
+  rogue: Str,
+  low: Price,
+  high: Price,
+  observed: Observation,
+) {
+  require observe(reports) == observed
+  require every report in reports {
+    report.trader == rogue or low <= price_per_kilogram(report.amount, report.weight) <= high
+  }
+
+  claim 88 * low.units - 50 <= 100 * observed.price.units <= 112 * high.units + 50
+
+  votes = cast_votes(Pairing(reports))
+  left = trim(votes)
+  prove every vote in votes { vote.trader == rogue or low <= vote.quote.price <= high }
+  if Consensus.among(votes, :median) is some(middle)
+      and Consensus.among(left, :mean) is some(agreed) {
+    consensus.median_stays_with_the_others(middle, votes, rogue, low, high)
+    (below, above) = (30 * low.units / 100, 30 * high.units / 100)
+    consensus.mean_stays_near_the_others(agreed, left, rogue, low.units, high.units, below, above)
+  }
+}

@@ -1,4 +1,6 @@
 // Averages of weighted prices, and the cap on any one weight.
+part proofs/weighting
+
 import ./units { Money, Price, is_rounded }
 
 // The fewest different traders behind an observed price.
@@ -130,64 +132,4 @@ fn highest_fair_ceiling(quotes: [Quote]) -> Weight {
 
 spec fn weight_under(quotes: [Quote], ceiling: Int) -> Int {
   quotes.sum(quote => min(quote.weight, ceiling))
-}
-
-// So the ceiling that the search finds is the highest fair one.
-pub proof fn no_higher_ceiling_is_fair(quotes: [Quote], unfair: Weight, higher: Weight) {
-  require not is_fair(unfair, quotes), unfair <= higher
-  claim not is_fair(higher, quotes)
-
-  total_grows_no_faster(quotes, unfair, higher)
-}
-
-proof fn total_grows_no_faster(quotes: [Quote], ceiling: Weight, higher: Weight) {
-  require ceiling <= higher
-  claim ceiling * weight_under(quotes, higher) <= higher * weight_under(quotes, ceiling)
-
-  if quotes.last() is some(last) {
-    total_grows_no_faster(quotes[..quotes.size - 1], ceiling, higher)
-    prove ceiling * min(last.weight, higher) <= higher * min(last.weight, ceiling)
-  }
-}
-
-// Whatever one trader quotes, the median stays within the range of the others' prices.
-pub proof fn one_trader_cannot_pick_the_median(
-  quotes: [Quote],
-  rogue: Size,
-  low: Price,
-  high: Price,
-) {
-  require is_balanced(quotes), rogue < quotes.size <= 1 << 48
-  require every i in 0..quotes.size { i == rogue or low <= quotes[i].price <= high }
-  claim low <= median(quotes) <= high
-
-  others = quotes.without(rogue)
-  prove every quote in others { low <= quote.price <= high }
-}
-
-// If the others agree on a price, one trader moves the mean by at most 40% of the way to their own,
-// plus half a cent of rounding.
-pub proof fn one_trader_cannot_drag_the_mean(
-  quotes: [Quote],
-  rogue: Size,
-  honest: Price,
-  price: Price,
-) {
-  require is_balanced(quotes), is_mean(price, quotes), rogue < quotes.size
-  require every i in 0..quotes.size { i == rogue or quotes[i].price == honest }
-  claim 100 * (price.units - honest.units).abs()
-    <= 40 * (quotes[rogue].price.units - honest.units).abs() + 50
-
-  others = quotes.without(rogue)
-  value_at_one_price(others, honest)
-  prove total_value(quotes)
-    == honest.units * total_weight(quotes)
-      + (quotes[rogue].price.units - honest.units) * quotes[rogue].weight
-}
-
-proof fn value_at_one_price(quotes: [Quote], price: Price) {
-  require every quote in quotes { quote.price == price }
-  claim total_value(quotes) == price.units * total_weight(quotes)
-
-  if quotes.size > 0 { value_at_one_price(quotes[..quotes.size - 1], price) }
 }
