@@ -1,5 +1,7 @@
+import random
+import ./plain
 import ./report { Side }
-import ./units { Amount, Money }
+import ./units { Amount, Milligrams, Money }
 
 fn sold(trader: Str, kilograms: Int, price: Money) -> Weighed {
   Weighed {
@@ -172,58 +174,70 @@ test "nothing that one trader reports moves an agreed price by over 12%" (
   expect observe(reports) is some(observed) and 88 <= observed.price <= 112
 }
 
-// A plain version of the method in README.md, for sales that only their sellers report. It uses
-// floats, and finds the cap another way.
 type Seller = ann | bo | cy | di | ed
-data PlainQuote { price: F64, weight: F64 }
 
-fn plain_mean(quotes: [PlainQuote]) -> F64 {
-  quotes.sum(quote => quote.price * quote.weight) / quotes.sum(quote => quote.weight)
+test "it agrees with the plain version on sales that only their sellers report" (
+  sales: List<(Seller, Kilos, Shillings)>,
+) {
+  reports = sales.map(sale => sold("{sale.0}", sale.1, Money.units(sale.2 * 100)))
+  expect plain.observations(reports) == [observe(reports)]
 }
 
-fn plain_median(quotes: [PlainQuote]) -> F64 {
-  half = quotes.sum(quote => quote.weight) / 2.0
-  upper = quotes.filter(quote => {
-    quotes.filter(other => other.price <= quote.price).sum(other => other.weight) >= half - 1e-9
-  })
-
-  upper.min_by(quote => quote.price)?.price else panic("the highest price is one")
-}
-
-fn plain_traders(
-  sales: [(Seller, Kilos, Shillings)],
-  average: fn([PlainQuote]) -> F64,
-) -> List<PlainQuote>? {
-  var traders = List<PlainQuote>()
-  for seller in Seller.all {
-    own = sales
-      .filter(sale => sale.0 == seller)
-      .map(sale => PlainQuote { price: F64(sale.2), weight: F64(sale.1) * 1e6 })
-    if own.size > 0 {
-      traders.push(PlainQuote { price: average(own), weight: own.sum(quote => quote.weight) })
+// A few sales among a few traders, which are told by one side, by both alike, or with a dispute.
+// The figures are so few that separate sales look alike, and so far apart that some are trimmed or
+// capped.
+fn mixed_day(seed: u64) -> List<Weighed> {
+  var rng = random.new(seed), reports = List<Weighed>()
+  traders = 3 + rng.below(4)
+  for _ in 0..2 + rng.below(6) {
+    (seller, buyer) = ("{rng.below(traders)}", "{rng.below(traders)}")
+    sale = draw_sale(edit rng, seller)
+    as_bought = if rng.below(3) == 0 { draw_sale(edit rng, seller) } else { copy sale }
+    purchase = Weighed { ..as_bought, trader: buyer, side: :bought }
+    for (report, other) in [(sale, buyer), (purchase, seller)] {
+      match rng.below(6) {
+        0 => {}
+        1 | 2 => reports.push(report)
+        else => reports.push(Weighed { ..report, counterparty: other })
+      }
     }
   }
 
-  if traders.size < 3 { return none }
-  loop {
-    limit = (traders.sum(trader => trader.weight) * 2.0 / 5.0).floor()
-    if traders.all(trader => trader.weight <= limit) { return traders }
-    for edit trader in traders { trader.weight = min(trader.weight, limit) }
-  }
+  rng.shuffle(edit reports)
+  reports
 }
 
-fn plain_price(sales: [(Seller, Kilos, Shillings)]) -> F64? {
-  middle = plain_median(try plain_traders(sales, plain_median))
-  kept = sales.filter(sale => 7.0 * middle <= 10.0 * F64(sale.2) <= 13.0 * middle)
-  plain_mean(try plain_traders(kept, plain_mean))
+fn draw_sale(edit rng: random.Rng, trader: Str) -> Weighed {
+  prices: List<Money> = [20, 21, 29.99, 30, 30, 32.5, 39, 45]
+  sale = sold(trader, [2, 90, 90, 900][rng.below(4)], prices[rng.below(prices.size)])
+
+  // On 2 kg or 90 kg, this leaves half a cent to round.
+  if rng.below(4) == 0 { Weighed { ..sale, amount: sale.amount + 0.45 } } else { sale }
 }
 
-test "it agrees with the plain version" (sales: List<(Seller, Kilos, Shillings)>) {
-  observed = observe(sales.map(sale => sold("{sale.0}", sale.1, Money.units(sale.2 * 100))))
-  match plain_price(sales) {
-    none => expect observed is none
-    // A trader's mean and the final one are each rounded by up to half a cent.
-    some(price) =>
-      expect observed is some(found) and (F64(found.price.units) - 100.0 * price).abs() <= 1.0001
-  }
+test "it agrees with the plain version when sales are paired, trimmed and capped" (seed: u64) {
+  reports = mixed_day(seed)
+  expect plain.observations(reports).has(observe(reports))
+}
+
+test "many of the mixed days have a pair, an extreme and a cap all at once" {
+  days = List.filled_by(200, seed => observe(mixed_day(u64(seed))))
+  expect days.count(day => {
+    day is some(found)
+      and found.sales < found.reports
+      and found.trimmed_reports > 0
+      and found.capped_traders > 0
+  }) >= 20
+}
+
+type FewSales = List<(Seller, Seller, Milligrams, Amount)> where it.size <= 6
+
+test "it agrees with the plain version at any weight and amount" (sales: FewSales) {
+  reports = sales.flat_map(((seller, buyer, weight, amount)) => {
+    sale = Weighed { trader: "{seller}", side: :sold, counterparty: none, weight, amount }
+    both: List<Weighed> = [sale, Weighed { ..sale, trader: "{buyer}", side: :bought }]
+    both
+  })
+
+  expect plain.observations(reports).has(observe(reports))
 }

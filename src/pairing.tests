@@ -1,5 +1,6 @@
 import graph
 import random
+import ./plain
 import ./units { Money }
 
 fn sold(trader: Str, kilograms: Int, amount: Amount, to: Text? = none) -> Weighed {
@@ -43,6 +44,25 @@ test "reports that disagree are paired by the closest weight" {
     bought("bo", 880, 30_000, from: "ann"),
   ])
   expect pairing.partners == [none, some(2), some(1)]
+}
+
+test "of two purchases that fit a sale, the same figures come first, and then names" {
+  sale = sold("ann", 90, 3_000, to: "bo")
+  surest_first = [
+    bought("bo", 90, 3_000, from: "ann"),
+    bought("bo", 90, 3_000),
+    bought("bo", 90, 3_100, from: "ann"),
+  ]
+
+  (better, worse) = each((0, 1), (0, 2), (1, 2))
+  expect Pairing([sale, surest_first[better], surest_first[worse]]).partners[0] == 1
+  expect Pairing([sale, surest_first[worse], surest_first[better]]).partners[0] == 2
+}
+
+test "one name comes before none" {
+  (sale, purchase) = (sold("ann", 90, 3_000), bought("bo", 90, 3_000))
+  expect Pairing([sale, purchase, Weighed { ..purchase, counterparty: "ann" }]).partners[0] == 2
+  expect Pairing([purchase, sale, Weighed { ..sale, counterparty: "bo" }]).partners[0] == 2
 }
 
 test "a middleman's purchase and sale are both paired" {
@@ -113,25 +133,11 @@ test "there are never more sales than were really made, in any order" (
 }
 
 // A plain version of step 2 of README.md, which compares every two reports.
-fn plain_fit(sale: Weighed, purchase: Weighed) -> Bool {
-  if sale.side != :sold or purchase.side != :bought or sale.trader == purchase.trader {
-    return false
-  }
-
-  same_figures = (sale.weight, sale.amount) == (purchase.weight, purchase.amount)
-  match (sale.counterparty, purchase.counterparty) {
-    (some(buyer), some(seller)) => buyer == purchase.trader and seller == sale.trader
-    (some(buyer), none) => buyer == purchase.trader and same_figures
-    (none, some(seller)) => seller == sale.trader and same_figures
-    (none, none) => same_figures
-  }
-}
-
 fn plain_sales(reports: [Weighed]) -> Int {
   var fits = List<(Int, Int)>()
   for i, sale in reports {
     for j, purchase in reports {
-      if plain_fit(sale, purchase) { fits.push((i, j)) }
+      if plain.fits(sale, purchase) { fits.push((i, j)) }
     }
   }
 
@@ -157,7 +163,7 @@ test "it makes as many pairs as the plain version, and only ones that fit" (seed
   expect pairing.sale_count() == plain_sales(reports)
   for i, partner in pairing.partners {
     if partner is some(j) {
-      expect plain_fit(reports[i], reports[j]) or plain_fit(reports[j], reports[i])
+      expect plain.fits(reports[i], reports[j]) or plain.fits(reports[j], reports[i])
     }
   }
 }

@@ -1,0 +1,104 @@
+// A slow, plain version of "How a price is reached" in README.md, for the tests to compare with. It
+// shares the program's types, but must never call its code.
+import ./observation { Observation }
+import ./pairing { Weighed }
+import ./units { Money }
+
+// Returns what may be observed of the reports. That can depend on which of the best pairings is
+// taken, so there's an answer for each.
+pub fn observations(reports: [Weighed]) -> List<Observation?> {
+  best_pairings(reports).map(is_paired => observation(reports, is_paired))
+}
+
+// Tries every way to pair the reports. A way says which of them are paired.
+fn best_pairings(reports: [Weighed]) -> List<List<Bool>> {
+  var ways = Set.of([List.filled(reports.size, false)])
+  for i, sale in reports {
+    for j, purchase in reports {
+      if not fits(sale, purchase) { continue }
+      for way in ways.keys() {
+        if way[i] or way[j] { continue }
+        ways.add(List.filled_by(way.size, at => way[at] or at == i or at == j))
+      }
+    }
+  }
+
+  most = ways.map(way => pairs_in(way)).max() else panic("one way is to pair nothing")
+  ways.keys().filter(way => pairs_in(way) == most)
+}
+
+fn pairs_in(way: [Bool]) -> Int { way.count(is_paired => is_paired) / 2 }
+
+pub fn fits(sale: Weighed, purchase: Weighed) -> Bool {
+  if sale.side != :sold or purchase.side != :bought or sale.trader == purchase.trader {
+    return false
+  }
+
+  same_figures = (sale.weight, sale.amount) == (purchase.weight, purchase.amount)
+  match (sale.counterparty, purchase.counterparty) {
+    (some(buyer), some(seller)) => buyer == purchase.trader and seller == sale.trader
+    (some(buyer), none) => buyer == purchase.trader and same_figures
+    (none, some(seller)) => seller == sale.trader and same_figures
+    (none, none) => same_figures
+  }
+}
+
+// What a report counts for, or all of a trader's together.
+data Say { trader: Text, cents: i128, weight: i128 }
+
+fn observation(reports: [Weighed], is_paired: [Bool]) -> Observation? {
+  says = List.filled_by(reports.size, at => {
+    Weighed { trader, weight, amount, .. } = reports[at]
+    cents = rounded(i128(amount.units) * 1_000_000, weight)
+    Say { trader, cents, weight: if is_paired[at] { weight / 2 } else { weight } }
+  })
+
+  middle = median(capped(try by_trader(says, median)))
+  kept = says.filter(say => 7 * middle <= 10 * say.cents <= 13 * middle)
+  traders = try by_trader(kept, mean)
+  limited = capped(traders)
+  Observation {
+    price: Money.units(Int(mean(limited))),
+    reports: reports.size,
+    sales: reports.size - pairs_in(is_paired),
+    trimmed_reports: says.size - kept.size,
+    traders: traders.size,
+    capped_traders: traders.count(say => not limited.has(say)),
+  }
+}
+
+// Returns none if there are fewer than three.
+fn by_trader(says: [Say], average: fn([Say]) -> i128) -> List<Say>? {
+  traders = Set.of(says.map(say => say.trader))
+  if traders.size < 3 { return none }
+  traders.map(trader => {
+    own = says.filter(say => say.trader == trader)
+    Say { trader, cents: average(own), weight: weight_of(own) }
+  })
+}
+
+fn capped(take says: List<Say>) -> List<Say> {
+  loop {
+    limit = weight_of(says) * 2 / 5
+    if says.all(say => say.weight <= limit) { return says }
+    for edit say in says { say.weight = min(say.weight, limit) }
+  }
+}
+
+fn weight_of(says: [Say]) -> i128 { says.sum(say => say.weight) }
+
+fn mean(says: [Say]) -> i128 { rounded(says.sum(say => say.cents * say.weight), weight_of(says)) }
+
+fn median(says: [Say]) -> i128 {
+  upper = says.filter(say => {
+    2 * weight_of(says.filter(other => other.cents <= say.cents)) >= weight_of(says)
+  })
+
+  upper.map(say => say.cents).min() else panic("the highest price is one")
+}
+
+// A half goes away from zero.
+fn rounded(numerator: i128, denominator: i128) -> i128 {
+  if numerator < 0 { return -rounded(-numerator, denominator) }
+  numerator / denominator + if 2 * (numerator % denominator) >= denominator { 1 } else { 0 }
+}
