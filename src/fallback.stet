@@ -2,6 +2,7 @@
 // the market's own price from an earlier day.
 import time { Date }
 import ./fixing { Carried, Estimate, Fixing, Source }
+import ./median { is_median, median }
 import ./units { Money, Price }
 
 // How far back a usual difference looks. No fallback looks further.
@@ -41,6 +42,7 @@ pub fn fall_back(day: Date, own: History, nearby: [History]) -> Fixing {
     }
     :earlier_day(carried) => own.prices.get(carried.observed_on) == carried.price
       and 1 <= time.days_between(carried.observed_on, day) <= 7
+      and every earlier, _ in own.prices { not (carried.observed_on < earlier < day) }
     :unavailable => every earlier, _ in own.prices {
       not (1 <= time.days_between(earlier, day) <= 7)
     }
@@ -49,6 +51,17 @@ pub fn fall_back(day: Date, own: History, nearby: [History]) -> Fixing {
   // Nearby markets come before earlier days.
   claim (result is :nearby_markets(_))
     == any other in nearby { compare(day, own, other) is not none }
+
+  claim if result is :nearby_markets(estimate) {
+    estimate.sources == nearby.filter_map(other => compare(day, own, other))
+      and is_median(
+        estimate.price,
+        estimate.sources.map(source => source.observed_price + source.usual_difference),
+      )
+  }
+
+  // Nobody is told that their produce is worth nothing.
+  claim if result is :nearby_markets(estimate) { estimate.price > 0 }
 
   sources = nearby.filter_map(other => compare(day, own, other))
   if not sources.is_empty() {
@@ -67,13 +80,18 @@ fn compare(day: Date, own: History, other: History) -> Source? {
       and source.observed_price + source.usual_difference > 0
   }
 
-  observed_price = try other.prices.get(day)
-  var differences = List<Money>()
-  for earlier, price in own.prices {
-    if not is_recent(earlier, day, history_days) { continue }
-    if other.prices.get(earlier) is some(other_price) { differences.push(price - other_price) }
+  spec shared = differences_before(day, own, other)
+  claim if result is some(source) {
+    source.shared_days == shared.size and is_median(source.usual_difference, shared)
   }
 
+  claim (result is not none)
+    == (other.prices.get(day) is some(price)
+      and shared.size >= 3
+      and 0 < price + median(shared) <= 10_000_000_000_000)
+
+  observed_price = try other.prices.get(day)
+  differences = differences_before(day, own, other)
   if differences.size < min_shared_days { return none }
   usual_difference = median(differences)
 
@@ -81,6 +99,22 @@ fn compare(day: Date, own: History, other: History) -> Source? {
   suggested = try Price.of(observed_price + usual_difference)
   if suggested == 0 { return none }
   Source { market: other.market, observed_price, usual_difference, shared_days: differences.size }
+}
+
+// How much more this market paid on each of the 28 days before on which both were observed.
+fn differences_before(day: Date, own: History, other: History) -> List<Money> {
+  claim result == own.prices.entry_list().filter_map(entry => match other.prices.get(entry.key) {
+    some(price) if 1 <= time.days_between(entry.key, day) <= 28 => some(entry.value - price)
+    else => none
+  })
+
+  var differences = List<Money>()
+  for earlier, price in own.prices {
+    if not is_recent(earlier, day, history_days) { continue }
+    if other.prices.get(earlier) is some(other_price) { differences.push(price - other_price) }
+  }
+
+  differences
 }
 
 fn carry_forward(day: Date, own: History) -> Carried? {
@@ -91,12 +125,4 @@ fn carry_forward(day: Date, own: History) -> Carried? {
 
 fn is_recent(earlier: Date, day: Date, max_days: Int) -> Bool {
   1 <= time.days_between(earlier, day) <= max_days
-}
-
-// For an even number of amounts, this is halfway between the middle two.
-fn median(amounts: [Money]) -> Money {
-  require not amounts.is_empty()
-
-  rising = amounts.sorted()
-  (rising[(rising.size - 1) / 2] + rising[rising.size / 2]).div(2, :half_up)
 }

@@ -43,6 +43,27 @@ test "several nearby markets give the median of what they suggest" {
   expect village_price(steady, nearby) is :nearby_markets(of_three) and of_three.price == 45
 }
 
+test "half a cent of a usual difference goes away from zero, and the estimate still adds up" {
+  // The town's price on two of four shared days, and the difference and the estimate that follow.
+  cases: List<(Price, Money, Price)> = [
+    (29.99, 0.01, 50.01),
+    (30.01, -0.01, 49.99),
+    (30.03, -0.02, 49.98),
+  ]
+  for (lately, usual_difference, price) in cases {
+    town = history("town", [(0, 50), (1, lately), (2, lately), (3, 30), (4, 30)])
+    source = Source { market: "town", observed_price: 50, usual_difference, shared_days: 4 }
+    expect village_price(steady + [(4, 30)], [town])
+      == :nearby_markets(Estimate { price, sources: [source] })
+  }
+}
+
+test "half a cent between two suggestions goes up" {
+  today: List<Price> = [40.01, 40]
+  nearby = today.map(price => history("at {price}", [(0, price), (1, 35), (2, 35), (3, 35)]))
+  expect village_price(steady, nearby) is :nearby_markets(estimate) and estimate.price == 35.01
+}
+
 test "a usual difference needs three shared days in the 28 before" {
   for (age, counts) in [(28, true), (29, false), (-1, false)] {
     town = history("town", [(0, 50), (1, 35), (2, 35), (age, 35)])
@@ -60,6 +81,16 @@ test "a nearby market never suggests a price of zero or less" {
     expect village_price(steady, [history("town", [(0, price), (1, 50), (2, 50), (3, 50)])])
       == yesterday_at(30)
   }
+}
+
+test "a nearby market never suggests more than the highest price" {
+  dearest: List<(Int, Price)> = [
+    (1, 10_000_000_000_000),
+    (2, 10_000_000_000_000),
+    (3, 10_000_000_000_000),
+  ]
+  expect village_price(dearest, [history("town", steady + [(0, 30)])]) is :nearby_markets(_)
+  expect village_price(dearest, [history("town", steady + [(0, 30.01)])]) is :earlier_day(_)
 }
 
 test "the latest observed price is carried for seven days" {
