@@ -1,5 +1,7 @@
 import server/private_rows { Private }
+import server/saved_state
 import ./fixing { Fixing }
+import ./season { Event, Season }
 import ./state { License, Listing, Market, Nearby }
 import ./units { Amount, Kilograms }
 
@@ -31,8 +33,17 @@ fn all_sell(edit state: State, market: Str, day: Int, amount: Amount) {
 fn close_through(edit state: State, last_day: Int) {
   schedule = Schedule.usual()
   plan(edit state, schedule, schedule.closing_of(march(1)))
-  for day in 1..=last_day {
-    while not state.calendar.is_published(march(day)) { step(edit state, schedule, march(day)) }
+  for day in 1..=last_day { close(edit state, march(day)) }
+}
+
+// On the server, a step that broke a rule wouldn't be saved, and the day would never be published.
+fn close(edit state: State, day: Date) {
+  while not state.calendar.is_published(day) {
+    before = copy state
+    step(edit state, Schedule.usual(), day)
+    var tx = saved_state.fake_tx("", Moment.epoch(), 0)
+    saved_state.run_rules(before, state, edit tx)
+    expect tx.broken_rule is none
   }
 }
 
@@ -101,4 +112,54 @@ test "an estimate doesn't travel along a chain of markets, in either order of cl
   // The first shared day is 28 days old, and then too old.
   expect fixing_at(state, "b", 29) is :nearby_markets(_)
     and fixing_at(state, "b", 30) is :unavailable
+}
+
+fn apply(edit state: State, event: Event) {
+  match event {
+    :set_market(market, nearby) => state.markets.put(market, Market { name: "A market", nearby })
+    :set_measures(market, product, measures) =>
+      state.listings.put((market, product), Listing { measures })
+    :grant(market, trader) =>
+      state.licenses.put((market, trader), License { since: Moment.epoch() })
+    :revoke(market, trader) => state.licenses.remove((market, trader))
+    :file(key, report) => state.reports.insert(key, Private(key.1, report))
+    :withdraw(key) => state.reports.remove(key)
+  }
+}
+
+// Closes 40 days, which is long enough for shared days to grow too old. Returns all the fixings.
+fn close_season(seed: u64) -> List<Fixing> {
+  var state = State {}, trading = Season(seed)
+  plan(edit state, Schedule.usual(), Schedule.usual().closing_of(trading.day))
+  for _ in 0..40 {
+    for event in trading.draw_day() { apply(edit state, event) }
+    close(edit state, trading.day)
+    trading.expect_closing(lot => state.prices.get(lot) else panic("every listing gets one"))
+  }
+
+  expect state.prices.all().to_map() == trading.fixings
+  trading.fixings.values()
+}
+
+test "many days at several markets close as in the plain version" (seed: u64) {
+  set_time_limit(120s)
+  _ = close_season(seed)
+}
+
+test "the seasons reach every kind of fixing" {
+  set_time_limit(120s)
+  fixings = [1, 2, 3].flat_map(seed => close_season(u64(seed)))
+  expect fixings.any(
+    fixing => fixing is :observed(found)
+      and found.sales < found.reports
+      and found.trimmed_reports > 0
+      and found.capped_traders > 0
+  )
+  for count in 1..=3 {
+    expect fixings.any(
+      fixing => fixing is :nearby_markets(estimate) and estimate.sources.size == count
+    )
+  }
+
+  expect fixings.any(fixing => fixing is :earlier_day(_)) and fixings.has(:unavailable)
 }

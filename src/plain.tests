@@ -1,8 +1,11 @@
 // A slow, plain version of "How a price is reached" in README.md, for the tests to compare with. It
 // shares the program's types, but must never call its code.
+import time { Date }
+import ./fixing { Carried, Estimate, Fixing, Source }
 import ./observation { Observation }
 import ./pairing { Weighed }
-import ./units { Money }
+import ./report { Lot }
+import ./units { Money, Price }
 
 // Returns what may be observed of the reports. That can depend on which of the best pairings is
 // taken, so there's an answer for each.
@@ -87,7 +90,9 @@ fn capped(take says: List<Say>) -> List<Say> {
 
 fn weight_of(says: [Say]) -> i128 { says.sum(say => say.weight) }
 
-fn mean(says: [Say]) -> i128 { rounded(says.sum(say => say.cents * say.weight), weight_of(says)) }
+fn mean(says: [Say]) -> i128 {
+  rounded(says.sum(say => say.cents * say.weight), weight_of(says))
+}
 
 fn median(says: [Say]) -> i128 {
   upper = says.filter(say => {
@@ -96,6 +101,48 @@ fn median(says: [Say]) -> i128 {
 
   upper.map(say => say.cents).min() else panic("the highest price is one")
 }
+
+// Returns the fixing of a lot that wasn't observed, given the price of every lot that was.
+pub fn fallback(lot: Lot, nearby: [Text], observed: Map<Lot, Price>) -> Fixing {
+  sources = nearby.filter_map(market => source_at(market, lot, observed))
+  if sources.size > 0 {
+    price = middle_of(sources.map(source => source.observed_price + source.usual_difference))
+    return :nearby_markets(Estimate { price, sources })
+  }
+
+  for age in 1..=7 {
+    observed_on = days_before(lot.day, age)
+    if observed.get(Lot { ..lot, day: observed_on }) is some(price) {
+      return :earlier_day(Carried { price, observed_on })
+    }
+  }
+
+  :unavailable
+}
+
+fn source_at(market: Str, lot: Lot, observed: Map<Lot, Price>) -> Source? {
+  observed_price = try observed.get(Lot { ..lot, market })
+  var differences = List<Money>()
+  for age in 1..=28 {
+    day = days_before(lot.day, age)
+    here = observed.get(Lot { ..lot, day }) else continue
+    there = observed.get(Lot { ..lot, market, day }) else continue
+    differences.push(here - there)
+  }
+
+  if differences.size < 3 { return none }
+  usual_difference = middle_of(differences)
+  if observed_price + usual_difference <= 0 { return none }
+  Source { market, observed_price, usual_difference, shared_days: differences.size }
+}
+
+fn middle_of(amounts: [Money]) -> Money {
+  var left = amounts.sorted()
+  while left.size > 2 { left = copy left[1..left.size - 1] }
+  Money.units(Int(rounded(left.sum().units, left.size)))
+}
+
+fn days_before(day: Date, days: Int) -> Date { day.plus_days(-days) else panic("that's a date") }
 
 // A half goes away from zero.
 fn rounded(numerator: i128, denominator: i128) -> i128 {

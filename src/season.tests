@@ -1,0 +1,182 @@
+// Generates day after day of trading at several markets, and keeps its own plain record of it, from
+// which it says what each closing has to publish.
+import random
+import time { Date }
+import ./fixing { Fixing }
+import ./names { Slug }
+import ./pairing { Weighed }
+import ./plain
+import ./report { Lot, Report, ReportKey }
+import ./state { Measures, Nearby }
+import ./units { Kilograms, Money, Price, Quantity }
+
+// Some names begin with others, so that a careless range of keys would take in a neighbor's rows.
+const markets: List<Slug> = ["farm", "port", "town", "town-2"]
+const products: List<Text> = ["maize", "maize-meal"]
+pub const traders: List<Text> = ["ann", "bo", "cy", "di", "ed"]
+
+pub type Event =
+  | set_market(market: Text, nearby: Nearby)
+  | set_measures(market: Text, product: Text, measures: Measures)
+  | grant(market: Text, trader: Text)
+  | revoke(market: Text, trader: Text)
+  | file(ReportKey, Report)
+  | withdraw(ReportKey)
+
+// `events` and `reports` are those of the open day.
+pub type Season {
+  rng: random.Rng,
+  pub readonly day: Date,
+  events: List<Event> = [],
+  nearby: Map<Text, Nearby> = Map(),
+  measures: Map<(Text, Text), Measures> = Map(),
+  licenses: Set<(Text, Text)> = Set(),
+  reports: Map<ReportKey, Report> = Map(),
+  pub readonly fixings: Map<Lot, Fixing> = Map(),
+  observed: Map<Lot, Price> = Map(),
+}
+
+pub fn Season.new(seed: u64) -> Season {
+  Season { rng: random.new(seed), day: Date.of(2027, 3, 1) else panic("that's a date") }
+}
+
+// Takes what was published for each of the day's lots, checks it, and goes on to the next day.
+pub fn Season.expect_closing(edit self, published: fn(Lot) -> Fixing) {
+  lots = @lots()
+  for lot in lots {
+    fixing = published(lot)
+    allowed = plain.observations(@weighed(lot))
+    if fixing is :observed(observation) {
+      expect allowed.has(observation)
+      @observed[lot] = observation.price
+    } else {
+      expect allowed.has(none)
+    }
+
+    @fixings[lot] = fixing
+  }
+
+  for lot in lots {
+    if @observed.has(lot) { continue }
+    expect @fixings[lot] == plain.fallback(lot, @nearby[lot.market], @observed)
+  }
+
+  @reports.clear()
+  @day = @day.plus_days(1) else panic("that's a date")
+}
+
+fn Season.lots(self) -> List<Lot> {
+  @measures.keys().map(((market, product)) => Lot { market, product, day: @day })
+}
+
+fn Season.weighed(self, wanted: Lot) -> List<Weighed> {
+  @reports.filter_map(((lot, trader, _), report) => {
+    if lot != wanted or not @licenses.has((lot.market, trader)) { return none }
+    Report { side, quantity, measure, amount, counterparty } = report
+    grams_each = @measures[(lot.market, lot.product)][measure].units
+    some(Weighed {
+      trader,
+      side,
+      counterparty,
+      weight: grams_each * 1_000 * quantity.units / 100,
+      amount,
+    })
+  })
+}
+
+// Returns what happens before the day closes, in order. The server has to accept all of it.
+pub fn Season.draw_day(edit self) -> List<Event> {
+  if @nearby.is_empty() { @open_markets() }
+  for market in markets {
+    for trader in traders {
+      if not @licenses.has((market, trader)) { @record(:grant(market, trader)) }
+    }
+  }
+
+  for lot in @lots() { @trade(lot) }
+
+  // The admin's changes come after the reports, and still count at closing.
+  market = @one_of(markets)
+  match @rng.below(4) {
+    0 => @draw_nearby(market)
+    1 => @record(:revoke(market, @one_of(traders)))
+    else => @draw_measures(market, @one_of(products))
+  }
+
+  replace(edit @events, [])
+}
+
+fn Season.record(edit self, event: Event) {
+  @events.push(event)
+  match event {
+    :set_market(market, nearby) => @nearby[market] = nearby
+    :set_measures(market, product, measures) => @measures[(market, product)] = measures
+    :grant(market, trader) => @licenses.add((market, trader))
+    :revoke(market, trader) => _ = @licenses.swap_remove((market, trader))
+    :file(key, report) => @reports[key] = report
+    :withdraw(key) => _ = @reports.swap_remove(key)
+  }
+}
+
+fn Season.one_of<T: Copy>(edit self, choices: [T]) -> T { choices[@rng.below(choices.size)] }
+
+// Maize is listed from the start, and the other product as the season goes on.
+fn Season.open_markets(edit self) {
+  for market in markets { @record(:set_market(market, [])) }
+  for market in markets {
+    @draw_nearby(market)
+    @draw_measures(market, "maize")
+  }
+}
+
+fn Season.draw_nearby(edit self, market: Str) {
+  var nearby = markets.filter(other => other != market and @rng.below(5) > 0)
+  @rng.shuffle(edit nearby)
+  @record(:set_market(market, nearby))
+}
+
+fn Season.draw_measures(edit self, market: Str, product: Str) {
+  sacks: List<Kilograms> = [90, 90, 87.5, 100]
+  measures: Measures = Map.of_pairs([("tin", 18), ("sack", @one_of(sacks))])
+  @record(:set_measures(market, product, measures))
+}
+
+// Maize trades on most days, and the other product so seldom that its prices grow too old. Now and
+// then a price collapses, to less than a usual difference.
+fn Season.trade(edit self, lot: Lot) {
+  if @rng.below(100) >= (if lot.product == "maize" { 80 } else { 25 }) { return }
+  usual = 2_000 + 200 * lot.market.size
+  shillings = if @rng.below(12) == 0 { 100 } else { usual + @rng.below(300) }
+  for _ in 0..2 + @rng.below(3) { @draw_sale(lot, shillings) }
+}
+
+// A seller counts in sacks, and a buyer may count in tins, or dispute the amount.
+fn Season.draw_sale(edit self, lot: Lot, shillings_a_sack: Int) {
+  (seller, buyer) = (@one_of(traders), @one_of(traders))
+  (half_sacks, percent) = (@one_of([1, 2, 2, 20]), @one_of([100, 100, 100, 93, 111, 160]))
+  sale = Report {
+    side: :sold,
+    quantity: Quantity.units(50 * half_sacks),
+    measure: "sack",
+    amount: Money.units(shillings_a_sack * percent * half_sacks / 2),
+    counterparty: none,
+  }
+
+  purchase = match @rng.below(3) {
+    0 => Report { ..sale, side: :bought }
+    1 => Report { ..sale, side: :bought, quantity: sale.quantity * 5, measure: "tin" }
+    else => Report { ..sale, side: :bought, amount: sale.amount + 5 }
+  }
+
+  @tell(lot, seller, buyer, sale)
+  @tell(lot, buyer, seller, purchase)
+}
+
+// A trader may stay silent, name the other side, or take their report back.
+fn Season.tell(edit self, lot: Lot, trader: Str, other: Str, take report: Report) {
+  if @rng.below(5) == 0 { return }
+  if other != trader and @rng.below(3) > 0 { report.counterparty = other }
+  key: ReportKey = (lot, trader, "{lot.day} {@events.size}")
+  @record(:file(key, report))
+  if @rng.below(15) == 0 { @record(:withdraw(key)) }
+}
