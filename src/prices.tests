@@ -1,7 +1,11 @@
+import json
 import sim
 import tasks
-import server/scenarios { anonymous, day, kill, move_clock, start, wait }
-import ./scenes { Form, add_three_traders, open_markets, sack, sell, with_server }
+import server/scenarios { TestClient, anonymous, day, kill, move_clock, start, wait }
+import ./fixing { Fixing }
+import ./report { Lot, Report, ReportKey }
+import ./scenes { Form, add_three_traders, log_in, open_markets, sack, sell, sign_up, with_server }
+import ./season { Event, Season }
 
 with scenarios
 
@@ -122,5 +126,61 @@ test "of the reports that race with closing, just the accepted ones are counted"
     expect statuses.all(status => status is 201 | 409) and statuses[0] == 201 and statuses[8] == 409
     expect anonymous().get("/prices/maize").int_at("items.0.reports")
       == 3 + statuses.count(status => status == 201)
+  })
+}
+
+// Those who send a season's events to the server. `ids` has the id that it gave each report.
+data Callers {
+  admin: TestClient,
+  traders: Map<Text, TestClient>,
+  ids: Map<ReportKey, Text> = Map(),
+}
+
+fn Callers.send(edit self, event: Event) {
+  match event {
+    :set_market(market, nearby) => scenes.add_market(@admin, market, nearby)
+    :set_measures(market, product, measures) => {
+      form = json.object().put("measures", measures).finish()
+      expect @admin.put("/markets/{market}/products/{product}", form).status() == 200
+    }
+    :grant(market, name) =>
+      expect @admin.put("/markets/{market}/traders/{name}", "").status() == 204
+    :revoke(market, name) =>
+      expect @admin.delete("/markets/{market}/traders/{name}").status() == 204
+    :file(key, report) =>
+      @ids[key] = @traders[key.1].post("/reports", form_of(key.0, report)).text_at("id")
+    :withdraw(key) => expect @traders[key.1].delete("/reports/{@ids[key]}").status() == 204
+  }
+}
+
+data Filing is json.Json { lot: format.Flat<Lot>, report: format.Flat<Report> }
+
+fn form_of(lot: Lot, report: Report) -> Text {
+  json.encode(Filing { lot: format.Flat(lot), report: format.Flat(report) })
+}
+
+// Reads a fixing of the latest day, on which all three routes have to agree.
+fn read_fixing(lot: Lot) -> Fixing {
+  Lot { market, product, .. } = lot
+  past = anonymous().get("/prices/{product}/{market}")
+  expect past.text_at("items.0.day") == "{lot.day}"
+  newest = past.json_at("items.0")
+  for path in ["/prices/{product}", "/markets/{market}/prices"] {
+    expect anonymous().get(path).body.contains(newest)
+  }
+
+  json.try_decode<Fixing>(newest) else panic("a reply holds a fixing")
+}
+
+test "the server publishes what the plain version does, day after day" {
+  set_time_limit(5m)
+  with_server(() => {
+    traders = Map.of(season.traders, name => (name, sign_up(name)))
+    var callers = Callers { admin: log_in("boss"), traders }, trading = Season(u64(each(0..8)))
+    for _ in 0..6 {
+      for event in trading.draw_day() { callers.send(event) }
+      wait(day)
+      trading.expect_closing(read_fixing)
+    }
   })
 }
