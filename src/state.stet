@@ -94,13 +94,14 @@ pub State is saved_state.Stored {
   }
 }
 
-fn guard_setup(before: State, after: State, edit tx: Tx) {
+inline fn guard_setup(before: State, after: State, edit tx: Tx) {
   State { markets, listings, licenses, .. } = after
 
   is_unchanged = markets.all_changes(before.markets, (_, _, _) => false)
     and listings.all_changes(before.listings, (_, _, _) => false)
     and licenses.all_changes(before.licenses, (_, _, _) => false)
-  tx.guard_rule("only an admin sets up markets", tx.role >= admin_role or is_unchanged)
+  kept_admin = tx.keeps_rule("only an admin sets up markets", tx.role >= admin_role or is_unchanged)
+  proved require kept_admin
 
   // Reports are weighed at closing, so their measures have to be there then.
   measures_stay = listings.all_changes(before.listings, (_, old_row, new_row) => {
@@ -108,7 +109,8 @@ fn guard_setup(before: State, after: State, edit tx: Tx) {
     new_row is some(listing) and listing.has_measures_of(earlier)
   })
 
-  tx.guard_rule("a measure is never removed", measures_stay)
+  kept_measures = tx.keeps_rule("a measure is never removed", measures_stay)
+  proved require kept_measures
 
   has_room = licenses.all_changes(before.licenses, ((market, _), _, _) => {
     licenses.count_under(market) <= max_traders_per_market
@@ -117,7 +119,7 @@ fn guard_setup(before: State, after: State, edit tx: Tx) {
   tx.guard_rule("the quota of traders", has_room, message: "This market has too many traders.")
 }
 
-fn guard_reports(before: State, after: State, edit tx: Tx) {
+inline fn guard_reports(before: State, after: State, edit tx: Tx) {
   State { reports, .. } = after
 
   are_own = reports.all_changes(before.reports, ((lot, trader, _), _, new_row) => {
@@ -126,7 +128,8 @@ fn guard_reports(before: State, after: State, edit tx: Tx) {
       and (new_row is none or new_row?.owner == trader)
   })
 
-  tx.guard_rule("only its licensed author files or withdraws a report", are_own)
+  kept_authors = tx.keeps_rule("only its licensed author files or withdraws a report", are_own)
+  proved require kept_authors
 
   has_room = reports.all_changes(before.reports, ((lot, trader, _), _, _) => {
     reports.count_under((lot, trader)) <= max_reports_per_trader
