@@ -23,11 +23,18 @@ pub Calendar is store.Tables
 
 // Returns none only before the server's first start.
 pub fn Calendar.unfinished(self) -> (Date, Progress)? {
+  claim if result is some((day, progress)) { @days.row(day) == progress }
+  claim every day: Date {
+    if @days.row(day) is not none { result is some((last, _)) and day <= last }
+  }
+
   @days.all().reversed().limit(1).to_list().first()
 }
 
 // Whether the day's closing has begun. It's saved, so setting the clock back doesn't undo it.
 pub fn Calendar.is_closed(self, day: Date) -> Bool {
+  claim if @days.row(day) is some(progress) and progress.stage is not :open { result }
+
   (unfinished, progress) = @unfinished() else return false
   day < unfinished or (day == unfinished and progress.stage is not :open)
 }
@@ -40,4 +47,16 @@ pub fn Calendar.latest_published(self) -> Date? { @days.all().reversed().limit(2
 
 pub fn Calendar.takes_reports(self, schedule: Schedule, day: Date, now: Moment) -> Bool {
   schedule.is_open(day, now) and not @is_closed(day)
+}
+
+// The store's rule is that no day is removed or goes back a stage. This shows that it's enough.
+pub proof fn closed_day_stays_closed(before: Calendar, after: Calendar, closed: Date) {
+  require before.is_closed(closed)
+  require every day: Date {
+    if before.days.row(day) is some(earlier) {
+      after.days.row(day) is some(later) and Int(later.stage) >= Int(earlier.stage)
+    }
+  }
+
+  claim after.is_closed(closed)
 }

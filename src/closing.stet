@@ -4,12 +4,13 @@ import time { Date }
 import ./access
 import ./calendar { Progress }
 import ./fallback { History, fall_back, history_days }
+import ./fixing { Fixing }
 import ./observation { observe }
 import ./pairing { Weighed }
 import ./report { Lot, Report }
 import ./schedule { Schedule }
 import ./state { State }
-import ./units { weigh }
+import ./units { Price, weigh }
 
 const lots_per_step = 20
 
@@ -20,12 +21,14 @@ const reports_per_step = 5_000
 pub fn plan(edit state: State, schedule: Schedule, now: Moment) {
   match state.calendar.unfinished() {
     none => open(edit state, schedule, schedule.day_at(now))
-    some((day, progress)) => if progress.stage is :open { open(edit state, schedule, day) }
+    some((day, progress)) => if progress.stage is :open {
+      state.calendar.days.put(day, Progress { ..progress, due: schedule.closing_of(day) })
+    }
   }
 }
 
 fn open(edit state: State, schedule: Schedule, day: Date) {
-  state.calendar.days.put(day, Progress { stage: :open, due: schedule.closing_of(day) })
+  state.calendar.days.insert(day, Progress { stage: :open, due: schedule.closing_of(day) })
 }
 
 // Does the next piece of work for a day that's due.
@@ -61,13 +64,15 @@ fn next_lots(state: State, day: Date, last_done: (Text, Text)?) -> List<Lot> {
 
 // Returns the last listing that it dealt with, or none if there were none left.
 fn observe_some(edit state: State, day: Date, last_done: (Text, Text)?) -> (Text, Text)? {
+  claim only_adds_fixings(old state, state, day)
+
   var reached: (Text, Text)? = none, reports_read = 0
   for lot in next_lots(state, day, last_done) {
-    invariant keeps_prices(old state, state)
+    invariant only_adds_fixings(old state, state, day)
 
     reports = access.unseal(state, lot)
     if observe(weigh_licensed(state, lot, reports)) is some(observation) {
-      state.prices.insert(lot, :observed(observation))
+      fix(edit state, lot, :observed(observation))
     }
 
     reached = (lot.market, lot.product)
@@ -92,34 +97,87 @@ fn weigh_licensed(state: State, lot: Lot, reports: [(Text, Report)]) -> List<Wei
 
 // Returns the same as `observe_some`.
 fn fall_back_on_some(edit state: State, day: Date, last_done: (Text, Text)?) -> (Text, Text)? {
+  claim only_adds_fixings(old state, state, day)
+
   lots = next_lots(state, day, last_done)
   for lot in lots {
-    invariant keeps_prices(old state, state)
+    invariant only_adds_fixings(old state, state, day)
 
     if state.prices.has(lot) { continue }
-    market = state.markets.get(lot.market) else panic("a market is never removed")
-    nearby = market.nearby.map(other => history_up_to(state, Lot { ..lot, market: other }))
-    fixing = fall_back(day, history_up_to(state, lot), nearby)
-    state.prices.insert(lot, fixing)
+    fix(edit state, lot, fallback_for(state, lot))
   }
 
   last = try lots.last()
   (last.market, last.product)
 }
 
-fn history_up_to(state: State, lot: Lot) -> History {
-  since = lot.day.plus_days(-history_days) else panic("it's after the year 0")
-  History(
-    lot.market,
-    Map.of(
-      state.prices.all().from(Lot { ..lot, day: since }).through(lot).to_list(),
-      ((earlier, fixing)) => (earlier.day, fixing),
-    ),
-  )
+fn fallback_for(state: State, lot: Lot) -> Fixing {
+  claim is_grounded(state, lot, result) and result is not :observed(_)
+
+  market = state.markets.get(lot.market) else panic("a market is never removed")
+  nearby = market.nearby.map(other => history_up_to(state, Lot { ..lot, market: other }))
+  prove every other in nearby { is_on_record(state, lot.product, other) }
+  fall_back(lot.day, history_up_to(state, lot), nearby)
 }
 
-spec fn keeps_prices(before: State, after: State) -> Bool {
-  every lot: Lot {
-    before.prices.row(lot) is none or identical(after.prices.row(lot), before.prices.row(lot))
+fn history_up_to(state: State, lot: Lot) -> History {
+  claim result.market == lot.market and is_on_record(state, lot.product, result)
+
+  since = lot.day.plus_days(-history_days) else panic("it's after the year 0")
+  rows = state.prices.all().from(Lot { ..lot, day: since }).through(lot).to_list()
+
+  // A proof doesn't know the order of the store's keys.
+  if rows.any(((earlier, _)) => earlier.market != lot.market or earlier.product != lot.product) {
+    panic("a price's history is stored together")
   }
+
+  prove every row in rows {
+    identical(state.prices.row(Lot { ..lot, day: row.0.day }), some(row.1))
+  }
+
+  fixings = Map.of(rows, ((earlier, fixing)) => (earlier.day, fixing))
+  prove every day, fixing in fixings {
+    identical(state.prices.row(Lot { ..lot, day }), some(fixing))
+  }
+
+  History(lot.market, fixings)
+}
+
+fn fix(edit state: State, lot: Lot, take fixing: Fixing) {
+  proved require is_grounded(state, lot, fixing)
+  claim only_adds_fixings(old state, state, lot.day)
+
+  state.prices.insert(lot, fixing)
+}
+
+// No price is changed, and each new one is for this day and cites only observed prices.
+spec fn only_adds_fixings(before: State, after: State, day: Date) -> Bool {
+  every lot: Lot {
+    identical(after.prices.row(lot), before.prices.row(lot))
+      or (before.prices.row(lot) is none
+        and lot.day == day
+        and after.prices.row(lot) is some(fixing)
+        and is_grounded(after, lot, fixing))
+  }
+}
+
+spec fn is_grounded(state: State, lot: Lot, fixing: Fixing) -> Bool {
+  match fixing {
+    :nearby_markets(estimate) => estimate.sources.size > 0 and every source in estimate.sources {
+      is_observed(state, Lot { ..lot, market: source.market }, source.observed_price)
+    }
+    :earlier_day(carried) =>
+      is_observed(state, Lot { ..lot, day: carried.observed_on }, carried.price)
+    :observed(_) | :unavailable => true
+  }
+}
+
+spec fn is_on_record(state: State, product: Text, history: History) -> Bool {
+  every day, price in history.prices {
+    is_observed(state, Lot { market: history.market, product, day }, price)
+  }
+}
+
+spec fn is_observed(state: State, lot: Lot, price: Price) -> Bool {
+  state.prices.row(lot) is some(:observed(observation)) and observation.price == price
 }

@@ -142,34 +142,38 @@ inline fn guard_reports(before: State, after: State, edit tx: Tx) {
   )
 }
 
-fn guard_closing(before: State, after: State, edit tx: Tx) {
+inline fn guard_closing(before: State, after: State, edit tx: Tx) {
   State { prices, calendar, .. } = after
 
   are_from_closing = prices.all_changes(before.prices, (lot, _, _) => {
     before.calendar.is_closed(lot.day) and not before.calendar.is_published(lot.day)
   })
 
-  tx.guard_rule("prices are fixed only while their day is closing", are_from_closing)
+  kept_timing = tx.keeps_rule("prices are fixed only while their day is closing", are_from_closing)
+  proved require kept_timing
 
   goes_forward = calendar.days.all_changes(before.calendar.days, (_, old_row, new_row) => {
     earlier = old_row else return true
     new_row is some(progress) and Int(progress.stage) >= Int(earlier.stage)
   })
 
-  tx.guard_rule("a day never reopens", goes_forward)
+  kept_closed = tx.keeps_rule("a day never reopens", goes_forward)
+  proved require kept_closed
 }
 
-fn guard_fallbacks(before: State, after: State, edit tx: Tx) {
+inline fn guard_fallbacks(before: State, after: State, edit tx: Tx) {
   are_grounded = after.prices.all_changes(before.prices, (lot, _, fixing) => match fixing {
-    some(:nearby_markets(estimate)) => estimate.sources.all(source => {
-      after.was_observed(Lot { ..lot, market: source.market }, source.observed_price)
-    })
+    some(:nearby_markets(estimate)) => estimate.sources.size > 0
+      and estimate.sources.all(source => {
+        after.was_observed(Lot { ..lot, market: source.market }, source.observed_price)
+      })
     some(:earlier_day(carried)) =>
       after.was_observed(Lot { ..lot, day: carried.observed_on }, carried.price)
     some(:observed(_)) | some(:unavailable) | none => true
   })
 
-  tx.guard_rule("a fallback cites only observed prices", are_grounded)
+  kept_sources = tx.keeps_rule("a fallback cites only observed prices", are_grounded)
+  proved require kept_sources
 }
 
 fn State.was_observed(self, lot: Lot, price: Price) -> Bool {

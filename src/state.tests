@@ -140,7 +140,8 @@ test "a fallback cites only observed prices" {
     is none
 
   carried = Fixing.earlier_day(Carried { price: 30, observed_on: march(1) })
-  for bad in [estimate_from("village", 30), estimate_from("town", 31), carried] {
+  uncited = Fixing.nearby_markets(Estimate { price: 30, sources: [] })
+  for bad in [estimate_from("village", 30), estimate_from("town", 31), carried, uncited] {
     expect broken_rule(before, "", state => fix(edit state, "farm", 2, bad))
       == "a fallback cites only observed prices"
   }
