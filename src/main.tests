@@ -4,7 +4,8 @@ import server/request_search
 import server/scenarios { anonymous }
 import server/two_worlds
 import ./scenes {
-  add_market, add_trader, list_maize, log_in, open_markets, sack, sell, with_server,
+  add_market, add_three_traders, add_trader, list_maize, log_in, open_markets, sack, second_day,
+  sell, with_server,
 }
 
 with scenarios
@@ -75,5 +76,23 @@ test "a report that's too lonely to make a price stays secret after closing" {
     for outsider in [bo, admin] {
       expect outsider.delete("/reports/{secret.text_at("id")}").status() == 404
     }
+  })
+}
+
+// With a day published, the price routes have real replies in which something could leak.
+test "nobody can tell before closing that a third trader has made a price possible" {
+  set_time_limit(5m)
+  two_worlds.run(with_server, worlds => {
+    admin = open_markets()
+    [ann, bo, cy] = add_three_traders(admin)
+    for trader in [ann, bo, cy] { _ = sell(trader, "town", 3_100) }
+    scenarios.wait(24h)
+    for trader in [bo, cy] { _ = sell(trader, "town", 3_100, second_day) }
+    _ = worlds.secretly(
+      owner: ann,
+      outsiders: [bo, admin, anonymous()],
+      () => sell(ann, "town", 3_000, second_day),
+    )
+    worlds.also_get(["/prices/maize?day={second_day}", "/markets/town/prices?day={second_day}"])
   })
 }

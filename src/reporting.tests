@@ -1,6 +1,6 @@
 import tasks
 import server/scenarios { anonymous, move_clock, start, wait }
-import ./scenes { add_trader, first_day, open_markets, sack, second_day, sell, with_server }
+import ./scenes { add_trader, first_day, log_in, open_markets, sack, second_day, sell, with_server }
 
 with scenarios
 
@@ -55,6 +55,17 @@ test "a trader whose license was revoked can read their reports, but not withdra
     expect admin.delete("/markets/town/traders/ann").status() == 204
     expect ann.delete("/reports/{id}").status() == 403
     expect ann.get("/reports").text_at("items.0.id") == id
+  })
+}
+
+test "a session that has logged out can't read or withdraw its trader's reports" {
+  with_server(() => {
+    ann = add_trader(open_markets(), "ann", ["town"])
+    id = sell(ann, "town", 3_000).text_at("id")
+    _ = ann.post("/logout", "")
+    expect ann.get("/reports").status() == 401
+    expect ann.delete("/reports/{id}").status() == 401
+    expect log_in("ann").delete("/reports/{id}").status() == 204
   })
 }
 
