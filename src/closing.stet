@@ -101,8 +101,6 @@ fn fall_back_on_some(edit state: State, day: Date, last_done: (Text, Text)?) -> 
 
   lots = next_lots(state, day, last_done)
   for lot in lots {
-    invariant only_adds_fixings(old state, state, day)
-
     if state.prices.has(lot) { continue }
     fix(edit state, lot, fallback_for(state, lot))
   }
@@ -129,10 +127,6 @@ fn history_up_to(state: State, lot: Lot) -> History {
   // A proof doesn't know the order of the store's keys.
   if rows.any(((earlier, _)) => earlier.market != lot.market or earlier.product != lot.product) {
     panic("a price's history is stored together")
-  }
-
-  prove every row in rows {
-    identical(state.prices.row(Lot { ..lot, day: row.0.day }), some(row.1))
   }
 
   fixings = Map.of(rows, ((earlier, fixing)) => (earlier.day, fixing))

@@ -40,8 +40,6 @@ proof fn position_is_rank(rising: [Money], amounts: [Money], at: Int) {
   claim amounts.has(rising[at]) and has_rank(rising[at], at, amounts)
 
   amount = rising[at]
-  count_join(rising[..at], rising[at..], other => other < amount)
-  count_join(rising[..at + 1], rising[at + 1..], other => other <= amount)
   prove has_rank(amount, at, rising)
 }
 

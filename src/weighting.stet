@@ -116,6 +116,7 @@ fn highest_fair_ceiling(quotes: [Quote]) -> Weight {
 
   var fair = 1, unfair = quotes.sum(quote => quote.weight)
   while unfair - fair > 1 {
+    // A trader at the ceiling `fair` is within their share, and one at `unfair` is over it.
     invariant is_fair(fair, quotes) and not is_fair(unfair, quotes)
 
     ceiling = fair + (unfair - fair) / 2

@@ -17,7 +17,6 @@ pub proof fn median_stays_with_the_others(
   prove every at in 0..consensus.quotes.size {
     if at != rogue_at { low <= consensus.quotes[at].price <= high }
   } by {
-    prove consensus.traders[at] != rogue
     quote_stays_in_range(consensus, votes, at, low.units, high.units)
   }
 
@@ -49,7 +48,6 @@ pub proof fn mean_stays_near_the_others(
   prove every at in 0..consensus.quotes.size {
     if at != rogue_at { low <= consensus.quotes[at].price.units <= high }
   } by {
-    prove consensus.traders[at] != rogue
     quote_stays_in_range(consensus, votes, at, low, high)
   }
 
@@ -69,7 +67,6 @@ proof fn quote_stays_in_range(consensus: Consensus, votes: [Vote], at: Int, low:
 
   trader = consensus.traders[at]
   own = votes.filter(vote => vote.trader == trader)
-  prove is_combined(consensus.uncapped[at], own, consensus.average)
   weighting.averages_stay_in_range(
     own.map(vote => vote.quote),
     low,

@@ -15,7 +15,6 @@ proof fn total_grows_no_faster(quotes: [Quote], ceiling: Weight, higher: Weight)
 
   if quotes.last() is some(last) {
     total_grows_no_faster(quotes[..quotes.size - 1], ceiling, higher)
-    prove ceiling * min(last.weight, higher) <= higher * min(last.weight, ceiling)
   }
 }
 
@@ -30,9 +29,6 @@ pub proof fn one_trader_cannot_pick_the_median(
   require is_balanced(quotes), is_median(price, quotes), rogue < quotes.size
   require every i in 0..quotes.size { i == rogue or low <= quotes[i].price <= high }
   claim low <= price <= high
-
-  others = quotes.without(rogue)
-  prove every quote in others { low <= quote.price <= high }
 }
 
 // If the others agree on a price, one trader moves the mean by at most 40% of the way to their own,
@@ -68,7 +64,6 @@ pub proof fn averages_stay_in_range(quotes: [Quote], low: Int, high: Int, price:
   claim low <= price.units <= high
 
   value_in_range(quotes, low, high)
-  prove total_weight(quotes) > 0
 }
 
 // If one trader quotes up to `below` or `above` cents outside the others' range, the mean goes at
@@ -91,8 +86,6 @@ pub proof fn one_trader_barely_moves_the_mean(
   value_in_range(others, low, high)
   prove total == total_weight(others) + weight
   prove total_value(quotes) == total_value(others) + quotes[rogue].price.units * weight
-  prove low * total - below * weight <= total_value(quotes) <= high * total + above * weight
-  prove 100 * below * weight <= 40 * below * total and 100 * above * weight <= 40 * above * total
 }
 
 proof fn value_in_range(quotes: [Quote], low: Int, high: Int) {
