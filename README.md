@@ -78,20 +78,34 @@ The first `basis` that applies is published:
 
 ## What's proved, and what isn't
 
-Proved, for calls that return:
-- A report is paired with at most one other, which is from the other side and another trader. The two together weigh no more than the heavier did alone.
-- An observed price needs reports from three different traders. Step 4 gives a price just when three are left, and it is the mean, to the cent, of quotes of which none has over 40% of the weight. The cap lowers no weight further than it must.
-- Among capped quotes, one can't take the median outside the range of the others. Nor can it move a mean on which they agree by over 40% of the way to its own price, apart from rounding.
-- The histories that a fallback is worked out from hold observed prices alone. A fallback is never labeled as observed, the prices that it cites are in those histories, and a carried price is 1 to 7 days old.
-- No route or job changes a fixed price, or a closed day's reports.
-- A stored report is opened only for its author or by the closing. This trusts sign-in.
+The proofs cover calls that return, so they don't rule out a panic. Those about saved data trust the store, and those about who acts trust sign-in.
 
-Checked on every write: that a fallback cites only observed prices, that a day never reopens, who may change what, and the quotas.
+**Proved of an observed price,** from the reports that it's given:
+- A measure is converted to weight exactly, and a report's price is rounded to the cent, half up.
+- A report is paired with at most one other, and only as step 2 allows. Each then carries half of its weight, so the two weigh no more than the heavier did alone. `sales` is the number of reports less the number of pairs.
+- Just the reports over 30% from step 3's middle price are trimmed. There's a price just when three different traders are left.
+- Each trader's quote is made of all of their own remaining reports, and nobody else's. The quotes' weights are held to the highest ceiling that leaves none over 40%, and the price is their mean, to the cent.
+- `reports`, `trimmed_reports`, `traders` and `capped_traders` count what those steps did.
+- Whatever one trader reports, the price is at most 12% below the lowest of the others' prices or above the highest, plus half a cent. This says nothing of two who act together.
 
-Only tested:
-- That pairing makes only pairs that step 2 allows, and as many as possible (against a plain version). So `sales` is never more than the sales really reported, if the two reports of each fit step 2 (on generated sales).
-- Trimming, combining a trader's reports into one quote, and putting the steps together (against a plain version, and with a generated cheat).
-- Converting measures, the amounts of estimates, the published counts, and which rows closing feeds to the proved functions.
+**Proved of a fallback,** from the histories that it's given:
+- A nearby market is a source just when it was observed that day, shares 3 of the 28 days before, and suggests a price above zero and within the limit on prices. Its usual difference is the median over just those days, and the estimate is the median of what the sources suggest.
+- With no source, the latest observed price that's 1 to 7 days old is carried. Only if there's none is the price `unavailable`. A fallback is never labeled as observed.
+- Each price in those histories was saved as observed, for that market, product and day. This rests on a check at every read that the rows are that market's and product's.
+
+**Proved of every route and job,** and also checked on every write:
+- A saved fallback cites at least one price, and each that it cites is saved as observed.
+- A price is saved only while its day is closing, and never changes. A closed day never reopens, and its reports never change.
+- Only its author, while licensed at that market, files or withdraws a report.
+- Only an admin changes markets, products and licenses, and no measure is removed.
+
+It's also proved that a stored report is opened only for its author or by the closing.
+
+**Only checked on every write:** the quotas.
+
+**Only tested:**
+- That pairing makes as many pairs as possible (against a plain version), and which it prefers. So `sales` is never more than the sales really reported, if the two reports of each fit step 2 (on generated sales).
+- That filing saves what was sent, that closing gives the proved code all the right reports, measures, licenses, nearby markets and earlier days, and that its answers are what's published. Generated trading at four markets is compared with a plain version of the whole method, in src/plain.tests: 40 days at a time on the stored data, and 6 through the routes.
 - Closing times, and closing through crashes, downtime and races.
-- That replies give away nothing of a report until it's part of an observed price.
+- That replies give away nothing of a report, even that it exists, until it's part of an observed price.
 - That the built server closes two of the largest lots, of 50,000 reports each, within 10 seconds.
