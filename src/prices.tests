@@ -129,6 +129,26 @@ test "of the reports that race with closing, just the accepted ones are counted"
   })
 }
 
+test "a license that's revoked or a measure that's corrected after closing time changes no price" {
+  with_server(() => {
+    admin = open_markets()
+    for trader in add_three_traders(admin) { _ = sell(trader, "town", 2_700) }
+
+    // It's now past closing time, but the closing hasn't had its turn.
+    move_clock(9h)
+    _ = if each(true, false) {
+      admin.delete("/markets/town/traders/cy")
+    } else {
+      admin.put("/markets/town/products/maize", `{"measures":{"kg":1,"tin":18,"sack":45}}`)
+    }
+
+    wait(1m)
+    prices = anonymous().get("/prices/maize")
+    expect prices.text_at("items.0.basis") == "observed"
+    expect prices.json_at("items.0.price") == "30.00"
+  })
+}
+
 // Those who send a season's events to the server. `ids` has the id that it gave each report.
 data Callers {
   admin: TestClient,
