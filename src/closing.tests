@@ -2,7 +2,7 @@ import server/private_rows { Private }
 import server/saved_state
 import ./fixing { Fixing }
 import ./season { Event, Season }
-import ./state { License, Listing, Market, Nearby }
+import ./state { admin_role, License, Listing, Market, Nearby }
 import ./units { Amount, Kilograms }
 
 const traders: List<Text> = ["ann", "bo", "cy"]
@@ -41,10 +41,14 @@ fn close(edit state: State, day: Date) {
   while not state.calendar.is_published(day) {
     before = copy state
     step(edit state, Schedule.usual(), day)
-    var tx = saved_state.fake_tx("", Moment.epoch(), 0)
-    saved_state.run_rules(before, state, edit tx)
-    expect tx.broken_rule is none
+    expect passes_rules(before, state, role: 0, now: Schedule.usual().closing_of(day))
   }
+}
+
+fn passes_rules(before: State, after: State, role: Int, now: Moment) -> Bool {
+  var tx = saved_state.fake_tx("", now, role)
+  saved_state.run_rules(before, after, edit tx)
+  tx.broken_rule is none
 }
 
 fn fixing_at(state: State, market: Str, day: Int) -> Fixing {
@@ -127,16 +131,21 @@ fn apply(edit state: State, event: Event) {
   }
 }
 
-// Closes 40 days, which is long enough for shared days to grow too old. Returns all the fixings.
-fn close_season(seed: u64) -> List<Fixing> {
+fn trade_and_close(seed: u64, days: Int) -> (State, Season) {
   var state = State {}, trading = Season(seed)
   plan(edit state, Schedule.usual(), Schedule.usual().closing_of(trading.day))
-  for _ in 0..40 {
+  for _ in 0..days {
     for event in trading.draw_day() { apply(edit state, event) }
     close(edit state, trading.day)
     trading.expect_closing(lot => state.prices.get(lot) else panic("every listing gets one"))
   }
 
+  (state, trading)
+}
+
+// Closes 40 days, which is long enough for shared days to grow too old. Returns all the fixings.
+fn close_season(seed: u64) -> List<Fixing> {
+  (state, trading) = trade_and_close(seed, days: 40)
   expect state.prices.all().to_map() == trading.fixings
   trading.fixings.values()
 }
@@ -162,4 +171,30 @@ test "the seasons reach every kind of fixing" {
   }
 
   expect fixings.any(fixing => fixing is :earlier_day(_)) and fixings.has(:unavailable)
+}
+
+// As on the server, the change is saved only if the rules allow it.
+fn attempt_as_admin(edit state: State, event: Event, now: Moment) {
+  var after = copy state
+  apply(edit after, event)
+  if passes_rules(state, after, admin_role, now) { state = after }
+}
+
+test "nothing that an admin tries between the steps of closing changes a price" (seed: u64) {
+  set_time_limit(120s)
+  earlier = trade_and_close(seed, days: 5)
+  var state = earlier.0, trading = earlier.1
+  for event in trading.draw_day() { apply(edit state, event) }
+
+  closing_time = Schedule.usual().closing_of(trading.day)
+  while not state.calendar.is_published(trading.day) {
+    for _ in 0..3 {
+      attempt_as_admin(edit state, trading.draw_late_change(), closing_time)
+    }
+
+    step(edit state, Schedule.usual(), trading.day)
+  }
+
+  trading.expect_closing(lot => state.prices.get(lot) else panic("every listing gets one"))
+  expect state.prices.all().to_map() == trading.fixings
 }

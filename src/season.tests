@@ -96,14 +96,22 @@ pub fn Season.draw_day(edit self) -> List<Event> {
   for lot in @lots() { @trade(lot) }
 
   // The admin's changes come after the reports, and still count at closing.
+  @record(@draw_change())
+  replace(edit @events, [])
+}
+
+fn Season.draw_change(edit self) -> Event {
   market = @one_of(markets)
   match @rng.below(4) {
     0 => @draw_nearby(market)
-    1 => @record(:revoke(market, @one_of(traders)))
+    1 => :revoke(market, @one_of(traders))
     else => @draw_measures(market, @one_of(products))
   }
+}
 
-  replace(edit @events, [])
+// Returns an admin's change that comes too late to count, so it isn't recorded.
+pub fn Season.draw_late_change(edit self) -> Event {
+  if @rng.below(4) == 0 { :grant(@one_of(markets), @one_of(traders)) } else { @draw_change() }
 }
 
 fn Season.record(edit self, event: Event) {
@@ -124,21 +132,21 @@ fn Season.one_of<T: Copy>(edit self, choices: [T]) -> T { choices[@rng.below(cho
 fn Season.open_markets(edit self) {
   for market in markets { @record(:set_market(market, [])) }
   for market in markets {
-    @draw_nearby(market)
-    @draw_measures(market, "maize")
+    @record(@draw_nearby(market))
+    @record(@draw_measures(market, "maize"))
   }
 }
 
-fn Season.draw_nearby(edit self, market: Str) {
+fn Season.draw_nearby(edit self, market: Str) -> Event {
   var nearby = markets.filter(other => other != market and @rng.below(5) > 0)
   @rng.shuffle(edit nearby)
-  @record(:set_market(market, nearby))
+  :set_market(market, nearby)
 }
 
-fn Season.draw_measures(edit self, market: Str, product: Str) {
+fn Season.draw_measures(edit self, market: Str, product: Str) -> Event {
   sacks: List<Kilograms> = [90, 90, 87.5, 100]
   measures: Measures = Map.of_pairs([("tin", 18), ("sack", @one_of(sacks))])
-  @record(:set_measures(market, product, measures))
+  :set_measures(market, product, measures)
 }
 
 // Maize trades on most days, and the other product so seldom that its prices grow too old. Now and
