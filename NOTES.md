@@ -2,7 +2,6 @@
 
 ## Open questions
 - Should a negative usual difference round half a cent away from zero? It does, so two markets' differences from each other are opposites. But 50.00 with a difference of -0.005 then gives 49.99, where rounding the sum half up would give 50.00.
-- Should an admin's changes be refused while a day is closing? That takes moments, and a license, measure or `nearby` list that's changed in them counts for the prices that aren't fixed yet.
 
 SPEC.md gives no numbers or roles, and the owner has settled these choices:
 - Three traders are enough, even though two of them can then roughly work out the third's price. The buyer and the seller of one sale are two of the three.
@@ -25,7 +24,7 @@ SPEC.md gives no numbers or roles, and the owner has settled these choices:
 - All markets share one currency, time zone and closing time, and every day is a trading day.
 - Prices are rounded to the cent, half up: for each report, for each trader, and at the end.
 - In a fallback, the median of an even number of amounts is halfway between the middle two, and half a cent goes away from zero. A usual difference is rounded before it's added.
-- Measures and licenses count as they stand at closing. A trader whose license was revoked can read their reports, but not withdraw them.
+- Measures, licenses and `nearby` lists count as they stand at closing time. A trader whose license was revoked can read their reports, but not withdraw them.
 - Markets, products and measures can be added and corrected, but not removed. Accounts and closed days' reports are kept.
 - `nearby` goes one way, so list each of two markets in the other.
 - Pairing prefers the same figures, with names before without, and then the closest weight among reports that name each other. Those choices give way only if more pairs can be made, and a report that they paired stays paired, perhaps with another.

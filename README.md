@@ -56,6 +56,8 @@ After closing, `curl 127.0.0.1:8080/prices/maize` gives:
 
 Lists take `?limit=` (up to 200) and `?from=`, which is the `next` of the page before. Send an `Idempotency-Key` header with a report to make a retry safe.
 
+From closing time until the day's prices are published, which takes moments, an admin's changes get 409. Send them again afterward.
+
 ## How a price is reached
 
 1. **Convert** each report to a weight and a price per kilogram, by that market's measures.
@@ -101,7 +103,7 @@ The proofs cover calls that return, so they don't rule out a panic. Those about 
 
 It's also proved that a stored report is opened only for its author or by the closing.
 
-**Only checked on every write:** the quotas.
+**Only checked on every write:** the quotas, and that markets, products and licenses stay as they are from closing time until the prices are published.
 
 **Only tested:**
 - That pairing makes as many pairs as possible (against a plain version), and which it prefers. So `sales` is never more than the sales really reported, if the two reports of each fit step 2 (on generated sales).

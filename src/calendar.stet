@@ -39,6 +39,12 @@ pub fn Calendar.is_closed(self, day: Date) -> Bool {
   day < unfinished or (day == unfinished and progress.stage is not :open)
 }
 
+// Whether a day has reached its closing time, and isn't published yet.
+pub fn Calendar.awaits_prices(self, now: Moment) -> Bool {
+  (_, progress) = @unfinished() else return false
+  progress.stage is not :open or (progress.due is some(closing_time) and closing_time <= now)
+}
+
 pub fn Calendar.is_published(self, day: Date) -> Bool { @days.get(day)?.stage == :published }
 
 pub fn Calendar.first_day(self) -> Date? { @days.all().limit(1).keys().first() }

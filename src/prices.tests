@@ -136,7 +136,7 @@ test "a license that's revoked or a measure that's corrected after closing time 
 
     // It's now past closing time, but the closing hasn't had its turn.
     move_clock(9h)
-    _ = if each(true, false) {
+    late = if each(true, false) {
       admin.delete("/markets/town/traders/cy")
     } else {
       admin.put("/markets/town/products/maize", `{"measures":{"kg":1,"tin":18,"sack":45}}`)
@@ -145,7 +145,30 @@ test "a license that's revoked or a measure that's corrected after closing time 
     wait(1m)
     prices = anonymous().get("/prices/maize")
     expect prices.text_at("items.0.basis") == "observed"
-    expect prices.json_at("items.0.price") == "30.00"
+    expect prices.json_at("items.0.price") == "30.00" and late.status() == 409
+  })
+}
+
+test "corrections that race with closing don't count, and can be sent again after it" {
+  set_time_limit(5m)
+  with_server(() => {
+    admin = open_markets()
+    for trader in add_three_traders(admin) {
+      for market in ["town", "village"] { _ = sell(trader, market, 2_700) }
+    }
+
+    form = `{"measures":{"kg":1,"tin":18,"sack":45}}`
+    paths = ["town", "village"].map(market => "/markets/{market}/products/maize")
+    statuses = simulate(only: [], () => {
+      move_clock(9h)
+      tasks.map_index(2, i => admin.put(paths[i], form).status())
+    })
+
+    wait(1m)
+    for i, status in statuses {
+      expect anonymous().get("/prices/maize").json_at("items.{i}.price") == "30.00"
+      expect status is 200 | 409 and admin.put(paths[i], form).status() == 200
+    }
   })
 }
 

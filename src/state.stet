@@ -103,6 +103,13 @@ inline fn guard_setup(before: State, after: State, edit tx: Tx) {
   kept_admin = tx.keeps_rule("only an admin sets up markets", tx.role >= admin_role or is_unchanged)
   proved require kept_admin
 
+  // Closing takes many steps, which all have to find these as they stood at closing time.
+  tx.guard_rule(
+    "markets stay as they are during closing",
+    is_unchanged or not before.calendar.awaits_prices(tx.now),
+    message: "The day is closing. Try again once its prices are published.",
+  )
+
   // Reports are weighed at closing, so their measures have to be there then.
   measures_stay = listings.all_changes(before.listings, (_, old_row, new_row) => {
     earlier = old_row else return true

@@ -99,6 +99,21 @@ test "a day that has begun to close takes no reports, and never reopens" {
     == "a day never reopens"
 }
 
+test "markets stay as they are from closing time on, even if the clock is then set back" {
+  (now, refusal) = (Moment.epoch(), "The day is closing. Try again once its prices are published.")
+  cases: List<(Stage, Moment, Text?)> = [
+    (:open, now + 1ms, none),
+    (:open, now, refusal),
+    (:observing, now + 1h, refusal),
+    (:falling_back, now + 1h, refusal),
+  ]
+  for (stage, due, expected) in cases {
+    var before = State {}
+    before.calendar.days.put(march(1), Progress { stage, due })
+    expect broken_rule(before, "admin", add_market) == expected
+  }
+}
+
 test "a price is fixed once, while its day is closing" {
   var before = State {}
   set_stage(edit before, 1, :published)
