@@ -1,5 +1,5 @@
 import tasks
-import server/scenarios { anonymous, move_clock, start, wait }
+import server/scenarios { TestClient, anonymous, move_clock, start, wait }
 import ./scenes { add_trader, first_day, log_in, open_markets, sack, second_day, sell, with_server }
 
 with scenarios
@@ -20,6 +20,26 @@ test "a trader reads back their own reports, newest first, and can withdraw them
 
     expect ann.delete("/reports/{first}").status() == 204
     expect ann.get("/reports").int_at("items.size") == 1
+  })
+}
+
+// Files a report, and returns the part of its id that puts it in order.
+fn next_serial(trader: TestClient) -> Int {
+  id = sell(trader, "town", 3_000).text_at("id")
+  id[..14].bytes.parse_digits(16) else panic("an id is in hex")
+}
+
+test "a trader can't count the others' reports by the gaps in their own ids" {
+  with_server(() => {
+    admin = open_markets()
+    (ann, bo) = (add_trader(admin, "ann", ["town"]), add_trader(admin, "bo", ["town"]))
+    first = next_serial(bo)
+
+    // Now the clock doesn't order the ids, just as it doesn't within one millisecond.
+    move_clock(-1h)
+    second = next_serial(bo)
+    for _ in 0..3 { _ = sell(ann, "town", 3_000) }
+    expect second > first and next_serial(bo) - second == second - first
   })
 }
 
