@@ -8,3 +8,5 @@ limits src/main.stet
   may edit ($DATA or data) including $MORE_DATA
   // No route may read other traders' reports.
   only src/closing may use src/access.unseal
+  // Its ids share a counter, so the gaps in a trader's own would count the others' reports.
+  nobody may use server/saved_state.Tx.new_id
