@@ -1,4 +1,5 @@
 // The routes by which traders file, read and withdraw their own reports.
+import codec
 import error
 import json { Json }
 import settings
@@ -77,12 +78,27 @@ fn file(caller: SignedIn<Text>, request: Request, new: NewReport) -> Response {
     require_open(state, day, tx.now)
 
     counterparty = find_counterparty(state, tx, new)
-    id = tx.new_id()
+    id = new_id(state, tx.user_id, tx.now)
     key: ReportKey = (Lot { market, product, day }, tx.user_id, id)
     report = Report { side, quantity, measure, amount, counterparty }
     state.reports.insert(key, Private(tx.user_id, report))
     Created(view(key, report, tx.members)).respond()
   })
+}
+
+const serial_digits = 14
+
+// An id is a serial, which keeps its author's reports in order, and then random digits. Nothing
+// that other traders do affects it.
+fn new_id(state: State, author: Str, now: Moment) -> Text {
+  var serial = now.micros()
+  newest = state.reports.all_by(it => it.author).under(author).reversed().limit(1)
+  if newest.keys().first() is some((_, _, id)) {
+    last = id[..serial_digits].bytes.parse_digits(16) else panic("an id begins with its serial")
+    serial = max(serial, last + 1)
+  }
+
+  serial.hex(serial_digits) + codec.hex(Random.bytes(9))
 }
 
 fn find_counterparty(state: State, tx: Tx, new: NewReport) -> Text? {
