@@ -25,6 +25,7 @@ import ./status
 
 // There's no other way to look inside a stored report.
 claim never uses private_rows.read_as except [access.read_own, access.unseal]
+claim never uses private_rows.Private.read_for_index
 
 fn add_routes(edit router: http.Router<Text>) {
   accounts.add_routes(edit router)
