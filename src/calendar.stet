@@ -39,6 +39,10 @@ pub fn Calendar.is_closed(self, day: Date) -> Bool {
   day < unfinished or (day == unfinished and progress.stage is not :open)
 }
 
+pub fn Calendar.is_closing(self, day: Date) -> Bool {
+  @days.get(day) is some(progress) and progress.stage is :observing | :falling_back
+}
+
 // Whether a day has reached its closing time, and isn't published yet.
 pub fn Calendar.awaits_prices(self, now: Moment) -> Bool {
   (_, progress) = @unfinished() else return false

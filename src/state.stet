@@ -152,9 +152,8 @@ inline fn guard_reports(before: State, after: State, edit tx: Tx) {
 inline fn guard_closing(before: State, after: State, edit tx: Tx) {
   State { prices, calendar, .. } = after
 
-  are_from_closing = prices.all_changes(before.prices, (lot, _, _) => {
-    before.calendar.is_closed(lot.day) and not before.calendar.is_published(lot.day)
-  })
+  are_from_closing =
+    prices.all_changes(before.prices, (lot, _, _) => { before.calendar.is_closing(lot.day) })
 
   kept_timing = tx.keeps_rule("prices are fixed only while their day is closing", are_from_closing)
   proved require kept_timing

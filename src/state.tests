@@ -129,6 +129,13 @@ test "a price is fixed once, while its day is closing" {
     == "a fixed price never changes"
 }
 
+test "no price is fixed for a day before the first" {
+  var before = State {}
+  set_stage(edit before, 2, each(Stage.all))
+  expect broken_rule(before, "", state => fix(edit state, "town", 1, observed_at(30)))
+    == "prices are fixed only while their day is closing"
+}
+
 fn observed_at(price: Price) -> Fixing {
   :observed(Observation {
     price,
