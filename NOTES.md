@@ -1,6 +1,13 @@
 # Notes
 
 ## Open questions
+- Should the cap be lower where there are many traders? Two may hold 80%, and so pick the middle price. If twenty traders each sell 100 kg at 30, one sale of 2,100 kg at 20 that both sides report gets all twenty trimmed, and the day falls back. Three who act together can have 300.00 published as observed. A middle in which each trader counts the same would stop both.
+- Should a trimmed report help to pick the middle? It does, so one trader can cost a thin market its observed price. Equal sales at 25, 30 and 35 give 30.00, but a fourth trader's large sale at 1 gets itself and the 35 trimmed, and the day falls back. The middle could be found again without such reports.
+- Should a sale get its whole weight back when one of its two reports is trimmed? It keeps half, so a buyer's slip of a digit makes it count for less than if they'd stayed silent.
+- Should there be a way back from a wrong clock? One that's a year ahead for a few minutes closes that year for good, so no report is taken until it has really passed. The server could wait for an admin before it closes many days at once, or reopen days that had no reports.
+- Should passwords be changeable, and admins removable? No route does either, so a stolen admin's password works for good. A trader can move their license to a new account, but the thief can still read the old reports.
+- Should joining need an invitation? Anyone may open 600 accounts an hour from each address. They're all kept in memory, and once that's full, reports are refused.
+- Is a cent a kilogram fine enough for the currency? Produce that sells for under half a cent is observed at 0.00. Prices could have more places.
 - Should a negative usual difference round half a cent away from zero? It does, so two markets' differences from each other are opposites. But 50.00 with a difference of -0.005 then gives 49.99, where rounding the sum half up would give 50.00.
 
 SPEC.md gives no numbers or roles, and the owner has settled these choices:
@@ -33,6 +40,7 @@ SPEC.md gives no numbers or roles, and the owner has settled these choices:
 - A nearby market that would suggest a price of zero or less, or of over 10,000,000,000,000, is passed over.
 - A day's prices appear together, moments after closing. Days that ended while the server was down are closed when it starts.
 - A new closing time applies to the open day. Nothing reopens a closed one, even if a wrong clock closed it.
+- The server's log shows which account filed a report and when, but not what it says.
 - Ids of markets, products and measures are up to 40 lower-case letters, digits and hyphens. An account's name can't have an @.
 - A market has at most 500 traders and 20 nearby markets, and a product there 100 measures. A trader may file 100 reports a day for each product at each market.
 - A measure is 0.01 to 1,000 kg, a quantity 0.01 to 100,000, and an amount 0.01 to 1,000,000,000.

@@ -15,6 +15,8 @@ An HTTP service that turns traders' sealed reports of produce sales into daily r
 | `HOST`, `PORT`, `HOSTS` | `127.0.0.1`, `8080` | Where it listens, and the names that it answers to |
 | `DATA` | `data` | The folder for its data |
 
+Give it 128 MB of memory or more. With 64 MB, a lot of 50,000 reports can't close, and that holds up every market's prices.
+
 Before closing time, set up a market and have three traders report:
 
     call() { curl -s -X "$1" "127.0.0.1:8080$2" --json "$3" ${4:+-H "Authorization: Bearer $4"}; }
@@ -88,7 +90,7 @@ The proofs cover calls that return, so they don't rule out a panic. Those about 
 - Just the reports over 30% from step 3's middle price are trimmed. There's a price just when three different traders are left.
 - Each trader's quote is made of all of their own remaining reports, and nobody else's. The quotes' weights are held to the highest ceiling that leaves none over 40%, and the price is their mean, to the cent.
 - `reports`, `trimmed_reports`, `traders` and `capped_traders` count what those steps did.
-- Whatever one trader reports, the price is at most 12% below the lowest of the others' prices or above the highest, plus half a cent. This says nothing of two who act together.
+- Whatever one trader reports, the price is at most 12% below the lowest of the others' prices or above the highest, plus half a cent. This says nothing of two who act together, and one trader can still leave a thin market with a fallback in place of an observed price. NOTES.md has examples.
 
 **Proved of a fallback,** from the histories that it's given:
 - A nearby market is a source just when it was observed that day, shares 3 of the 28 days before, and suggests a price above zero and within the limit on prices. Its usual difference is the median over just those days, and the estimate is the median of what the sources suggest.
@@ -101,7 +103,7 @@ The proofs cover calls that return, so they don't rule out a panic. Those about 
 - Only its author, while licensed at that market, files or withdraws a report.
 - Only an admin changes markets, products and licenses, and no measure is removed.
 
-It's also proved that a stored report is opened only for its author or by the closing.
+It's also proved that a stored report is opened only for its author or by the closing. That covers its side, figures and counterparty, but not who filed it, or for which market, product and day.
 
 **Only checked on every write:** the quotas, and that markets, products and licenses stay as they are from closing time until the prices are published.
 

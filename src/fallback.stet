@@ -60,7 +60,7 @@ pub fn fall_back(day: Date, own: History, nearby: [History]) -> Fixing {
       )
   }
 
-  // Nobody is told that their produce is worth nothing.
+  // No estimate says that produce is worth nothing.
   claim if result is :nearby_markets(estimate) { estimate.price > 0 }
 
   sources = nearby.filter_map(other => compare(day, own, other))

@@ -64,8 +64,8 @@ pub fn observe(reports: [Weighed]) -> Observation? {
   }
 }
 
-// The two reports of a sale get half of their weight each. They keep their own prices, so neither
-// trader can spoil the other's report by disputing it.
+// The two reports of a sale get half of their weight each. They keep their own prices, so a wild
+// figure from one side is trimmed alone, and the other's half still counts.
 fn cast_votes(pairing: Pairing) -> List<Vote> {
   claim result.size == pairing.reports.size
   claim every i in 0..result.size { result[i].trader == pairing.reports[i].trader }

@@ -86,6 +86,26 @@ test "a buyer's wild figure doesn't take the seller's report down with it" {
   }
 }
 
+// The next three are open questions in NOTES.md.
+test "a trader who is trimmed can still cost a thin market its observed price" {
+  honest = [sold("ann", 100, 25), sold("bo", 100, 30), sold("cy", 100, 35)]
+  expect observe(honest)?.price == 30
+  expect observe(honest + [sold("di", 1_000, 1)]) is none
+}
+
+test "two or three heavy traders outweigh twenty others" {
+  honest = List.filled_by(20, i => sold("{i}", 100, 30))
+  expect observe(honest + [sold("ann", 2_100, 20), bought("bo", 2_100, 20)]) is none
+
+  ring = [sold("ann", 3_000, 300), sold("bo", 3_000, 300), sold("cy", 1, 300)]
+  expect observe(honest + ring)?.price == 300
+}
+
+test "a price of under half a cent is observed as zero" {
+  cheap = ["ann", "bo", "cy"].map(trader => Weighed { ..sold(trader, 1_000, 1), amount: 4 })
+  expect observe(cheap)?.price == 0
+}
+
 fn sack(trader: Str, side: Side, amount: Amount, naming: Text? = none) -> Weighed {
   Weighed { trader, side, counterparty: naming, weight: 90_000_000, amount }
 }
