@@ -1,29 +1,27 @@
 # Notes
 
 ## Open questions
-- Should the cap be lower where there are many traders? Two may hold 80%, and so pick the middle price. If twenty traders each sell 100 kg at 30, one sale of 2,100 kg at 20 that both sides report gets all twenty trimmed, and the day falls back. Three who act together can have 300.00 published as observed. A middle in which each trader counts the same would stop both.
-- Should a trimmed report help to pick the middle? It does, so one trader can cost a thin market its observed price. Equal sales at 25, 30 and 35 give 30.00, but a fourth trader's large sale at 1 gets itself and the 35 trimmed, and the day falls back. The middle could be found again without such reports.
-- Should a sale get its whole weight back when one of its two reports is trimmed? It keeps half, so a buyer's slip of a digit makes it count for less than if they'd stayed silent.
 - Should there be a way back from a wrong clock? One that's a year ahead for a few minutes closes that year for good, so no report is taken until it has really passed. The server could wait for an admin before it closes many days at once, or reopen days that had no reports.
-- Should passwords be changeable, and admins removable? No route does either, so a stolen admin's password works for good. A trader can move their license to a new account, but the thief can still read the old reports.
-- Should joining need an invitation? Anyone may open 600 accounts an hour from each address. They're all kept in memory, and once that's full, reports are refused.
-- Is a cent a kilogram fine enough for the currency? Produce that sells for under half a cent is observed at 0.00. Prices could have more places.
-- Should a negative usual difference round half a cent away from zero? It does, so two markets' differences from each other are opposites. But 50.00 with a difference of -0.005 then gives 49.99, where rounding the sum half up would give 50.00.
 
 SPEC.md gives no numbers or roles, and the owner has settled these choices:
 - Three traders are enough, even though two of them can then roughly work out the third's price. The buyer and the seller of one sale are two of the three.
-- One trader may have 40% of the weight behind a price.
+- One trader may have 40% of the weight behind a price, or 20% when ten or more are left after trimming.
 - An extreme is a price more than 30% from the middle of the day's prices.
 - A trader is someone whom an admin has licensed at that market. The admin has to check that they are different people, or one person with three accounts would be enough.
 - Two reports may be one sale as in step 2 of README.md, even though separate sales may then be taken for one.
 - A usual difference needs 3 shared days in the last 28. An earlier day's price lasts 7 days.
+- A report that's trimmed still helps to pick the middle.
+- A sale keeps half of its weight when one of its two reports is trimmed.
+- A cent a kilogram is fine enough, so produce that sells for under half a cent is observed at 0.00.
+- A negative half cent goes away from zero, so two markets' differences from each other are opposites.
+- Anyone may join, even though accounts take memory.
 
 ## Rules that must always hold
 1. A sale that both its buyer and its seller report counts once: if the two reports of each such sale fit step 2 of README.md, `sales` is never more than the number of sales really reported, whatever else was reported, and in whatever order.
 2. A price is labeled as observed only when at least three different traders support it.
-3. No trader carries more than 40% of an observed price, however much they report.
+3. No trader carries more than 40% of an observed price, or more than 20% when ten or more support it, however much they report.
 4. A fallback rests on observed prices alone, and says which. It is never evidence for another fallback.
-5. Nobody but its author can read or withdraw a report.
+5. Nobody but its author can read or withdraw a report. So nobody can reset a trader's password.
 6. Once a day has closed, its reports and its published prices never change.
 7. A report is paired with at most one other, from the other side and another trader.
 
@@ -40,6 +38,8 @@ SPEC.md gives no numbers or roles, and the owner has settled these choices:
 - A nearby market that would suggest a price of zero or less, or of over 10,000,000,000,000, is passed over.
 - A day's prices appear together, moments after closing. Days that ended while the server was down are closed when it starts.
 - A new closing time applies to the open day. Nothing reopens a closed one, even if a wrong clock closed it.
+- Anyone who's signed in can change their password by giving the old one. That ends all of the account's sessions, and begins a new one.
+- Starting with a new `ADMIN_NAME` makes every earlier admin an ordinary account. A name that's already taken changes nothing.
 - The server's log shows which account filed a report and when, but not what it says.
 - Ids of markets, products and measures are up to 40 lower-case letters, digits and hyphens. An account's name can't have an @.
 - A market has at most 500 traders and 20 nearby markets, and a product there 100 measures. A trader may file 100 reports a day for each product at each market.
