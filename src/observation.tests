@@ -86,19 +86,35 @@ test "a buyer's wild figure doesn't take the seller's report down with it" {
   }
 }
 
-// The next three are open questions in NOTES.md.
 test "a trader who is trimmed can still cost a thin market its observed price" {
   honest = [sold("ann", 100, 25), sold("bo", 100, 30), sold("cy", 100, 35)]
   expect observe(honest)?.price == 30
   expect observe(honest + [sold("di", 1_000, 1)]) is none
 }
 
-test "two or three heavy traders outweigh twenty others" {
-  honest = List.filled_by(20, i => sold("{i}", 100, 30))
-  expect observe(honest + [sold("ann", 2_100, 20), bought("bo", 2_100, 20)]) is none
+fn steady_traders(count: Size) -> List<Weighed> { List.filled_by(count, i => sold("{i}", 100, 30)) }
 
-  ring = [sold("ann", 3_000, 300), sold("bo", 3_000, 300), sold("cy", 1, 300)]
-  expect observe(honest + ring)?.price == 300
+fn told_by_both(kilograms: Int, price: Money) -> List<Weighed> {
+  [
+    Weighed { ..sold("ann", kilograms, price), counterparty: "bo" },
+    Weighed { ..bought("bo", kilograms, price), counterparty: "ann" },
+  ]
+}
+
+// Returns the price, and then the counts in the order that they're published.
+fn figures(reports: [Weighed]) -> Text? {
+  Observation { price, reports: count, sales, trimmed_reports, traders, capped_traders } =
+    try observe(reports)
+  "{price}: {count}, {sales}, {trimmed_reports}, {traders}, {capped_traders}"
+}
+
+test "one large sale that both sides report doesn't get twenty traders trimmed" {
+  expect figures(steady_traders(20) + told_by_both(2_100, 20)) == "30.00: 22, 21, 2, 20, 0"
+}
+
+test "three heavy traders don't get their own price published against twenty" {
+  ring = ["ann", "bo", "cy"].map(trader => sold(trader, 2_100, 300))
+  expect figures(steady_traders(20) + ring) == "30.00: 23, 23, 3, 20, 0"
 }
 
 test "a price of under half a cent is observed as zero" {
