@@ -210,6 +210,22 @@ test "nothing that one trader reports moves an agreed price by over 12%" (
   expect observe(reports) is some(observed) and 88 <= observed.price <= 112
 }
 
+type Minority = Int where 2 <= it <= 12
+
+test "however a minority sells, the rest aren't trimmed, and the price stays near theirs" (
+  minority: Minority,
+  lies: List<(u8, Milligrams, Amount)>,
+) {
+  false_sales = lies.map(((liar, weight, amount)) => {
+    Weighed { trader: "liar {liar % minority}", side: :sold, counterparty: none, weight, amount }
+  })
+
+  expect observe(steady_traders(minority + 1) + false_sales) is some(observed)
+    and observed.trimmed_reports
+      == false_sales.count(lie => not (21 <= price_per_kilogram(lie.amount, lie.weight) <= 39))
+    and 21 <= observed.price <= 39
+}
+
 type Seller = ann | bo | cy | di | ed
 
 test "it agrees with the plain version on sales that only their sellers report" (

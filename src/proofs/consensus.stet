@@ -1,6 +1,20 @@
 // How far one trader can move a consensus.
 part of consensus
 
+// If more than half of the traders vote only within a range, the middle is within it, whatever the
+// `rest` vote.
+pub proof fn middle_stays_with_the_majority(
+  votes: [Vote],
+  rest: [Text],
+  low: Price,
+  high: Price,
+  middle: Price,
+) {
+  require Consensus.among(votes, :median)?.price == middle, 2 * rest.size < trader_count(votes)
+  require every vote in votes { rest.has(vote.trader) or low <= vote.quote.price <= high }
+  claim low <= middle <= high
+}
+
 // Whatever one trader votes, the median stays within the range of the others' prices.
 pub proof fn median_stays_with_the_others(
   consensus: Consensus,
