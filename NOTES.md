@@ -24,6 +24,7 @@ SPEC.md gives no numbers or roles, and the owner has settled these choices:
 5. Nobody but its author can read or withdraw a report. So nobody can reset a trader's password.
 6. Once a day has closed, its reports and its published prices never change.
 7. A report is paired with at most one other, from the other side and another trader.
+8. If more than half of a lot's traders report only prices within some range, the middle is within it, whatever the rest report.
 
 ## Other rules
 - All markets share one currency, time zone and closing time, and every day is a trading day.
@@ -34,7 +35,7 @@ SPEC.md gives no numbers or roles, and the owner has settled these choices:
 - `nearby` goes one way, so list each of two markets in the other.
 - Pairing prefers the same figures, with names before without, and then the closest weight among reports that name each other. Those choices give way only if more pairs can be made, and a report that they paired stays paired, perhaps with another.
 - Each report of a pair keeps its own price.
-- When the weight splits evenly, a weighted median is the lower price.
+- When the weight splits evenly, a trader's weighted median is the lower price.
 - A nearby market that would suggest a price of zero or less, or of over 10,000,000,000,000, is passed over.
 - A day's prices appear together, moments after closing. Days that ended while the server was down are closed when it starts.
 - A new closing time applies to the open day. Nothing reopens a closed one, even if a wrong clock closed it.

@@ -1,7 +1,8 @@
-// The price that a group of traders agree on. Each trader's votes make one quote, the quotes are
-// capped, and the price is their average.
+// The price that a group of traders agree on. Each trader's votes make one quote. The middle counts
+// every quote the same, and the consensus goes by their weights, once those are capped.
 part proofs/consensus
 
+import ./median as plain_median
 import ./units { Price }
 import ./weighting {
   Quote, cap, is_balanced, is_capped, is_mean, is_median, mean, median, min_traders, total_weight,
@@ -10,7 +11,7 @@ import ./weighting {
 // What one report counts for.
 pub data Vote { trader: Text, quote: Quote }
 
-pub type Average = mean | median
+type Average = mean | median
 
 fn Average.of(self, quotes: [Quote]) -> Price {
   require not quotes.is_empty()
@@ -29,32 +30,18 @@ spec fn Average.gives(self, price: Price, quotes: [Quote]) -> Bool {
   }
 }
 
-// A price, with each trader's quote as it was before and after the cap.
-pub type Consensus {
-  pub readonly average: Average,
-  pub readonly price: Price,
-  pub readonly traders: List<Text>,
-  pub readonly capped_traders: Int,
-  uncapped: List<Quote>,
-  quotes: List<Quote>,
-}
-  claim @traders.size >= 3 and @quotes.size == @traders.size and @uncapped.size == @traders.size
+// Enough different traders for a price, and a quote for each.
+pub type Panel { average: Average, pub readonly traders: List<Text>, quotes: List<Quote> }
+  claim @traders.size >= 3 and @quotes.size == @traders.size
   claim every i in 0..@traders.size {
     every j in 0..i { @traders[i] != @traders[j] }
   }
-  claim is_capped(@quotes, @uncapped)
-  claim is_balanced(@quotes) and @average.gives(@price, @quotes)
-  claim @capped_traders
-    == range_list(0, @quotes.size).count(at => @quotes.get(at) != @uncapped.get(at))
 
 // Returns none if there are too few traders.
-pub fn Consensus.among(votes: [Vote], average: Average) -> Consensus? {
+fn Panel.of(votes: [Vote], average: Average) -> Panel? {
   claim (result is not none) == has_three_traders(votes)
-  claim if result is some(consensus) {
-    consensus.average == average and consensus.is_made_of(votes)
-  }
-
-  claim if result is some(consensus) { consensus.traders.size == trader_count(votes) }
+  claim if result is some(panel) { panel.average == average and panel.is_made_of(votes) }
+  claim if result is some(panel) { panel.traders.size == trader_count(votes) }
 
   by_trader = votes.group_by(vote => vote.trader)
   if by_trader.size < min_traders { return none }
@@ -65,17 +52,53 @@ pub fn Consensus.among(votes: [Vote], average: Average) -> Consensus? {
   prove any vote in votes { vote.trader == traders[1] }
   prove any vote in votes { vote.trader == traders[2] }
 
-  uncapped = by_trader.map((_, own) => combine(own, average))
-  quotes = cap(uncapped)
+  Panel { average, traders, quotes: by_trader.map((_, own) => combine(own, average)) }
+}
 
-  var capped_traders = 0
-  for at, quote in quotes {
-    invariant capped_traders == range_list(0, at).count(i => quotes.get(i) != uncapped.get(i))
-
-    if quote.weight < uncapped[at].weight { capped_traders += 1 }
+// The plain median of the traders' own weighted medians. It ignores how much each of them traded,
+// or a few huge sales would make everyone else look extreme. Returns none if there are too few
+// traders.
+pub fn middle_price(votes: [Vote]) -> Price? {
+  claim (result is not none) == has_three_traders(votes)
+  claim if result is some(middle) {
+    Panel.of(votes, :median) is some(panel)
+      and plain_median.is_median(middle, panel.quotes.map(quote => quote.price))
   }
 
-  Consensus { average, price: average.of(quotes), traders, capped_traders, uncapped, quotes }
+  panel = try Panel.of(votes, :median)
+  plain_median.median(panel.quotes.map(quote => quote.price))
+}
+
+// A price, with each trader's quote as it was after the cap.
+pub type Consensus {
+  pub readonly panel: Panel,
+  pub readonly price: Price,
+  pub readonly capped_traders: Int,
+  capped: List<Quote>,
+}
+  claim @panel.average is :mean and is_capped(@capped, @panel.quotes)
+  claim is_balanced(@capped) and is_mean(@price, @capped)
+  claim @capped_traders
+    == range_list(0, @capped.size).count(at => @capped.get(at) != @panel.quotes.get(at))
+
+// Returns none if there are too few traders.
+pub fn Consensus.among(votes: [Vote]) -> Consensus? {
+  claim (result is not none) == has_three_traders(votes)
+  claim if result is some(consensus) {
+    consensus.panel.is_made_of(votes) and consensus.panel.traders.size == trader_count(votes)
+  }
+
+  panel = try Panel.of(votes, :mean)
+  capped = cap(panel.quotes)
+
+  var capped_traders = 0
+  for at, quote in capped {
+    invariant capped_traders == range_list(0, at).count(i => capped.get(i) != panel.quotes.get(i))
+
+    if quote.weight < panel.quotes[at].weight { capped_traders += 1 }
+  }
+
+  Consensus { panel, price: mean(capped), capped_traders, capped }
 }
 
 pub spec fn trader_count(votes: [Vote]) -> Int { different_traders(votes).size }
@@ -117,9 +140,9 @@ pub spec fn are_different(a: Str, b: Str, c: Str) -> Bool { a != b and b != c an
 
 // Whether its traders are just those who voted, and each one's quote is made of all of their own
 // votes and nobody else's.
-pub spec fn Consensus.is_made_of(self, votes: [Vote]) -> Bool {
+pub spec fn Panel.is_made_of(self, votes: [Vote]) -> Bool {
   every vote in votes { @traders.has(vote.trader) } and every at, trader in @traders {
-    is_combined(@uncapped[at], votes.filter(vote => vote.trader == trader), @average)
+    is_combined(@quotes[at], votes.filter(vote => vote.trader == trader), @average)
   }
 }
 

@@ -33,6 +33,19 @@ spec fn is_half(half: Int, cents: Int) -> Bool {
   2 * half == cents or 2 * half == cents + cents.sign()
 }
 
+// If more than half of the amounts are within a range, so is their median.
+pub proof fn stays_with_the_majority(amounts: [Money], low: Money, high: Money, middle: Money) {
+  require is_median(middle, amounts)
+  require 2 * amounts.count(amount => not (low <= amount <= high)) < amounts.size
+  claim low <= middle <= high
+
+  prove every amount in amounts {
+    if has_rank(amount, amounts.size / 2, amounts) { amount <= high }
+  } by {
+    counts_overlap(amounts, other => low <= other <= high, other => not (other < amount))
+  }
+}
+
 proof fn position_is_rank(rising: [Money], amounts: [Money], at: Int) {
   require is_permutation(rising, amounts), 0 <= at < rising.size
   require every i in 0..at { rising[i] <= rising[at] }

@@ -1,7 +1,7 @@
 // Turns one lot's reports into an observed price: it pairs them, trims the extremes, and caps each
 // trader's influence.
 import json { Json }
-import ./consensus { Consensus, Vote, are_different, has_three_traders, trader_count }
+import ./consensus { Consensus, Vote, are_different, has_three_traders, middle_price, trader_count }
 import ./pairing { Pairing, Weighed, pair_count }
 import ./units { Price, is_rounded, price_per_kilogram }
 import ./weighting { Quote, min_traders }
@@ -45,21 +45,21 @@ pub fn observe(reports: [Weighed]) -> Observation? {
   }
 
   claim if result is some(observed) {
-    Consensus.among(left, :mean) is some(agreed)
-      and agreed.is_made_of(left)
+    Consensus.among(left) is some(agreed)
+      and agreed.panel.is_made_of(left)
       and observed.price == agreed.price
       and observed.capped_traders == agreed.capped_traders
   }
 
   pairing = Pairing(reports)
   kept = trim(cast_votes(pairing))
-  consensus = try Consensus.among(kept, :mean)
+  consensus = try Consensus.among(kept)
   Observation {
     price: consensus.price,
     reports: reports.size,
     sales: pairing.sale_count(),
     trimmed_reports: reports.size - kept.size,
-    traders: consensus.traders.size,
+    traders: consensus.panel.traders.size,
     capped_traders: consensus.capped_traders,
   }
 }
@@ -97,16 +97,15 @@ fn cast_votes(pairing: Pairing) -> List<Vote> {
 
 // Leaves out the extremes. With too few traders there's no middle price, and nothing is left.
 fn trim(votes: [Vote]) -> List<Vote> {
-  claim match Consensus.among(votes, :median) {
+  claim match middle_price(votes) {
     none => result.is_empty()
     some(middle) => result == votes.filter(vote => {
-      70 * middle.price.units <= 100 * vote.quote.price.units <= 130 * middle.price.units
+      70 * middle.units <= 100 * vote.quote.price.units <= 130 * middle.units
     })
   }
 
-  // The middle is capped too, or one huge false sale would make the honest ones look extreme.
-  middle = Consensus.among(votes, :median) else return []
-  votes.filter(vote => not is_extreme(vote.quote.price, middle.price))
+  middle = middle_price(votes) else return []
+  votes.filter(vote => not is_extreme(vote.quote.price, middle))
 }
 
 fn is_extreme(price: Price, middle: Price) -> Bool {
@@ -132,9 +131,8 @@ pub proof fn one_trader_cannot_set_the_price(
   votes = cast_votes(Pairing(reports))
   left = trim(votes)
   prove every vote in votes { vote.trader == rogue or low <= vote.quote.price <= high }
-  if Consensus.among(votes, :median) is some(middle)
-      and Consensus.among(left, :mean) is some(agreed) {
-    consensus.median_stays_with_the_others(middle, votes, rogue, low, high)
+  if middle_price(votes) is some(middle) and Consensus.among(left) is some(agreed) {
+    consensus.middle_stays_with_the_majority(votes, [rogue], low, high, middle)
     (below, above) = (30 * low.units / 100, 30 * high.units / 100)
     consensus.mean_stays_near_the_others(agreed, left, rogue, low.units, high.units, below, above)
   }

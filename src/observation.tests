@@ -86,12 +86,6 @@ test "a buyer's wild figure doesn't take the seller's report down with it" {
   }
 }
 
-test "a trader who is trimmed can still cost a thin market its observed price" {
-  honest = [sold("ann", 100, 25), sold("bo", 100, 30), sold("cy", 100, 35)]
-  expect observe(honest)?.price == 30
-  expect observe(honest + [sold("di", 1_000, 1)]) is none
-}
-
 fn steady_traders(count: Size) -> List<Weighed> { List.filled_by(count, i => sold("{i}", 100, 30)) }
 
 fn told_by_both(kilograms: Int, price: Money) -> List<Weighed> {
@@ -115,6 +109,27 @@ test "one large sale that both sides report doesn't get twenty traders trimmed" 
 test "three heavy traders don't get their own price published against twenty" {
   ring = ["ann", "bo", "cy"].map(trader => sold(trader, 2_100, 300))
   expect figures(steady_traders(20) + ring) == "30.00: 23, 23, 3, 20, 0"
+}
+
+test "a large sale far below a thin market's prices is trimmed alone" {
+  honest = [sold("ann", 100, 25), sold("bo", 100, 30), sold("cy", 100, 35)]
+  expect figures(honest + [sold("di", 1_000, 1)]) == "30.00: 4, 4, 1, 3, 0"
+}
+
+test "an even number's middle is halfway between two traders, and half a cent goes up" {
+  three = [sold("ann", 100, 20), sold("bo", 100, 30), sold("cy", 100, 30.01)]
+  expect figures(three + [sold("di", 1_000, 39.01)]) == "33.61: 4, 4, 1, 3, 1"
+}
+
+test "traders who split evenly, and far apart, are all trimmed" {
+  dear = ["ann", "bo", "cy"].map(trader => sold(trader, 100, 60))
+  expect observe(steady_traders(3) + dear) is none
+}
+
+test "a trader who is trimmed can still cost a thin market its observed price" {
+  honest = [sold("ann", 100, 22), sold("bo", 100, 30), sold("cy", 100, 38)]
+  expect observe(honest)?.price == 30
+  expect observe(honest + [sold("di", 1, 1)]) is none
 }
 
 test "a price of under half a cent is observed as zero" {

@@ -56,7 +56,8 @@ fn observation(reports: [Weighed], is_paired: [Bool]) -> Observation? {
     Say { trader, cents, weight: if is_paired[at] { weight / 2 } else { weight } }
   })
 
-  middle = median(capped(try by_trader(says, median)))
+  own_prices = (try by_trader(says, median)).map(say => Money.units(Int(say.cents)))
+  middle = i128(middle_of(own_prices).units)
   kept = says.filter(say => 7 * middle <= 10 * say.cents <= 13 * middle)
   traders = try by_trader(kept, mean)
   limited = capped(traders)

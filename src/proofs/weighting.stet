@@ -18,19 +18,6 @@ proof fn total_grows_no_faster(quotes: [Quote], ceiling: Weight, higher: Weight)
   }
 }
 
-// Whatever one trader quotes, the median stays within the range of the others' prices.
-pub proof fn one_trader_cannot_pick_the_median(
-  quotes: [Quote],
-  rogue: Size,
-  low: Price,
-  high: Price,
-  price: Price,
-) {
-  require is_balanced(quotes), is_median(price, quotes), rogue < quotes.size
-  require every i in 0..quotes.size { i == rogue or low <= quotes[i].price <= high }
-  claim low <= price <= high
-}
-
 // If the others agree on a price, one trader moves the mean by at most 40% of the way to their own,
 // plus half a cent of rounding.
 pub proof fn one_trader_cannot_drag_the_mean(
