@@ -65,7 +65,7 @@ From closing time until the day's prices are published, which takes moments, an 
 1. **Convert** each report to a weight and a price per kilogram, by that market's measures.
 2. **Pair** a seller's report with a buyer's if they name each other, or if they give the same weight and amount and name nobody else. Where there are several ways to pair the reports, one that makes the most pairs is taken. Each report of a pair then carries half of its weight.
 3. **Trim** reports that are over 30% from the middle price. Each trader's own price is the weighted median of their reports, and the middle is the plain median of those prices, so each trader counts once. With an even number it's halfway between the middle two, rounded to the cent, half up.
-4. **Cap** each trader at 40% of the remaining weight, and take the weighted mean.
+4. **Cap** each trader at 40% of the remaining weight, or at 20% if ten or more traders are left, and take the weighted mean.
 
 Reports can't always show whether two sales were really one, so separate sales may be taken for one. Two reports with different figures are paired only if each names the other's author, and otherwise count as two sales.
 
@@ -89,7 +89,7 @@ The proofs cover calls that return, so they don't rule out a panic. Those about 
 - A report is paired with at most one other, and only as step 2 allows. Each then carries half of its weight, so the two weigh no more than the heavier did alone. `sales` is the number of reports less the number of pairs.
 - The middle price is as step 3 says. If more than half of the traders report only prices within some range, it's within that range, whatever the rest report.
 - Just the reports over 30% from step 3's middle price are trimmed. There's a price just when three different traders are left.
-- Each trader's quote is made of all of their own remaining reports, and nobody else's. The quotes' weights are held to the highest ceiling that leaves none over 40%, and the price is their mean, to the cent.
+- Each trader's quote is made of all of their own remaining reports, and nobody else's. The quotes' weights are held to the highest ceiling that leaves none over 40%, or 20% with ten or more traders, and the price is their mean, to the cent.
 - `reports`, `trimmed_reports`, `traders` and `capped_traders` count what those steps did.
 - Whatever one trader reports, the price is at most 12% below the lowest of the others' prices or above the highest, plus half a cent. This says nothing of two who act together, and one trader can still leave a thin market with a fallback in place of an observed price. NOTES.md has examples.
 

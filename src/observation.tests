@@ -111,6 +111,19 @@ test "three heavy traders don't get their own price published against twenty" {
   expect figures(steady_traders(20) + ring) == "30.00: 23, 23, 3, 20, 0"
 }
 
+test "two traders have 40% of the say among ten or more, and 80% among fewer" {
+  sale = told_by_both(9_000, 24)
+  expect figures(steady_traders(20) + sale) == "27.60: 22, 21, 0, 22, 2"
+  expect figures(steady_traders(8) + sale) == "27.60: 10, 9, 0, 10, 2"
+  expect figures(steady_traders(7) + sale) == "25.20: 9, 8, 0, 9, 2"
+}
+
+test "neither a trimmed trader nor a second report counts toward the ten" {
+  nine = steady_traders(7) + told_by_both(9_000, 24)
+  expect figures(nine + [sold("cy", 100, 300)]) == "25.20: 10, 9, 1, 9, 2"
+  expect figures(nine + [sold("0", 100, 30)]) == "25.20: 10, 9, 0, 9, 2"
+}
+
 test "a large sale far below a thin market's prices is trimmed alone" {
   honest = [sold("ann", 100, 25), sold("bo", 100, 30), sold("cy", 100, 35)]
   expect figures(honest + [sold("di", 1_000, 1)]) == "30.00: 4, 4, 1, 3, 0"
@@ -295,6 +308,12 @@ test "many of the mixed days have a pair, an extreme and a cap all at once" {
       and found.trimmed_reports > 0
       and found.capped_traders > 0
   }) >= 20
+}
+
+test "it agrees with the plain version on either side of ten traders" (seed: u64) {
+  var rng = random.new(seed)
+  reports = List.filled_by(9 + rng.below(10), i => draw_sale(edit rng, "{i % 14}"))
+  expect plain.observations(reports) == [observe(reports)]
 }
 
 type FewSales = List<(Seller, Seller, Milligrams, Amount)> where it.size <= 6

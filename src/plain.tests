@@ -83,7 +83,7 @@ fn by_trader(says: [Say], average: fn([Say]) -> i128) -> List<Say>? {
 
 fn capped(take says: List<Say>) -> List<Say> {
   loop {
-    limit = weight_of(says) * 2 / 5
+    limit = if says.size < 10 { weight_of(says) * 2 / 5 } else { weight_of(says) / 5 }
     if says.all(say => say.weight <= limit) { return says }
     for edit say in says { say.weight = min(say.weight, limit) }
   }

@@ -6,7 +6,10 @@ import ./units { Money, Price, is_rounded }
 // The fewest different traders behind an observed price.
 pub const min_traders = 3
 
-const max_share_percent = 40
+// With few traders, a low cap would leave the size of a sale almost no say.
+fn max_share_percent(traders: Int) -> Int {
+  if traders >= 10 { 20 } else { 40 }
+}
 
 // In milligrams.
 pub type Weight = Int where it >= 1
@@ -32,7 +35,13 @@ pub spec fn is_median(price: Price, quotes: [Quote]) -> Bool {
 }
 
 pub spec fn is_balanced(quotes: [Quote]) -> Bool {
-  every quote in quotes { 100 * quote.weight <= 40 * total_weight(quotes) }
+  every quote in quotes {
+    is_within_share(quote.weight, total_weight(quotes), quotes.size)
+  }
+}
+
+spec fn is_within_share(weight: Int, total: Int, traders: Int) -> Bool {
+  if traders < 10 { 100 * weight <= 40 * total } else { 100 * weight <= 20 * total }
 }
 
 pub fn mean(quotes: [Quote]) -> Price {
@@ -88,7 +97,7 @@ pub spec fn is_capped(capped: [Quote], quotes: [Quote]) -> Bool {
 
 // Whether a trader at this ceiling is within their share, once every weight is held to it.
 spec fn is_fair(ceiling: Int, quotes: [Quote]) -> Bool {
-  100 * ceiling <= 40 * weight_under(quotes, ceiling)
+  is_within_share(ceiling, weight_under(quotes, ceiling), quotes.size)
 }
 
 // Takes a quote for each trader, and lowers the largest weights until none is over its share.
@@ -101,7 +110,8 @@ pub fn cap(quotes: [Quote]) -> List<Quote> {
 
   // No weight is lowered further than it has to be.
   claim every i in 0..quotes.size {
-    result[i].weight == quotes[i].weight or 100 * (result[i].weight + 1) > 40 * total_weight(result)
+    result[i].weight == quotes[i].weight
+      or not is_within_share(result[i].weight + 1, total_weight(result), quotes.size)
   }
 
   ceiling = highest_fair_ceiling(quotes)
@@ -121,7 +131,7 @@ fn highest_fair_ceiling(quotes: [Quote]) -> Weight {
 
     ceiling = fair + (unfair - fair) / 2
     total = quotes.sum(quote => min(quote.weight, ceiling))
-    if 100 * i128(ceiling) <= max_share_percent * i128(total) {
+    if 100 * i128(ceiling) <= max_share_percent(quotes.size) * i128(total) {
       fair = ceiling
     } else {
       unfair = ceiling

@@ -18,3 +18,11 @@ expect capped([1_000_000, 300, 300]) == [400, 300, 300]
 
 // Capping the first puts the second over its share.
 expect capped([1_000_000, 5_000, 100]) == [200, 200, 100]
+
+test "the cap falls from 40% to 20% at ten traders" {
+  cases: List<(Size, Int)> = [(8, 4_800), (9, 2_025), (10, 2_250)]
+  for (others, ceiling) in cases {
+    light: List<Weight> = List.filled(others, 900)
+    expect capped(light + [1_000_000]).last() == ceiling
+  }
+}
