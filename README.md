@@ -78,6 +78,16 @@ The first `basis` that applies is published:
 | `earlier_day` | This market was observed in the last 7 days | The latest such price, with `observed_on` |
 | `unavailable` | Otherwise | None |
 
+**Two who act together can still move a price,** by at most this much outside the range of the others' prices, plus half a cent:
+
+| When | Below | Above | If the others all sell at 30 |
+|-|-|-|-|
+| Ten or more traders are left after trimming | 12% | 12% | 26.40 to 33.60 |
+| Five or more reported, counting the two | 24% | 24% | 22.80 to 37.20 |
+| Just three or four reported | 37% | 69% | About 19 to 51 |
+
+One trader alone can move it by 12%. One or two can also leave a thin market with a fallback in place of an observed price. Sales at 22, 30 and 38 give 30.00, but a fourth trader's at 1 gets itself and the 38 trimmed.
+
 **A thin market doesn't keep prices secret.** When just three traders support a price, two of them who compare their own reports can roughly work out the third's price from the published one.
 
 ## What's proved, and what isn't
@@ -91,7 +101,8 @@ The proofs cover calls that return, so they don't rule out a panic. Those about 
 - Just the reports over 30% from step 3's middle price are trimmed. There's a price just when three different traders are left.
 - Each trader's quote is made of all of their own remaining reports, and nobody else's. The quotes' weights are held to the highest ceiling that leaves none over 40%, or 20% with ten or more traders, and the price is their mean, to the cent.
 - `reports`, `trimmed_reports`, `traders` and `capped_traders` count what those steps did.
-- Whatever one trader reports, the price is at most 12% below the lowest of the others' prices or above the highest, plus half a cent. This says nothing of two who act together, and one trader can still leave a thin market with a fallback in place of an observed price. NOTES.md has examples.
+- Whatever one trader reports, the price is at most 12% below the lowest of the others' prices or above the highest, plus half a cent.
+- Two who act together can't move it further than the table above says.
 
 **Proved of a fallback,** from the histories that it's given:
 - A nearby market is a source just when it was observed that day, shares 3 of the 28 days before, and suggests a price above zero and within the limit on prices. Its usual difference is the median over just those days, and the estimate is the median of what the sources suggest.

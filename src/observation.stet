@@ -134,6 +134,42 @@ pub proof fn one_trader_cannot_set_the_price(
   if middle_price(votes) is some(middle) and Consensus.among(left) is some(agreed) {
     consensus.middle_stays_with_the_majority(votes, [rogue], low, high, middle)
     (below, above) = (30 * low.units / 100, 30 * high.units / 100)
-    consensus.mean_stays_near_the_others(agreed, left, rogue, low.units, high.units, below, above)
+    consensus.mean_stays_near_the_others(agreed, left, [rogue], low.units, high.units, below, above)
+  }
+}
+
+// The same for two who act together. Among fewer than five they aren't a minority, so all that
+// holds them is that a third trader has to survive the trimming.
+pub proof fn two_traders_cannot_set_the_price(
+  reports: [Weighed],
+  pair: [Text],
+  low: Price,
+  high: Price,
+  observed: Observation,
+) {
+  require observe(reports) == observed, pair.size == 2
+  require every report in reports {
+    pair.has(report.trader) or low <= price_per_kilogram(report.amount, report.weight) <= high
+  }
+
+  spec votes = cast_votes(Pairing(reports))
+  spec price = 100 * observed.price.units
+  claim 63 * low.units - 50 <= price <= 169 * high.units + 50
+  claim if trader_count(votes) >= 5 { 76 * low.units - 50 <= price <= 124 * high.units + 50 }
+  claim if observed.traders >= 10 { 88 * low.units - 50 <= price <= 112 * high.units + 50 }
+
+  left = trim(votes)
+  prove every vote in votes { pair.has(vote.trader) or low <= vote.quote.price <= high }
+  consensus.fewer_votes_have_no_more_traders(left, votes)
+  if middle_price(votes) is some(middle) and Consensus.among(left) is some(agreed) {
+    if trader_count(votes) >= 5 {
+      consensus.middle_stays_with_the_majority(votes, pair, low, high, middle)
+      (below, above) = (30 * low.units / 100, 30 * high.units / 100)
+      consensus.mean_stays_near_the_others(agreed, left, pair, low.units, high.units, below, above)
+    } else {
+      prove any vote in left { not pair.has(vote.trader) }
+      (below, above) = (60 * low.units / 130, 60 * high.units / 70)
+      consensus.mean_stays_near_the_others(agreed, left, pair, low.units, high.units, below, above)
+    }
   }
 }

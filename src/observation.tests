@@ -118,6 +118,20 @@ test "two traders have 40% of the say among ten or more, and 80% among fewer" {
   expect figures(steady_traders(7) + sale) == "25.20: 9, 8, 0, 9, 2"
 }
 
+test "two who act together can get close to the limits in README.md" {
+  cases: List<(Size, Money, Money)> = [
+    (8, 39, 33.6),
+    (8, 21, 26.4),
+    (3, 39, 37.2),
+    (3, 21, 22.8),
+    (2, 55.7, 50.56),
+    (2, 16.16, 18.93),
+  ]
+  for (others, lie, price) in cases {
+    expect observe(steady_traders(others) + told_by_both(9_000, lie))?.price == price
+  }
+}
+
 test "neither a trimmed trader nor a second report counts toward the ten" {
   nine = steady_traders(7) + told_by_both(9_000, 24)
   expect figures(nine + [sold("cy", 100, 300)]) == "25.20: 10, 9, 1, 9, 2"

@@ -26,7 +26,7 @@ proof fn only_the_rest_stray(panel: Panel, votes: [Vote], rest: [Text], low: Int
     rest.has(vote.trader) or low <= vote.quote.price.units <= high
   }
 
-  claim panel.quotes.count(quote => not (low <= quote.price.units <= high)) <= rest.size
+  claim weighting.stray_count(panel.quotes, low, high) <= rest.size
 
   prove every at in 0..panel.quotes.size {
     rest.has(panel.traders[at]) or low <= panel.quotes[at].price.units <= high
@@ -37,36 +37,38 @@ proof fn only_the_rest_stray(panel: Panel, votes: [Vote], rest: [Text], low: Int
   pigeonhole(panel.traders.filter(trader => rest.has(trader)), trader => trader, rest)
 }
 
-// If one trader votes up to `below` or `above` cents outside the others' range, the mean goes at
-// most 40% as far, plus half a cent of rounding.
+// If the `rest` vote up to `below` or `above` cents outside the others' range, the mean goes only
+// as far as their shares add up to.
 pub proof fn mean_stays_near_the_others(
   consensus: Consensus,
   votes: [Vote],
-  rogue: Str,
+  rest: [Text],
   low: Int,
   high: Int,
   below: Int,
   above: Int,
 ) {
   require consensus.panel.is_made_of(votes), below >= 0, above >= 0
-  require every vote in votes {
-    vote.trader == rogue or low <= vote.quote.price.units <= high
-  }
-
+  require every vote in votes { rest.has(vote.trader) or low <= vote.quote.price.units <= high }
   require every vote in votes { low - below <= vote.quote.price.units <= high + above }
-  claim 100 * low - 40 * below - 50 <= 100 * consensus.price.units <= 100 * high + 40 * above + 50
+  spec share = if consensus.panel.traders.size < 10 { 40 } else { 20 }
+  claim weighting.is_near(consensus.price, low, high, below, above, rest.size * share)
 
-  rogue_at = consensus.panel.traders.find_where(trader => trader == rogue) else 0
-  prove every at in 0..consensus.capped.size {
-    if at != rogue_at { low <= consensus.capped[at].price.units <= high }
-  } by {
-    quote_stays_in_range(consensus.panel, votes, at, low, high)
+  Consensus { panel, price, capped, .. } = consensus
+  prove every at in 0..capped.size { low - below <= capped[at].price.units <= high + above } by {
+    quote_stays_in_range(panel, votes, at, low - below, high + above)
   }
 
-  quote_stays_in_range(consensus.panel, votes, rogue_at, low - below, high + above)
-  weighting.one_trader_barely_moves_the_mean(
-    consensus.capped, rogue_at, low, high, below, above, consensus.price,
-  )
+  only_the_rest_stray(panel, votes, rest, low, high)
+  prove weighting.stray_count(capped, low, high) == weighting.stray_count(panel.quotes, low, high)
+  weighting.strays_barely_move_the_mean(capped, rest.size, low, high, below, above, price)
+}
+
+pub proof fn fewer_votes_have_no_more_traders(fewer: [Vote], votes: [Vote]) {
+  require every vote in fewer { votes.has(vote) }
+  claim trader_count(fewer) <= trader_count(votes)
+
+  pigeonhole(different_traders(fewer), trader => trader, different_traders(votes))
 }
 
 proof fn quote_stays_in_range(panel: Panel, votes: [Vote], at: Int, low: Int, high: Int) {

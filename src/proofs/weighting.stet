@@ -53,26 +53,54 @@ pub proof fn averages_stay_in_range(quotes: [Quote], low: Int, high: Int, price:
   value_in_range(quotes, low, high)
 }
 
-// If one trader quotes up to `below` or `above` cents outside the others' range, the mean goes at
-// most 40% as far, plus half a cent of rounding.
-pub proof fn one_trader_barely_moves_the_mean(
+// Whether `price` is outside the range from `low` to `high` by at most `percent` of `below` or
+// `above`, plus half a cent of rounding.
+pub spec fn is_near(price: Price, low: Int, high: Int, below: Int, above: Int, percent: Int) -> Bool {
+  100 * low - percent * below - 50 <= 100 * price.units <= 100 * high + percent * above + 50
+}
+
+pub spec fn stray_count(quotes: [Quote], low: Int, high: Int) -> Int {
+  quotes.count(quote => not (low <= quote.price.units <= high))
+}
+
+// If a few traders quote up to `below` or `above` cents outside the others' range, the mean goes
+// only as far as their shares add up to.
+pub proof fn strays_barely_move_the_mean(
   quotes: [Quote],
-  rogue: Size,
+  strays: Int,
   low: Int,
   high: Int,
   below: Int,
   above: Int,
   price: Price,
 ) {
-  require is_balanced(quotes), is_mean(price, quotes), rogue < quotes.size, below >= 0, above >= 0
-  require every i in 0..quotes.size { i == rogue or low <= quotes[i].price.units <= high }
-  require low - below <= quotes[rogue].price.units <= high + above
-  claim 100 * low - 40 * below - 50 <= 100 * price.units <= 100 * high + 40 * above + 50
+  require is_balanced(quotes), is_mean(price, quotes), below >= 0, above >= 0
+  require stray_count(quotes, low, high) <= strays
+  require every quote in quotes { low - below <= quote.price.units <= high + above }
+  claim is_near(price, low, high, below, above, strays * if quotes.size < 10 { 40 } else { 20 })
 
-  (others, total, weight) = (quotes.without(rogue), total_weight(quotes), quotes[rogue].weight)
-  value_in_range(others, low, high)
-  prove total == total_weight(others) + weight
-  prove total_value(quotes) == total_value(others) + quotes[rogue].price.units * weight
+  (total, share) = (total_weight(quotes), if quotes.size < 10 { 40 } else { 20 })
+  stray = stray_weight(quotes, low, high)
+  strays_add_up(quotes, low, high, below, above, share * total)
+  prove 100 * stray <= strays * share * total
+  prove 100 * above * stray <= strays * share * above * total
+  prove 100 * below * stray <= strays * share * below * total
+  prove 100 * total_value(quotes) <= (100 * high + strays * share * above) * total
+  prove 100 * total_value(quotes) >= (100 * low - strays * share * below) * total
+}
+
+spec fn stray_weight(quotes: [Quote], low: Int, high: Int) -> Int {
+  quotes.sum(quote => if low <= quote.price.units <= high { 0 } else { quote.weight })
+}
+
+proof fn strays_add_up(quotes: [Quote], low: Int, high: Int, below: Int, above: Int, limit: Int) {
+  require every quote in quotes { low - below <= quote.price.units <= high + above }
+  require every quote in quotes { 100 * quote.weight <= limit }
+  claim 100 * stray_weight(quotes, low, high) <= stray_count(quotes, low, high) * limit
+  claim total_value(quotes) <= high * total_weight(quotes) + above * stray_weight(quotes, low, high)
+  claim total_value(quotes) >= low * total_weight(quotes) - below * stray_weight(quotes, low, high)
+
+  if quotes.size > 0 { strays_add_up(quotes[..quotes.size - 1], low, high, below, above, limit) }
 }
 
 proof fn value_in_range(quotes: [Quote], low: Int, high: Int) {
