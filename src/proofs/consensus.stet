@@ -49,8 +49,12 @@ pub proof fn mean_stays_near_the_others(
   above: Int,
 ) {
   require consensus.panel.is_made_of(votes), below >= 0, above >= 0
-  require every vote in votes { rest.has(vote.trader) or low <= vote.quote.price.units <= high }
+  require every vote in votes {
+    rest.has(vote.trader) or low <= vote.quote.price.units <= high
+  }
+
   require every vote in votes { low - below <= vote.quote.price.units <= high + above }
+
   spec share = if consensus.panel.traders.size < 10 { 40 } else { 20 }
   claim weighting.is_near(consensus.price, low, high, below, above, rest.size * share)
 

@@ -55,7 +55,14 @@ pub proof fn averages_stay_in_range(quotes: [Quote], low: Int, high: Int, price:
 
 // Whether `price` is outside the range from `low` to `high` by at most `percent` of `below` or
 // `above`, plus half a cent of rounding.
-pub spec fn is_near(price: Price, low: Int, high: Int, below: Int, above: Int, percent: Int) -> Bool {
+pub spec fn is_near(
+  price: Price,
+  low: Int,
+  high: Int,
+  below: Int,
+  above: Int,
+  percent: Int,
+) -> Bool {
   100 * low - percent * below - 50 <= 100 * price.units <= 100 * high + percent * above + 50
 }
 
@@ -100,7 +107,9 @@ proof fn strays_add_up(quotes: [Quote], low: Int, high: Int, below: Int, above: 
   claim total_value(quotes) <= high * total_weight(quotes) + above * stray_weight(quotes, low, high)
   claim total_value(quotes) >= low * total_weight(quotes) - below * stray_weight(quotes, low, high)
 
-  if quotes.size > 0 { strays_add_up(quotes[..quotes.size - 1], low, high, below, above, limit) }
+  if quotes.size > 0 {
+    strays_add_up(quotes[..quotes.size - 1], low, high, below, above, limit)
+  }
 }
 
 proof fn value_in_range(quotes: [Quote], low: Int, high: Int) {
