@@ -4,6 +4,8 @@ import time { Date }
 import server/store
 import ./schedule { Schedule }
 
+const max_days_behind = 7
+
 // Every observed price is saved before any fallback is worked out.
 pub type Stage = open | observing | falling_back | published
 
@@ -54,6 +56,13 @@ pub fn Calendar.is_published(self, day: Date) -> Bool { @days.get(day)?.stage ==
 pub fn Calendar.first_day(self) -> Date? { @days.all().limit(1).keys().first() }
 
 pub fn Calendar.latest_published(self) -> Date? { @days.all().reversed().limit(2).keys().get(1) }
+
+// A clock that's far ahead looks just like a long downtime, and closing can't be undone. So on such
+// a date no day begins to close.
+pub fn Calendar.is_held(self, today: Date) -> Bool {
+  (first_unpublished, _) = @unfinished() else return false
+  today.day_number() - first_unpublished.day_number() > max_days_behind
+}
 
 pub fn Calendar.takes_reports(self, schedule: Schedule, day: Date, now: Moment) -> Bool {
   schedule.is_open(day, now) and not @is_closed(day)

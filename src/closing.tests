@@ -1,9 +1,12 @@
+import settings
 import server/private_rows { Private }
 import server/saved_state
 import ./fixing { Fixing }
 import ./season { Event, Season }
 import ./state { admin_role, License, Listing, Market, Nearby }
 import ./units { Amount, Kilograms }
+
+with settings.Given = settings.give(Schedule.usual())
 
 const traders: List<Text> = ["ann", "bo", "cy"]
 

@@ -1,4 +1,5 @@
 // The stored data, and the rules that every change to it has to follow.
+import settings
 import server/private_rows { Private }
 import server/saved_state { Tx }
 import server/store
@@ -6,6 +7,7 @@ import ./calendar { Calendar }
 import ./fixing { Fixing }
 import ./names { Slug, Title }
 import ./report { Lot, Report, ReportKey }
+import ./schedule { Schedule }
 import ./units { Kilograms, Price }
 
 pub const admin_role = 1
@@ -90,6 +92,7 @@ pub State is saved_state.Stored {
     guard_setup(before, after, edit tx)
     guard_reports(before, after, edit tx)
     guard_closing(before, after, edit tx)
+    guard_hold(before.calendar, after.calendar, edit tx)
     guard_fallbacks(before, after, edit tx)
   }
 }
@@ -165,6 +168,25 @@ inline fn guard_closing(before: State, after: State, edit tx: Tx) {
 
   kept_closed = tx.keeps_rule("a day never reopens", goes_forward)
   proved require kept_closed
+}
+
+inline fn guard_hold(before: Calendar, after: Calendar, edit tx: Tx) {
+  today = settings.Given<Schedule>.get().day_at(tx.now)
+
+  // Adding a day closes all those before it, so only the one after a closing day may be added.
+  begins_none = after.days.all_changes(before.days, (day, old_row, new_row) => {
+    is_open = new_row is some(progress) and progress.stage is :open
+    match old_row {
+      some(earlier) => is_open or earlier.stage is not :open
+      none => is_open and day.plus_days(-1) is some(eve) and before.is_closing(eve)
+    }
+  })
+
+  kept_hold = tx.keeps_rule(
+    "no day begins to close while the server is held",
+    begins_none or not before.is_held(today),
+  )
+  proved require kept_hold
 }
 
 inline fn guard_fallbacks(before: State, after: State, edit tx: Tx) {

@@ -5,10 +5,16 @@ import ./calendar { Progress, Stage }
 import ./fixing { Carried, Estimate, Source }
 import ./observation { Observation }
 
+with settings.Given = settings.give(Schedule.usual())
+
 // Returns the rule that `user_id` would break by this edit, if any.
 fn broken_rule(before: State, user_id: Str, make_edit: fn(edit State)) -> Text? {
+  broken_rule_at(Moment.epoch(), before, user_id, make_edit)
+}
+
+fn broken_rule_at(now: Moment, before: State, user_id: Str, make_edit: fn(edit State)) -> Text? {
   role = if user_id == "admin" { admin_role } else { 0 }
-  var after = copy before, tx = saved_state.fake_tx(user_id, Moment.epoch(), role)
+  var after = copy before, tx = saved_state.fake_tx(user_id, now, role)
   make_edit(edit after)
   saved_state.run_rules(before, after, edit tx)
   tx.broken_rule.map(failure => "{failure.text()}")
@@ -112,6 +118,26 @@ test "markets stay as they are from closing time on, even if the clock is then s
     before.calendar.days.put(march(1), Progress { stage, due })
     expect broken_rule(before, "admin", add_market) == expected
   }
+}
+
+test "no day begins to close once today is over 7 days after the first unpublished one" {
+  rule = "no day begins to close while the server is held"
+  var before = State {}
+  set_stage(edit before, 2, :open)
+  held_from = march(10).start_of_day()
+  (day, stage) = each((2, Stage.observing), (2, :published), (3, :open), (1, :observing))
+  expect broken_rule_at(held_from - 1ms, before, "", state => set_stage(edit state, day, stage))
+    is none
+  expect broken_rule_at(held_from, before, "", state => set_stage(edit state, day, stage)) == rule
+}
+
+test "a day that had begun to close may finish while the server is held" {
+  var before = State {}
+  set_stage(edit before, 2, :falling_back)
+  expect broken_rule_at(march(31).start_of_day(), before, "", state => {
+    set_stage(edit state, 2, :published)
+    set_stage(edit state, 3, :open)
+  }) is none
 }
 
 test "a price is fixed once, while its day is closing" {
