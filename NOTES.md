@@ -1,7 +1,7 @@
 # Notes
 
 ## Open questions
-- Should there be a way back from a wrong clock? One that's a year ahead for a few minutes closes that year for good, so no report is taken until it has really passed. The server could wait for an admin before it closes many days at once, or reopen days that had no reports.
+None.
 
 SPEC.md gives no numbers or roles, and the owner has settled these choices:
 - Three traders are enough, even though two of them can then roughly work out the third's price. The buyer and the seller of one sale are two of the three.
@@ -25,6 +25,7 @@ SPEC.md gives no numbers or roles, and the owner has settled these choices:
 6. Once a day has closed, its reports and its published prices never change.
 7. A report is paired with at most one other, from the other side and another trader.
 8. If more than half of a lot's traders report only prices within some range, the middle is within it, whatever the rest report.
+9. No day begins to close while the server is held.
 
 ## Other rules
 - All markets share one currency, time zone and closing time, and every day is a trading day.
@@ -37,7 +38,8 @@ SPEC.md gives no numbers or roles, and the owner has settled these choices:
 - Each report of a pair keeps its own price.
 - When the weight splits evenly, a trader's weighted median is the lower price.
 - A nearby market that would suggest a price of zero or less, or of over 10,000,000,000,000, is passed over.
-- A day's prices appear together, moments after closing. Days that ended while the server was down are closed when it starts.
+- A day's prices appear together, moments after closing. Days that ended while the server was down are closed when it starts, unless it's held.
+- While the server is held, a day that had begun to close is finished. Reports can't be withdrawn, and an admin's changes to markets get 409, since the missed days need them as they stood. The log says that it's held, and for a minute after the clock is put right, closing may be late.
 - A new closing time applies to the open day. Nothing reopens a closed one, even if a wrong clock closed it.
 - Anyone who's signed in can change their password by giving the old one. That ends all of the account's sessions, and begins a new one.
 - Starting with a new `ADMIN_NAME` makes every earlier admin an ordinary account. A name that's already taken changes nothing.

@@ -46,7 +46,7 @@ After closing, `curl 127.0.0.1:8080/prices/maize` gives:
 | `GET /prices/:product` | Anyone | Its price at every market, on `?day=` or else the latest day |
 | `GET /markets/:market/prices` | Anyone | Every product's price there, likewise |
 | `GET /prices/:product/:market` | Anyone | One price's history, newest first |
-| `GET /status` | Anyone | Today's date and closing time, and the latest published day |
+| `GET /status` | Anyone | Today's date and closing time, `is_open`, `held`, and the latest published day |
 | `GET /markets`, `GET /markets/:market/products` | Anyone | The markets, and their products and measures |
 | `POST /join`, `POST /login`, `POST /logout` | Anyone | The first two take `name` and `password`, and give a bearer `token` |
 | `POST /reports` | The market's traders | As above. `side` is `sold` or `bought`, and `amount` is for the whole sale. If the other side trades there too, add their name as `counterparty` |
@@ -59,6 +59,14 @@ After closing, `curl 127.0.0.1:8080/prices/maize` gives:
 Lists take `?limit=` (up to 200) and `?from=`, which is the `next` of the page before. Send an `Idempotency-Key` header with a report to make a retry safe.
 
 From closing time until the day's prices are published, which takes moments, an admin's changes get 409. Send them again afterward.
+
+## A wrong clock, or a long downtime
+
+The server can't tell those apart, and a day that has closed never reopens. So it's *held* while today's date is more than 7 days after the first unpublished day. Then no day begins to close, reports get 409 `not_open`, and `GET /status` has `held` true. Published prices can be read, and people can log in.
+
+If the clock is wrong, put it right, and the hold ends by itself.
+
+**A clock that's up to 7 days ahead, or wrong at the very first start, still loses days.** They take no reports once the clock is put right.
 
 ## How a price is reached
 
@@ -112,6 +120,7 @@ The proofs cover calls that return, so they don't rule out a panic. Those about 
 **Proved of every route and job,** and also checked on every write:
 - A saved fallback cites at least one price, and each that it cites is saved as observed.
 - A price is saved only while its day is closing, and never changes. A closed day never reopens, and its reports never change.
+- No day begins to close while the server is held. Working out when it's held is only tested.
 - Only its author, while licensed at that market, files or withdraws a report.
 - Only an admin changes markets, products and licenses, and no measure is removed.
 

@@ -65,7 +65,7 @@ pub fn Calendar.is_held(self, today: Date) -> Bool {
 }
 
 pub fn Calendar.takes_reports(self, schedule: Schedule, day: Date, now: Moment) -> Bool {
-  schedule.is_open(day, now) and not @is_closed(day)
+  schedule.is_open(day, now) and not @is_closed(day) and not @is_held(schedule.day_at(now))
 }
 
 // The store's rule is that no day is removed or goes back a stage. This shows that it's enough.

@@ -1,5 +1,6 @@
 // Closes each trading day and fixes its prices. Other writers wait for a change, so the work is
 // done in short steps, which go on from where they were after a crash.
+import error
 import time { Date }
 import ./access
 import ./calendar { Progress }
@@ -32,10 +33,19 @@ fn open(edit state: State, schedule: Schedule, day: Date) {
 }
 
 // Does the next piece of work for a day that's due.
-pub fn step(edit state: State, schedule: Schedule, day: Date) {
+pub fn step(edit state: State, schedule: Schedule, day: Date, now: Moment) {
   var progress = state.calendar.days.get(day) else panic("a day that's due is there")
   match progress.stage {
-    :open => progress.stage = :observing
+    :open => {
+      // The job logs this, and tries again at least once a minute.
+      if state.calendar.is_held(schedule.day_at(now)) {
+        fail error.conflict("the server is held, since its date is far ahead of its prices")
+      }
+
+      // The clock may have been put right since the job found the day due.
+      if not state.calendar.awaits_prices(now) { return }
+      progress.stage = :observing
+    }
     :observing => {
       progress.last_done = observe_some(edit state, day, progress.last_done)
       if progress.last_done is none { progress.stage = :falling_back }

@@ -43,7 +43,7 @@ fn close_through(edit state: State, last_day: Int) {
 fn close(edit state: State, day: Date) {
   while not state.calendar.is_published(day) {
     before = copy state
-    step(edit state, Schedule.usual(), day)
+    step(edit state, Schedule.usual(), day, Schedule.usual().closing_of(day))
     expect passes_rules(before, state, role: 0, now: Schedule.usual().closing_of(day))
   }
 }
@@ -71,6 +71,30 @@ test "every listing is fixed, however many steps that takes" {
   }
 
   expect state.calendar.is_closed(march(1)) and not state.calendar.is_closed(march(2))
+}
+
+test "a day doesn't close early if the clock is put right just before its step" {
+  var state = State {}
+  morning = march(1).start_of_day()
+  plan(edit state, Schedule.usual(), morning)
+  step(edit state, Schedule.usual(), march(1), morning)
+  expect not state.calendar.is_closed(march(1))
+}
+
+test "a day that had begun to close is published while the server is held, and the next isn't" {
+  var state = State {}
+  add_market(edit state, "town")
+  (schedule, closing_time) = (Schedule.usual(), Schedule.usual().closing_of(march(1)))
+  plan(edit state, schedule, closing_time)
+  step(edit state, schedule, march(1), closing_time)
+
+  far_ahead = march(31).start_of_day()
+  while not state.calendar.is_published(march(1)) {
+    step(edit state, schedule, march(1), far_ahead)
+  }
+
+  expect step(edit state, schedule, march(2), far_ahead) fails error.Error { status: 409, .. }
+  expect not state.calendar.is_closed(march(2))
 }
 
 test "each market's measures are taken as they stand at closing" {
@@ -195,7 +219,7 @@ test "nothing that an admin tries between the steps of closing changes a price" 
       attempt_as_admin(edit state, trading.draw_late_change(), closing_time)
     }
 
-    step(edit state, Schedule.usual(), trading.day)
+    step(edit state, Schedule.usual(), trading.day, closing_time)
   }
 
   trading.expect_closing(lot => state.prices.get(lot) else panic("every listing gets one"))

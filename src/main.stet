@@ -39,7 +39,7 @@ fn add_routes(edit router: http.Router<Text>) {
     () => jobs.when_due(
       database,
       state => state.calendar.days.times(it => it.due),
-      (state, _, day) => closing.step(edit state, settings.Given<Schedule>.get(), day),
+      (state, tx, day) => closing.step(edit state, settings.Given<Schedule>.get(), day, tx.now),
     )
   )
 }

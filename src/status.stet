@@ -9,7 +9,7 @@ import ./state { database }
 
 pub fn add_routes(edit router: http.Router<Text>) { router.read("GET /status", show) }
 
-data Status { today: Date, closes_at: Moment, is_open: Bool, latest_published: Date? }
+data Status { today: Date, closes_at: Moment, is_open: Bool, held: Bool, latest_published: Date? }
 Status is Json { writes_null = true }
 
 fn show(_: Anyone) -> Status {
@@ -21,6 +21,7 @@ fn show(_: Anyone) -> Status {
     today,
     closes_at: schedule.closing_of(today),
     is_open: calendar.takes_reports(schedule, today, now),
+    held: calendar.is_held(today),
     latest_published: calendar.latest_published(),
   }
 }
