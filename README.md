@@ -55,6 +55,7 @@ After closing, `curl 127.0.0.1:8080/prices/maize` gives:
 | `PUT /markets/:market` | Admin | `name`, and `nearby`, a list of the markets that it may fall back on |
 | `PUT /markets/:market/products/:product` | Admin | `measures`, in kilograms |
 | `PUT`, `DELETE /markets/:market/traders/:name` | Admin | Grant or revoke a license |
+| `POST /catch-up` | Admin | `today`, to end a hold after downtime. It replies as `GET /status` does |
 
 Lists take `?limit=` (up to 200) and `?from=`, which is the `next` of the page before. Send an `Idempotency-Key` header with a report to make a retry safe.
 
@@ -62,9 +63,13 @@ From closing time until the day's prices are published, which takes moments, an 
 
 ## A wrong clock, or a long downtime
 
-The server can't tell those apart, and a day that has closed never reopens. So it's *held* while today's date is more than 7 days after the first unpublished day. Then no day begins to close, reports get 409 `not_open`, and `GET /status` has `held` true. Published prices can be read, and people can log in.
+The server can't tell those apart, and a day that has closed never reopens. So it's *held* while today's date is more than 7 days after both the first unpublished day and any date that an admin has confirmed. Then no day begins to close, reports get 409 `not_open`, and `GET /status` has `held` true. Published prices can be read, and people can log in.
 
-If the clock is wrong, put it right, and the hold ends by itself.
+If the clock is wrong, put it right, and the hold ends by itself. After real downtime, an admin confirms today's date, and the missed days close:
+
+    call POST /catch-up '{"today":"2027-03-09"}' $admin
+
+That's remembered across restarts, and can't be undone, so take the date from a calendar and not from the server. It gets 409 if the server isn't held, or if that isn't the server's date.
 
 **A clock that's up to 7 days ahead, or wrong at the very first start, still loses days.** They take no reports once the clock is put right.
 
@@ -120,7 +125,7 @@ The proofs cover calls that return, so they don't rule out a panic. Those about 
 **Proved of every route and job,** and also checked on every write:
 - A saved fallback cites at least one price, and each that it cites is saved as observed.
 - A price is saved only while its day is closing, and never changes. A closed day never reopens, and its reports never change.
-- No day begins to close while the server is held. Working out when it's held is only tested.
+- No day begins to close while the server is held, and only an admin confirms a date, which has to be today's.
 - Only its author, while licensed at that market, files or withdraws a report.
 - Only an admin changes markets, products and licenses, and no measure is removed.
 
@@ -131,6 +136,6 @@ It's also proved that a stored report is opened only for its author or by the cl
 **Only tested:**
 - That pairing makes as many pairs as possible (against a plain version), and which it prefers. So `sales` is never more than the sales really reported, if the two reports of each fit step 2 (on generated sales).
 - That filing saves what was sent, that closing gives the proved code all the right reports, measures, licenses, nearby markets and earlier days, and that its answers are what's published. Generated trading at four markets is compared with a plain version of the whole method, in src/plain.tests: 40 days at a time on the stored data, and 6 through the routes.
-- Closing times, and closing through crashes, downtime and races.
+- Closing times, when a hold begins and ends, and closing through crashes, downtime and races.
 - That replies give away nothing of a report, even that it exists, until it's part of an observed price.
 - That the built server closes two of the largest lots, of 50,000 reports each, within 10 seconds.

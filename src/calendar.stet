@@ -4,7 +4,7 @@ import time { Date }
 import server/store
 import ./schedule { Schedule }
 
-const max_days_behind = 7
+const max_days_ahead = 7
 
 // Every observed price is saved before any fallback is worked out.
 pub type Stage = open | observing | falling_back | published
@@ -20,7 +20,12 @@ pub DayIndexes is store.Indexes<Date, Progress> {
 }
 
 // A day gets its row when the one before is published, so only the last row is unfinished.
-pub data Calendar { days: store.Table<Date, Progress, store.InMemory, DayIndexes> = store.Table() }
+// `confirmed` is the latest date that an admin has vouched for.
+pub data Calendar {
+  days: store.Table<Date, Progress, store.InMemory, DayIndexes> = store.Table(),
+  confirmed: Date? = none,
+}
+
 pub Calendar is store.Tables
 
 // Returns none only before the server's first start.
@@ -58,10 +63,11 @@ pub fn Calendar.first_day(self) -> Date? { @days.all().limit(1).keys().first() }
 pub fn Calendar.latest_published(self) -> Date? { @days.all().reversed().limit(2).keys().get(1) }
 
 // A clock that's far ahead looks just like a long downtime, and closing can't be undone. So on such
-// a date no day begins to close.
+// a date no day begins to close, until an admin confirms it.
 pub fn Calendar.is_held(self, today: Date) -> Bool {
   (first_unpublished, _) = @unfinished() else return false
-  today.day_number() - first_unpublished.day_number() > max_days_behind
+  trusted = max(first_unpublished, @confirmed else first_unpublished)
+  today.day_number() - trusted.day_number() > max_days_ahead
 }
 
 pub fn Calendar.takes_reports(self, schedule: Schedule, day: Date, now: Moment) -> Bool {

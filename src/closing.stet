@@ -32,6 +32,15 @@ fn open(edit state: State, schedule: Schedule, day: Date) {
   state.calendar.days.insert(day, Progress { stage: :open, due: schedule.closing_of(day) })
 }
 
+// Ends a hold, on an admin's word that today's date is right.
+pub fn catch_up(edit state: State, today: Date) {
+  state.calendar.confirmed = today
+
+  // The job tries a new time at once, but a refused one only after up to a minute.
+  (day, progress) = state.calendar.unfinished() else panic("main opens the first day")
+  state.calendar.days.put(day, Progress { ..progress, due: progress.due.map(due => due + 1ms) })
+}
+
 // Does the next piece of work for a day that's due.
 pub fn step(edit state: State, schedule: Schedule, day: Date, now: Moment) {
   var progress = state.calendar.days.get(day) else panic("a day that's due is there")

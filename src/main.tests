@@ -1,7 +1,7 @@
 // Tests of the whole server, which find each route by themselves.
 import server/access_test { Customer }
 import server/request_search
-import server/scenarios { anonymous }
+import server/scenarios { TestClient, anonymous }
 import server/two_worlds
 import ./scenes {
   add_market, add_three_traders, add_trader, list_maize, log_in, open_markets, sack, second_day,
@@ -26,6 +26,7 @@ fn set_up_trader(name: Str) -> Customer {
     people: [trader],
     leavers: [(spare, spare.new_request("POST", "/logout", ""))],
     staff: [admin],
+    staff_only: ["/catch-up"],
     refused: [(trader, "PUT DELETE /markets/*")],
   }
 }
@@ -45,6 +46,11 @@ test "no sequence of requests breaks a rule" (seed: request_search.Seed) {
   request_search.run(with_server, seed, set_up_trader)
 }
 
+// two_worlds can't make up a request for this route.
+fn try_to_catch_up(outsiders: [TestClient]) {
+  for outsider in outsiders { _ = outsider.post("/catch-up", `{"today":"2027-03-01"}`) }
+}
+
 // Ann reports in only one of two worlds, and the others try every route in both.
 test "nobody can tell that a report exists, not even its counterparty or an admin" {
   set_time_limit(5m)
@@ -57,6 +63,7 @@ test "nobody can tell that a report exists, not even its counterparty or an admi
       () => sack("town", 3_000).naming("bo").file(ann),
     )
     _ = scenes.Form { ..sack("town", 3_000), side: "bought" }.naming("ann").file(bo)
+    try_to_catch_up([bo, admin, anonymous()])
   })
 }
 
@@ -76,6 +83,8 @@ test "a report that's too lonely to make a price stays secret after closing" {
     for outsider in [bo, admin] {
       expect outsider.delete("/reports/{secret.text_at("id")}").status() == 404
     }
+
+    try_to_catch_up([bo, admin, anonymous()])
   })
 }
 
@@ -93,6 +102,7 @@ test "nobody can tell before closing that a third trader has made a price possib
       outsiders: [bo, admin, anonymous()],
       () => sell(ann, "town", 3_000, second_day),
     )
+    try_to_catch_up([bo, admin, anonymous()])
     worlds.also_get(["/prices/maize?day={second_day}", "/markets/town/prices?day={second_day}"])
   })
 }

@@ -187,6 +187,12 @@ inline fn guard_hold(before: Calendar, after: Calendar, edit tx: Tx) {
     begins_none or not before.is_held(today),
   )
   proved require kept_hold
+
+  kept_confirmed = tx.keeps_rule(
+    "only an admin confirms a date, and only today's",
+    after.confirmed == before.confirmed or (tx.role >= admin_role and after.confirmed == today),
+  )
+  proved require kept_confirmed
 }
 
 inline fn guard_fallbacks(before: State, after: State, edit tx: Tx) {

@@ -140,6 +140,20 @@ test "a day that had begun to close may finish while the server is held" {
   }) is none
 }
 
+test "only an admin confirms a date, and only today's" {
+  (now, rule) = (march(10).start_of_day(), "only an admin confirms a date, and only today's")
+  cases: List<(Text, Int, Text?)> = [
+    ("admin", 10, none),
+    ("admin", 11, rule),
+    ("ann", 10, rule),
+    ("", 10, rule),
+  ]
+  for (user, day, expected) in cases {
+    expect broken_rule_at(now, State {}, user, state => state.calendar.confirmed = march(day))
+      == expected
+  }
+}
+
 test "a price is fixed once, while its day is closing" {
   var before = State {}
   set_stage(edit before, 1, :published)
