@@ -49,6 +49,7 @@ After closing, `curl 127.0.0.1:8080/prices/maize` gives:
 | `GET /status` | Anyone | Today's date and closing time, `is_open`, `held`, and the latest published day |
 | `GET /markets`, `GET /markets/:market/products` | Anyone | The markets, and their products and measures |
 | `POST /join`, `POST /login`, `POST /logout` | Anyone | The first two take `name` and `password`, and give a bearer `token` |
+| `POST /password` | Anyone signed in | `old_password` and `new_password`. It gives a new `token`, and the account's earlier ones get 401. A wrong old password gets 403 |
 | `POST /reports` | The market's traders | As above. `side` is `sold` or `bought`, and `amount` is for the whole sale. If the other side trades there too, add their name as `counterparty` |
 | `GET /reports`, `DELETE /reports/:id` | The author | List one's own reports, or withdraw one before closing |
 | `GET /markets/:market/traders` | Its traders, admin | Who is licensed there |

@@ -8,5 +8,7 @@ limits src/main.stet
   may edit ($DATA or data) including $MORE_DATA
   // No route may read other traders' reports.
   only src/closing may use src/access.unseal
+  // Resetting a trader's password would open their reports.
+  nobody may use server/members.set_password
   // Its ids share a counter, so the gaps in a trader's own would count the others' reports.
   nobody may use server/saved_state.Tx.new_id

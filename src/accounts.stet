@@ -1,4 +1,4 @@
-// Signing up, and logging in and out.
+// Signing up, logging in and out, and changing a password.
 import error
 import server/account
 import server/http { Anyone, NoLimit, Request, Response, SignedIn }
@@ -13,6 +13,7 @@ pub fn add_routes(edit router: http.Router<Text>) {
   router.with(members.slow, group => {
     group.write("POST /join", join)
     group.write("POST /login", log_in)
+    group.write("POST /password", change_password)
   })
 }
 
@@ -29,6 +30,20 @@ fn join(_: Anyone<NoLimit>, request: Request) -> Response {
 
 fn log_in(_: Anyone<NoLimit>, request: Request) -> Response {
   members.log_in_by_name(request, database)
+}
+
+// This ends all of the account's sessions, and the reply has a new one.
+fn change_password(caller: SignedIn<Text>, request: Request) -> Response {
+  old_password = account.password_in(request, "old_password")
+  new_password = account.password_in(request, "new_password")
+  members.new_password(
+    request,
+    caller,
+    old_password,
+    new_password,
+    database,
+    (_, member) => member.to_response(),
+  )
 }
 
 fn log_out(caller: SignedIn<Text>, request: Request) -> Response {

@@ -1,7 +1,7 @@
 // Tests of the whole server, which find each route by themselves.
 import server/access_test { Customer }
 import server/request_search
-import server/scenarios { TestClient, anonymous }
+import server/scenarios { TestClient, anonymous, as_user }
 import server/two_worlds
 import ./scenes {
   add_market, add_three_traders, add_trader, list_maize, log_in, open_markets, sack, second_day,
@@ -16,7 +16,9 @@ fn set_up_trader(name: Str) -> Customer {
   for market in ["port", "village"] { add_market(admin, market) }
   add_market(admin, "town", nearby: ["port", "village"])
   list_maize(admin, "town")
-  trader = add_trader(admin, name, ["town", "port"])
+  joined = add_trader(admin, name, ["town", "port"])
+  passwords = "old_password={name}+password&new_password={name}+password"
+  trader = as_user(name).with_login(joined.post("/password", passwords, :form))
   expect admin.delete("/markets/port/traders/{name}").status() == 204
   _ = add_trader(admin, "{name}-buyer", ["town"])
   expect sack("town", 3_000).naming("{name}-buyer").file(trader).status() == 201
@@ -46,9 +48,15 @@ test "no sequence of requests breaks a rule" (seed: request_search.Seed) {
   request_search.run(with_server, seed, set_up_trader)
 }
 
-// two_worlds can't make up a request for this route.
-fn try_to_catch_up(outsiders: [TestClient]) {
-  for outsider in outsiders { _ = outsider.post("/catch-up", `{"today":"2027-03-01"}`) }
+// two_worlds can't make up a request for these routes.
+fn try_other_writes(outsiders: [TestClient]) {
+  for outsider in outsiders {
+    _ = outsider.post("/catch-up", `{"today":"2027-03-01"}`)
+    _ = outsider.post(
+      "/password",
+      `{"old_password":"ann password","new_password":"a new password"}`,
+    )
+  }
 }
 
 // Ann reports in only one of two worlds, and the others try every route in both.
@@ -63,7 +71,7 @@ test "nobody can tell that a report exists, not even its counterparty or an admi
       () => sack("town", 3_000).naming("bo").file(ann),
     )
     _ = scenes.Form { ..sack("town", 3_000), side: "bought" }.naming("ann").file(bo)
-    try_to_catch_up([bo, admin, anonymous()])
+    try_other_writes([bo, admin, anonymous()])
   })
 }
 
@@ -84,7 +92,7 @@ test "a report that's too lonely to make a price stays secret after closing" {
       expect outsider.delete("/reports/{secret.text_at("id")}").status() == 404
     }
 
-    try_to_catch_up([bo, admin, anonymous()])
+    try_other_writes([bo, admin, anonymous()])
   })
 }
 
@@ -102,7 +110,7 @@ test "nobody can tell before closing that a third trader has made a price possib
       outsiders: [bo, admin, anonymous()],
       () => sell(ann, "town", 3_000, second_day),
     )
-    try_to_catch_up([bo, admin, anonymous()])
+    try_other_writes([bo, admin, anonymous()])
     worlds.also_get(["/prices/maize?day={second_day}", "/markets/town/prices?day={second_day}"])
   })
 }

@@ -1,0 +1,98 @@
+import json
+import tasks
+import server/scenarios { Reply, TestClient, anonymous, as_user, kill, start }
+import ./scenes { add_trader, open_markets, sell, sign_up, with_server }
+
+with scenarios
+
+fn try_login(name: Str, password: Str) -> Reply {
+  anonymous().post("/login", json.object().put("name", name).put("password", password).finish())
+}
+
+fn change(client: TestClient, from: Str, to: Str) -> Reply {
+  client.post("/password", json.object().put("old_password", from).put("new_password", to).finish())
+}
+
+test "a new password shuts out the old one and every earlier token, and nothing else changes" {
+  with_server(() => {
+    admin = open_markets()
+    (ann, bo) = (add_trader(admin, "ann", ["town"]), add_trader(admin, "bo", ["town"]))
+    spare = scenes.log_in("ann")
+    id = sell(ann, "town", 3_000).text_at("id")
+
+    reply = change(ann, "ann password", "a better password")
+    expect reply.status() == 200 and not reply.text_at("token").is_empty()
+    if each(false, true) {
+      kill()
+      start([])
+    }
+
+    for earlier in [ann, spare] { expect earlier.get("/reports").status() == 401 }
+    expect try_login("ann", "ann password").status() == 401
+    expect try_login("ann", "a better password").status() == 200
+
+    renewed = as_user("ann").with_login(reply)
+    expect renewed.get("/reports").text_at("items.0.id") == id
+    for trader in [renewed, bo] { _ = sell(trader, "town", 3_000) }
+  })
+}
+
+test "a wrong old password, or a new one that joining refuses, changes nothing" {
+  with_server(() => {
+    (ann, spare) = (sign_up("ann"), scenes.log_in("ann"))
+    expect change(anonymous(), "ann password", "a better password").status() == 401
+    expect change(ann, "a wrong password", "a better password").status() == 403
+    expect ann.post("/password", `{"new_password":"a better password"}`).status() == 400
+    for bad in ["abc", "", "password", "a".repeat(4_097)] {
+      form = json.object().put("name", "bo").put("password", bad).finish()
+      expect anonymous().post("/join", form).status() == 400
+      expect change(ann, "ann password", bad).status() == 400
+    }
+
+    for client in [ann, spare] { expect client.get("/reports").status() == 200 }
+    expect try_login("ann", "ann password").status() == 200
+  })
+}
+
+test "an admin keeps their role, and ADMIN_PASSWORD doesn't bring the old password back" {
+  with_server(() => {
+    admin = as_user("boss")
+      .with_login(change(scenes.log_in("boss"), "boss password", "a better password"))
+    start([])
+    expect try_login("boss", "boss password").status() == 401
+    expect admin.put("/markets/town", `{"name":"Town"}`).status() == 200
+  })
+}
+
+test "a thief who logs in while the password is changed keeps no token" {
+  set_time_limit(5m)
+  with_server(() => {
+    ann = sign_up("ann")
+    replies = simulate(only: [], () => tasks.map_index(2, i => {
+      if i == 0 {
+        change(ann, "ann password", "a better password")
+      } else {
+        try_login("ann", "ann password")
+      }
+    }))
+
+    expect replies[0].status() == 200
+    expect replies[1].status() == 401
+      or as_user("thief").with_login(replies[1]).get("/reports").status() == 401
+  })
+}
+
+test "of two changes of password that race, just one holds" {
+  set_time_limit(5m)
+  with_server(() => {
+    clients = [sign_up("ann"), scenes.log_in("ann")]
+    statuses = simulate(only: [], () => {
+      tasks.map_index(2, i => change(clients[i], "ann password", "new password {i}").status())
+    })
+
+    expect statuses.count(status => status == 200) == 1
+    for i, status in statuses {
+      expect try_login("ann", "new password {i}").status() == if status == 200 { 200 } else { 401 }
+    }
+  })
+}
