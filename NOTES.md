@@ -41,8 +41,7 @@ SPEC.md gives no numbers or roles, and the owner has settled these choices:
 - A day's prices appear together, moments after closing. Days that ended while the server was down are closed when it starts, unless it's held.
 - While the server is held, a day that had begun to close is finished. Reports can't be withdrawn, and an admin's changes to markets get 409, since the missed days need them as they stood. The log says that it's held, and for a minute after the clock is put right, closing may be late.
 - A new closing time applies to the open day. Nothing reopens a closed one, even if a wrong clock closed it.
-- Anyone who's signed in can change their password by giving the old one. That ends all of the account's sessions, and begins a new one.
-- Starting with a new `ADMIN_NAME` makes every earlier admin an ordinary account. A name that's already taken changes nothing.
+- Data from an earlier release may have several admins. They all stay until the server starts with a new `ADMIN_NAME`.
 - The server's log shows which account filed a report and when, but not what it says.
 - Ids of markets, products and measures are up to 40 lower-case letters, digits and hyphens. An account's name can't have an @.
 - A market has at most 500 traders and 20 nearby markets, and a product there 100 measures. A trader may file 100 reports a day for each product at each market.

@@ -9,13 +9,15 @@ An HTTP service that turns traders' sealed reports of produce sales into daily r
 
 | Setting | Default | |
 |-|-|-|
-| `ADMIN_NAME`, `ADMIN_PASSWORD` | | The admin's account, which is made once |
+| `ADMIN_NAME`, `ADMIN_PASSWORD` | | The admin's account, which is made once. A new name replaces the admin |
 | `TIME_ZONE` | `UTC` | The markets' zone, such as `Africa/Nairobi` |
 | `CLOSES_AT` | `18:00` | Reports are taken from local midnight until then |
 | `HOST`, `PORT`, `HOSTS` | `127.0.0.1`, `8080` | Where it listens, and the names that it answers to |
 | `DATA` | `data` | The folder for its data |
 
 Give it 128 MB of memory or more. With 64 MB, a lot of 50,000 reports can't close, and that holds up every market's prices.
+
+**Accounts take memory.** Anyone may open 600 an hour from each address, and they're all kept. Once memory is full, reports are refused.
 
 Before closing time, set up a market and have three traders report:
 
@@ -73,6 +75,14 @@ If the clock is wrong, put it right, and the hold ends by itself. After real dow
 That's remembered across restarts, and can't be undone, so take the date from a calendar and not from the server. It gets 409 if the server isn't held, or if that isn't the server's date.
 
 **A clock that's up to 7 days ahead, or wrong at the very first start, still loses days.** They take no reports once the clock is put right.
+
+## A stolen password
+
+Its owner changes it with `POST /password`, which shuts out the old password and every earlier token. The account keeps its role, licenses and reports.
+
+Nobody can reset a trader's password, since that would open their reports. If it's forgotten, or the thief changed it first, the admin revokes that account's licenses and grants them to a new one.
+
+To replace the admin, start the server with a new `ADMIN_NAME` and `ADMIN_PASSWORD`. Every earlier admin becomes an ordinary account. A name that's already taken, even by a trader, changes nothing, so check that the new admin can log in and list a market's traders. What the earlier admin set up stays, so look over the licenses and measures too.
 
 ## How a price is reached
 
@@ -138,5 +148,6 @@ It's also proved that a stored report is opened only for its author or by the cl
 - That pairing makes as many pairs as possible (against a plain version), and which it prefers. So `sales` is never more than the sales really reported, if the two reports of each fit step 2 (on generated sales).
 - That filing saves what was sent, that closing gives the proved code all the right reports, measures, licenses, nearby markets and earlier days, and that its answers are what's published. Generated trading at four markets is compared with a plain version of the whole method, in src/plain.tests: 40 days at a time on the stored data, and 6 through the routes.
 - Closing times, when a hold begins and ends, and closing through crashes, downtime and races.
+- Changing a password, and replacing the admin.
 - That replies give away nothing of a report, even that it exists, until it's part of an observed price.
 - That the built server closes two of the largest lots, of 50,000 reports each, within 10 seconds.

@@ -10,5 +10,7 @@ limits src/main.stet
   only src/closing may use src/access.unseal
   // Resetting a trader's password would open their reports.
   nobody may use server/members.set_password
+  // It covers every account and role, and is only for replacing the admin.
+  only src/accounts may use server/members.allowed_by_app
   // Its ids share a counter, so the gaps in a trader's own would count the others' reports.
   nobody may use server/saved_state.Tx.new_id

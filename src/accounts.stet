@@ -1,10 +1,10 @@
-// Signing up, logging in and out, and changing a password.
+// Signing up, logging in and out, changing a password, and appointing the admin.
 import error
 import server/account
 import server/http { Anyone, NoLimit, Request, Response, SignedIn }
 import server/members
 import server/verbs { Verbs }
-import ./state { database }
+import ./state { admin_role, database }
 
 pub fn add_routes(edit router: http.Router<Text>) {
   router.write("POST /logout", log_out)
@@ -48,4 +48,22 @@ fn change_password(caller: SignedIn<Text>, request: Request) -> Response {
 
 fn log_out(caller: SignedIn<Text>, request: Request) -> Response {
   members.log_out(request, caller, database)
+}
+
+// Call this at each start. If ADMIN_NAME is new, its account replaces every earlier admin, in the
+// change that adds it.
+pub fn appoint_admin() {
+  members.add_admin_from_env_with(
+    "ADMIN_NAME",
+    "ADMIN_PASSWORD",
+    database,
+    admin_role,
+    (draft, admin) => {
+      for member in draft.tx.members.list().items {
+        if member.role >= admin_role and member.id != admin.id {
+          members.set_role(edit draft.tx, member.id, 0, members.allowed_by_app(), database)
+        }
+      }
+    },
+  )
 }

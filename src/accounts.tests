@@ -96,3 +96,39 @@ test "of two changes of password that race, just one holds" {
     }
   })
 }
+
+fn set_up_town(client: TestClient) -> Int {
+  client.put("/markets/town", `{"name":"Town"}`).status()
+}
+
+test "a new ADMIN_NAME replaces the admin, and one that's taken changes nothing" {
+  with_server(() => {
+    (boss, _) = (scenes.log_in("boss"), sign_up("ann"))
+    start(["ADMIN_NAME=chief", "ADMIN_PASSWORD=chief password"])
+    expect set_up_town(scenes.log_in("chief")) == 200
+    expect set_up_town(boss) == 403 and set_up_town(scenes.log_in("boss")) == 403
+
+    for taken in ["boss", "BOSS", "ann", "chief", ""] {
+      start(["ADMIN_NAME={taken}", "ADMIN_PASSWORD=another password"])
+      expect ["chief", "boss", "ann"].map(name => set_up_town(scenes.log_in(name)))
+        == [200, 403, 403]
+    }
+  })
+}
+
+test "a new ADMIN_NAME whose password is refused leaves the admin in place" {
+  with_server(() => {
+    start(["ADMIN_NAME=chief", "ADMIN_PASSWORD=abc"])
+    expect set_up_town(scenes.log_in("boss")) == 200 and try_login("chief", "abc").status() == 401
+  })
+}
+
+test "whatever fails as the admin is replaced, there's just one afterward" {
+  set_time_limit(5m)
+  with_server(() => {
+    boss = scenes.log_in("boss")
+    simulate(() => start(["ADMIN_NAME=chief", "ADMIN_PASSWORD=chief password"]))
+    start([])
+    expect set_up_town(scenes.log_in("chief")) == 200 and set_up_town(boss) == 403
+  })
+}

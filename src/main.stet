@@ -61,7 +61,7 @@ fn main() {
   http_config.validate(host)
   with settings.Given = settings.give(schedule),
       saved_state.Store = saved_state_disk.open(database) {
-    members.add_admin_from_env("ADMIN_NAME", "ADMIN_PASSWORD", database, admin_role)
+    accounts.appoint_admin()
     database.change(rules.no_caller(), (state, tx) => closing.plan(edit state, schedule, tx.now))
 
     // Up to four cores serve requests. They share what's provided above, and each has its own
