@@ -2,9 +2,11 @@
 import error
 import server/account
 import server/http { Anyone, NoLimit, Request, Response, SignedIn }
-import server/members
+import server/members { Members }
 import server/verbs { Verbs }
 import ./state { admin_role, database }
+
+const accounts_per_page = 100
 
 pub fn add_routes(edit router: http.Router<Text>) {
   router.write("POST /logout", log_out)
@@ -59,11 +61,24 @@ pub fn appoint_admin() {
     database,
     admin_role,
     (draft, admin) => {
-      for member in draft.tx.members.list().items {
-        if member.role >= admin_role and member.id != admin.id {
-          members.set_role(edit draft.tx, member.id, 0, members.allowed_by_app(), database)
+      for id in admin_ids(draft.tx.members) {
+        if id != admin.id {
+          members.set_role(edit draft.tx, id, 0, members.allowed_by_app(), database)
         }
       }
     },
   )
+}
+
+// Anyone may join, so a copy of all the accounts might not fit in memory.
+fn admin_ids(accounts: Members) -> List<Text> {
+  var ids = List<Text>(), after = ""
+  loop {
+    page = accounts.list(after, accounts_per_page)
+    for member in page.items {
+      if member.role >= admin_role { ids.push(member.id) }
+    }
+
+    after = page.next else return ids
+  }
 }

@@ -116,6 +116,19 @@ test "a new ADMIN_NAME replaces the admin, and one that's taken changes nothing"
   })
 }
 
+test "an admin is replaced however many accounts came before theirs" {
+  set_time_limit(120s)
+  with_server(() => {
+    for i in 0..accounts_per_page { _ = sign_up("trader-{i}") }
+    for name in ["chief", "head"] {
+      start(["ADMIN_NAME={name}", "ADMIN_PASSWORD={name} password"])
+    }
+
+    expect ["boss", "chief", "head"].map(name => set_up_town(scenes.log_in(name)))
+      == [403, 403, 200]
+  })
+}
+
 test "a new ADMIN_NAME whose password is refused leaves the admin in place" {
   with_server(() => {
     start(["ADMIN_NAME=chief", "ADMIN_PASSWORD=abc"])
