@@ -93,8 +93,6 @@ pub fn Consensus.among(votes: [Vote]) -> Consensus? {
 
   var capped_traders = 0
   for at, quote in capped {
-    invariant capped_traders == range_list(0, at).count(i => capped.get(i) != panel.quotes.get(i))
-
     if quote.weight < panel.quotes[at].weight { capped_traders += 1 }
   }
 

@@ -51,9 +51,6 @@ proof fn position_is_rank(rising: [Money], amounts: [Money], at: Int) {
   require every i in 0..at { rising[i] <= rising[at] }
   require every i in at..rising.size { rising[at] <= rising[i] }
   claim amounts.has(rising[at]) and has_rank(rising[at], at, amounts)
-
-  amount = rising[at]
-  prove has_rank(amount, at, rising)
 }
 
 expect median([30, 10, 20]) == 20

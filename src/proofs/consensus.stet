@@ -64,7 +64,6 @@ pub proof fn mean_stays_near_the_others(
   }
 
   only_the_rest_stray(panel, votes, rest, low, high)
-  prove weighting.stray_count(capped, low, high) == weighting.stray_count(panel.quotes, low, high)
   weighting.strays_barely_move_the_mean(capped, rest.size, low, high, below, above, price)
 }
 

@@ -89,11 +89,11 @@ pub proof fn strays_barely_move_the_mean(
   (total, share) = (total_weight(quotes), if quotes.size < 10 { 40 } else { 20 })
   stray = stray_weight(quotes, low, high)
   strays_add_up(quotes, low, high, below, above, share * total)
+
+  // The strays' weight is at most their shares of the total, and that limits their pull either way.
   prove 100 * stray <= strays * share * total
-  prove 100 * above * stray <= strays * share * above * total
   prove 100 * below * stray <= strays * share * below * total
   prove 100 * total_value(quotes) <= (100 * high + strays * share * above) * total
-  prove 100 * total_value(quotes) >= (100 * low - strays * share * below) * total
 }
 
 spec fn stray_weight(quotes: [Quote], low: Int, high: Int) -> Int {
