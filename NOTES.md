@@ -1,7 +1,7 @@
 # Notes
 
 ## Open questions
-None.
+- Should days that a wrong clock has already closed be reopened? They aren't, by rule 6. The hold only prevents that, so data in which a year was published too soon still needs a backup from before. So does a wrong date that an admin confirms.
 
 SPEC.md gives no numbers or roles, and the owner has settled these choices:
 - Three traders are enough, even though two of them can then roughly work out the third's price. The buyer and the seller of one sale are two of the three.

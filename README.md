@@ -62,7 +62,7 @@ After closing, `curl 127.0.0.1:8080/prices/maize` gives:
 
 Lists take `?limit=` (up to 200) and `?from=`, which is the `next` of the page before. Send an `Idempotency-Key` header with a report to make a retry safe.
 
-From closing time until the day's prices are published, which takes moments, an admin's changes get 409. Send them again afterward.
+From closing time until the day's prices are published, which takes moments, an admin's changes get 409. So do changes to markets, products and licenses while the server is held. Send them again afterward.
 
 ## A wrong clock, or a long downtime
 
