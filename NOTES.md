@@ -1,7 +1,7 @@
 # Notes
 
 ## Open questions
-- Should days that a wrong clock has already closed be reopened? They aren't, by rule 6. The hold only prevents that, so data in which a year was published too soon still needs a backup from before. So does a wrong date that an admin confirms.
+None.
 
 SPEC.md gives no numbers or roles, and the owner has settled these choices:
 - Three traders are enough, even though two of them can then roughly work out the third's price. The buyer and the seller of one sale are two of the three.
@@ -15,8 +15,11 @@ SPEC.md gives no numbers or roles, and the owner has settled these choices:
 - A cent a kilogram is fine enough, so produce that sells for under half a cent is observed at 0.00.
 - A negative half cent goes away from zero, so two markets' differences from each other are opposites.
 - Anyone may join, even though accounts take memory.
+- Days that a wrong clock closed stay closed.
 
 ## Rules that must always hold
+Each tier of a split product is a price of its own in these.
+
 1. A sale that both its buyer and its seller report counts once: if the two reports of each such sale fit step 2 of README.md, `sales` is never more than the number of sales really reported, whatever else was reported, and in whatever order.
 2. A price is labeled as observed only when at least three different traders support it.
 3. No trader carries more than 40% of an observed price, or more than 20% when ten or more support it, however much they report.
@@ -24,18 +27,22 @@ SPEC.md gives no numbers or roles, and the owner has settled these choices:
 5. Nobody but its author can read or withdraw a report. So nobody can reset a trader's password.
 6. Once a day has closed, its reports and its published prices never change.
 7. A report is paired with at most one other, from the other side and another trader.
-8. If more than half of a lot's traders report only prices within some range, the middle is within it, whatever the rest report.
+8. If more than half of a tier's traders report only prices within some range, the middle is within it, whatever the rest report.
 9. No day begins to close while the server is held.
+10. No report lighter than `wholesale_from` supports an observed wholesale price, and no other report supports an observed retail one, whatever anyone else reports.
+11. When both tiers are observed, their `sales` add up to the day's reports less its pairs.
+12. An earlier day's price comes only from the same tier. An unsplit neighbor offers only `all`. A split one offers only `retail` to a retail price, and only `wholesale` to any other. So a market's other tier is never evidence.
 
 ## Other rules
 - All markets share one currency, time zone and closing time, and every day is a trading day.
 - Prices are rounded to the cent, half up: for each report, for each trader, and at the end.
 - In a fallback, the median of an even number of amounts is halfway between the middle two, and half a cent goes away from zero. A usual difference is rounded before it's added.
-- Measures, licenses and `nearby` lists count as they stand at closing time. A trader whose license was revoked can read their reports, but not withdraw them.
+- Measures, `wholesale_from`, licenses and `nearby` lists count as they stand at closing time. A trader whose license was revoked can read their reports, but not withdraw them.
 - Markets, products and measures can be added and corrected, but not removed. Accounts and closed days' reports are kept.
 - `nearby` goes one way, so list each of two markets in the other.
 - Pairing prefers the same figures, with names before without, and then the closest weight among reports that name each other. Those choices give way only if more pairs can be made, and a report that they paired stays paired, perhaps with another.
 - Each report of a pair keeps its own price.
+- A sale whose reports fall in both tiers is left out of retail's `sales` even if wholesale isn't observed, so an observed retail price may have 0 `sales`.
 - When the weight splits evenly, a trader's weighted median is the lower price.
 - A nearby market that would suggest a price of zero or less, or of over 10,000,000,000,000, is passed over.
 - A day's prices appear together, moments after closing. Days that ended while the server was down are closed when it starts, unless it's held.
@@ -44,5 +51,5 @@ SPEC.md gives no numbers or roles, and the owner has settled these choices:
 - Data from an earlier release may have several admins. They all stay until the server starts with a new `ADMIN_NAME`.
 - The server's log shows which account filed a report and when, but not what it says.
 - Ids of markets, products and measures are up to 40 lower-case letters, digits and hyphens. An account's name can't have an @.
-- A market has at most 500 traders and 20 nearby markets, and a product there 100 measures. A trader may file 100 reports a day for each product at each market.
-- A measure is 0.01 to 1,000 kg, a quantity 0.01 to 100,000, and an amount 0.01 to 1,000,000,000.
+- A market has at most 500 traders and 20 nearby markets, and a product there 100 measures. A trader may file 100 reports a day for each product at each market, both tiers together.
+- A measure or a `wholesale_from` is 0.01 to 1,000 kg, a quantity 0.01 to 100,000, and an amount 0.01 to 1,000,000,000.
