@@ -39,8 +39,8 @@ test "a clock that was a year ahead costs no trading day" {
     _ = sell(add_trader(log_in("boss"), "di", ["town"]), "town", 2_700)
     wait(9h)
     expect anonymous().get("/prices/maize").json_at("items.0")
-      == `{"basis":"observed","market":"town","product":"maize","day":"2027-03-01","price":30.00,`
-        + `"reports":4,"sales":4,"trimmed_reports":0,"traders":4,"capped_traders":0}`
+      == `{"basis":"observed","market":"town","product":"maize","day":"2027-03-01","tier":"all",`
+        + `"price":30.00,"reports":4,"sales":4,"trimmed_reports":0,"traders":4,"capped_traders":0}`
   })
 }
 

@@ -5,12 +5,13 @@ import time { Date }
 import ./access
 import ./calendar { Progress }
 import ./fallback { History, fall_back, history_days }
-import ./fixing { Fixing }
+import ./fixing { Fixing, Published }
 import ./observation { observe }
 import ./pairing { Weighed }
 import ./report { Lot, Report }
 import ./schedule { Schedule }
 import ./state { State }
+import ./tier { PriceKey, Tier }
 import ./units { Price, weigh }
 
 const lots_per_step = 20
@@ -91,7 +92,7 @@ fn observe_some(edit state: State, day: Date, last_done: (Text, Text)?) -> (Text
 
     reports = access.unseal(state, lot)
     if observe(weigh_licensed(state, lot, reports)) is some(observation) {
-      fix(edit state, lot, :observed(observation))
+      fix(edit state, lot, :all, :observed(observation))
     }
 
     reached = (lot.market, lot.product)
@@ -120,77 +121,86 @@ fn fall_back_on_some(edit state: State, day: Date, last_done: (Text, Text)?) -> 
 
   lots = next_lots(state, day, last_done)
   for lot in lots {
-    if state.prices.has(lot) { continue }
-    fix(edit state, lot, fallback_for(state, lot))
+    if state.prices.has((lot, Tier.all.name)) { continue }
+    fix(edit state, lot, :all, fallback_for(state, lot, :all))
   }
 
   last = try lots.last()
   (last.market, last.product)
 }
 
-fn fallback_for(state: State, lot: Lot) -> Fixing {
-  claim is_grounded(state, lot, result) and result is not :observed(_)
+fn fallback_for(state: State, lot: Lot, tier: Tier) -> Fixing {
+  claim is_grounded(state, (lot, tier.name), result) and result is not :observed(_)
 
   market = state.markets.get(lot.market) else panic("a market is never removed")
-  nearby = market.nearby.map(other => history_up_to(state, Lot { ..lot, market: other }))
+  nearby = market.nearby.map(other => history_up_to(state, Lot { ..lot, market: other }, :all))
   prove every other in nearby { is_on_record(state, lot.product, other) }
-  fall_back(lot.day, history_up_to(state, lot), nearby)
+  fall_back(lot.day, history_up_to(state, lot, tier), nearby)
 }
 
-fn history_up_to(state: State, lot: Lot) -> History {
-  claim result.market == lot.market and is_on_record(state, lot.product, result)
+fn history_up_to(state: State, lot: Lot, tier: Tier) -> History {
+  claim result.market == lot.market and result.tier == tier
+  claim is_on_record(state, lot.product, result)
 
   since = lot.day.plus_days(-history_days) else panic("it's after the year 0")
-  rows = state.prices.all().from(Lot { ..lot, day: since }).through(lot).to_list()
+  of_any_tier = state.prices.all().from(Lot { ..lot, day: since }).through(lot).to_list()
+  rows = of_any_tier.filter(((key, _)) => key.1 == tier.name)
 
   // A proof doesn't know the order of the store's keys.
-  if rows.any(((earlier, _)) => earlier.market != lot.market or earlier.product != lot.product) {
+  if rows.any(
+    (((earlier, _), _)) => earlier.market != lot.market or earlier.product != lot.product
+  ) {
     panic("a price's history is stored together")
   }
 
-  fixings = Map.of(rows, ((earlier, fixing)) => (earlier.day, fixing))
+  fixings = Map.of(rows, (((earlier, _), row)) => (earlier.day, row.fixing))
   prove every day, fixing in fixings {
-    identical(state.prices.row(Lot { ..lot, day }), some(fixing))
+    identical(state.prices.row((Lot { ..lot, day }, tier.name))?.fixing, some(fixing))
   }
 
-  History(lot.market, fixings)
+  History(lot.market, tier, fixings)
 }
 
-fn fix(edit state: State, lot: Lot, take fixing: Fixing) {
-  proved require is_grounded(state, lot, fixing)
+fn fix(edit state: State, lot: Lot, tier: Tier, take fixing: Fixing) {
+  proved require is_grounded(state, (lot, tier.name), fixing)
   claim only_adds_fixings(old state, state, lot.day)
 
-  state.prices.insert(lot, fixing)
+  state.prices.insert((lot, tier.name), Published { fixing })
 }
 
 // No price is changed, and each new one is for this day and cites only observed prices.
 spec fn only_adds_fixings(before: State, after: State, day: Date) -> Bool {
-  every lot: Lot {
-    identical(after.prices.row(lot), before.prices.row(lot))
-      or (before.prices.row(lot) is none
-        and lot.day == day
-        and after.prices.row(lot) is some(fixing)
-        and is_grounded(after, lot, fixing))
+  every key: PriceKey {
+    identical(after.prices.row(key), before.prices.row(key))
+      or (before.prices.row(key) is none
+        and key.0.day == day
+        and after.prices.row(key) is some(row)
+        and is_grounded(after, key, row.fixing))
   }
 }
 
-spec fn is_grounded(state: State, lot: Lot, fixing: Fixing) -> Bool {
+spec fn is_grounded(state: State, key: PriceKey, fixing: Fixing) -> Bool {
+  (lot, tier) = key
   match fixing {
     :nearby_markets(estimate) => estimate.sources.size > 0 and every source in estimate.sources {
-      is_observed(state, Lot { ..lot, market: source.market }, source.observed_price)
+      is_observed(
+        state,
+        (Lot { ..lot, market: source.market }, source.tier.name),
+        source.observed_price,
+      )
     }
     :earlier_day(carried) =>
-      is_observed(state, Lot { ..lot, day: carried.observed_on }, carried.price)
+      is_observed(state, (Lot { ..lot, day: carried.observed_on }, tier), carried.price)
     :observed(_) | :unavailable => true
   }
 }
 
 spec fn is_on_record(state: State, product: Text, history: History) -> Bool {
   every day, price in history.prices {
-    is_observed(state, Lot { market: history.market, product, day }, price)
+    is_observed(state, (Lot { market: history.market, product, day }, history.tier.name), price)
   }
 }
 
-spec fn is_observed(state: State, lot: Lot, price: Price) -> Bool {
-  state.prices.row(lot) is some(:observed(observation)) and observation.price == price
+spec fn is_observed(state: State, key: PriceKey, price: Price) -> Bool {
+  state.prices.row(key)?.fixing is some(:observed(observation)) and observation.price == price
 }

@@ -54,8 +54,10 @@ fn passes_rules(before: State, after: State, role: Int, now: Moment) -> Bool {
   tx.broken_rule is none
 }
 
-fn fixing_at(state: State, market: Str, day: Int) -> Fixing {
-  state.prices.get(maize(market, day)) else panic("every listing gets one")
+fn fixing_at(state: State, market: Str, day: Int) -> Fixing { fixing_of(state, maize(market, day)) }
+
+fn fixing_of(state: State, lot: Lot) -> Fixing {
+  state.prices.get((lot, "all"))?.fixing else panic("every listing gets one")
 }
 
 test "every listing is fixed, however many steps that takes" {
@@ -164,7 +166,7 @@ fn trade_and_close(seed: u64, days: Int) -> (State, Season) {
   for _ in 0..days {
     for event in trading.draw_day() { apply(edit state, event) }
     close(edit state, trading.day)
-    trading.expect_closing(lot => state.prices.get(lot) else panic("every listing gets one"))
+    trading.expect_closing(lot => fixing_of(state, lot))
   }
 
   (state, trading)
@@ -173,8 +175,8 @@ fn trade_and_close(seed: u64, days: Int) -> (State, Season) {
 // Closes 40 days, which is long enough for shared days to grow too old. Returns all the fixings.
 fn close_season(seed: u64) -> List<Fixing> {
   (state, trading) = trade_and_close(seed, days: 40)
-  expect state.prices.all().to_map() == trading.fixings
-  trading.fixings.values()
+  expect state.prices.all().to_map() == trading.prices
+  trading.prices.map((_, row) => row.fixing)
 }
 
 test "many days at several markets close as in the plain version" (seed: u64) {
@@ -222,6 +224,6 @@ test "nothing that an admin tries between the steps of closing changes a price" 
     step(edit state, Schedule.usual(), trading.day, closing_time)
   }
 
-  trading.expect_closing(lot => state.prices.get(lot) else panic("every listing gets one"))
-  expect state.prices.all().to_map() == trading.fixings
+  trading.expect_closing(lot => fixing_of(state, lot))
+  expect state.prices.all().to_map() == trading.prices
 }

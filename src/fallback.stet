@@ -3,6 +3,7 @@
 import time { Date }
 import ./fixing { Carried, Estimate, Fixing, Source }
 import ./median { is_median, median }
+import ./tier { Tier }
 import ./units { Money, Price }
 
 // How far back a usual difference looks. No fallback looks further.
@@ -11,12 +12,16 @@ pub const history_days = 28
 const min_shared_days = 3
 const max_carried_days = 7
 
-// One market's observed prices for a product. Fallbacks are worked out from Histories alone, and a
-// History can't hold a fallback.
-pub type History { pub readonly market: Text, pub readonly prices: Map<Date, Price> }
+// One market's observed prices for one tier of a product. Fallbacks are worked out from Histories
+// alone, and a History can't hold a fallback.
+pub type History {
+  pub readonly market: Text,
+  pub readonly tier: Tier,
+  pub readonly prices: Map<Date, Price>,
+}
 
-pub fn History.new(market: Str, fixings: Map<Date, Fixing>) -> History {
-  claim result.market == market
+pub fn History.new(market: Str, tier: Tier, fixings: Map<Date, Fixing>) -> History {
+  claim result.market == market and result.tier == tier
   claim every day: Date {
     match fixings.get(day) {
       some(:observed(observation)) => result.prices.get(day) == observation.price
@@ -29,7 +34,7 @@ pub fn History.new(market: Str, fixings: Map<Date, Fixing>) -> History {
     if fixing.observed_price() is some(price) { prices[day] = price }
   }
 
-  History { market, prices }
+  History { market, tier, prices }
 }
 
 pub fn fall_back(day: Date, own: History, nearby: [History]) -> Fixing {
@@ -37,7 +42,9 @@ pub fn fall_back(day: Date, own: History, nearby: [History]) -> Fixing {
     :observed(_) => false
     :nearby_markets(estimate) => estimate.sources.size > 0 and every source in estimate.sources {
       any other in nearby {
-        other.market == source.market and other.prices.get(day) == source.observed_price
+        other.market == source.market
+          and other.tier == source.tier
+          and other.prices.get(day) == source.observed_price
       }
     }
     :earlier_day(carried) => own.prices.get(carried.observed_on) == carried.price
@@ -76,6 +83,7 @@ pub fn fall_back(day: Date, own: History, nearby: [History]) -> Fixing {
 fn compare(day: Date, own: History, other: History) -> Source? {
   claim if result is some(source) {
     source.market == other.market
+      and source.tier == other.tier
       and other.prices.get(day) == source.observed_price
       and source.observed_price + source.usual_difference > 0
   }
@@ -98,7 +106,13 @@ fn compare(day: Date, own: History, other: History) -> Source? {
   // After a collapse in prices, the usual discount may be more than the whole price.
   suggested = try Price.of(observed_price + usual_difference)
   if suggested == 0 { return none }
-  Source { market: other.market, observed_price, usual_difference, shared_days: differences.size }
+  Source {
+    market: other.market,
+    tier: other.tier,
+    observed_price,
+    usual_difference,
+    shared_days: differences.size,
+  }
 }
 
 // How much more this market paid on each of the 28 days before on which both were observed.

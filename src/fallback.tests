@@ -17,7 +17,7 @@ fn observed(price: Price) -> Fixing {
 
 // Each pair says how many days ago a price was observed.
 fn history(market: Str, prices: [(Int, Price)]) -> History {
-  History(market, Map.of(prices, ((age, price)) => (days_ago(age), observed(price))))
+  History(market, :all, Map.of(prices, ((age, price)) => (days_ago(age), observed(price))))
 }
 
 fn village_price(own: [(Int, Price)], nearby: [History]) -> Fixing {
@@ -102,9 +102,9 @@ test "the latest observed price is carried for seven days" {
 
 test "a fallback is neither today's evidence nor a shared day" {
   var fixings = Map.of([0, 1, 2, 3], age => (days_ago(age), observed(35)))
-  expect village_price(steady, [History("town", fixings)]) is :nearby_markets(_)
+  expect village_price(steady, [History("town", :all, fixings)]) is :nearby_markets(_)
 
   estimate = Fixing.nearby_markets(Estimate { price: 35, sources: [] })
   fixings[days_ago(each(0, 2))] = each(estimate, yesterday_at(35))
-  expect village_price(steady, [History("town", fixings)]) == yesterday_at(30)
+  expect village_price(steady, [History("town", :all, fixings)]) == yesterday_at(30)
 }

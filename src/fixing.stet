@@ -2,8 +2,18 @@
 // sale.
 import json { Json }
 import time { Date }
+import server/store
 import ./observation { Observation }
-import ./units { Money, Price }
+import ./tier { Tier }
+import ./units { Kilograms, Money, Price }
+
+// A saved price, with the weight at which its product was split that day, if it was.
+pub data Published { fixing: Fixing, wholesale_from: Kilograms? = none }
+
+pub Published is store.Row {
+  version = 2
+  fn upgrade(take old: Fixing) -> Published { Published { fixing: old } }
+}
 
 pub type Fixing =
   | observed(Observation)
@@ -18,8 +28,16 @@ pub data Estimate { price: Price, sources: List<Source> }
 pub Estimate is Json
 
 // A nearby market's price on the same day, and how much more this market has usually paid on the
-// days when both were observed.
-pub data Source { market: Text, observed_price: Price, usual_difference: Money, shared_days: Int }
+// days when both were observed. The default tier is for those that were saved before there were
+// any.
+pub data Source {
+  market: Text,
+  tier: Tier = :all,
+  observed_price: Price,
+  usual_difference: Money,
+  shared_days: Int,
+}
+
 pub Source is Json
 
 // The market's own latest observed price.

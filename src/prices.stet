@@ -5,11 +5,13 @@ import json { Json }
 import time { Date }
 import server/http { Anyone, Request }
 import server/verbs { Verbs }
-import ./fixing { Fixing }
+import ./fixing { Fixing, Published }
 import ./names { Slug }
 import ./paging { Page, PageSize, Wanted }
 import ./report { Lot }
 import ./state { database, State }
+import ./tier { PriceKey, Tier }
+import ./units { Kilograms }
 
 pub fn add_routes(edit router: http.Router<Text>) {
   router.read("GET /markets/:market/prices", at_market)
@@ -17,10 +19,19 @@ pub fn add_routes(edit router: http.Router<Text>) {
   router.read("GET /prices/:product/:market", history)
 }
 
-data PriceView is Json { market: Text, product: Text, day: Date, fixing: Flat<Fixing> }
+data PriceView is Json {
+  market: Text,
+  product: Text,
+  day: Date,
+  tier: Tier,
+  wholesale_from: Kilograms?,
+  fixing: Flat<Fixing>,
+}
 
-fn view(lot: Lot, take fixing: Fixing) -> PriceView {
-  PriceView { market: lot.market, product: lot.product, day: lot.day, fixing: Flat(fixing) }
+fn view(key: PriceKey, take row: Published) -> PriceView {
+  Lot { market, product, day } = key.0
+  Published { fixing, wholesale_from } = take row
+  PriceView { market, product, day, tier: Tier.of_key(key), wholesale_from, fixing: Flat(fixing) }
 }
 
 data OnDay is http.Query { day: Date?, from: Text = "", limit: PageSize = 50 }
@@ -35,7 +46,10 @@ fn OnDay.published_day(self, state: State) -> Date {
 }
 
 // Returns none if the product wasn't listed there yet.
-fn find(state: State, lot: Lot) -> PriceView? { view(lot, try state.prices.get(lot)) }
+fn find(state: State, lot: Lot) -> PriceView? {
+  key: PriceKey = (lot, Tier.all.name)
+  view(key, try state.prices.get(key))
+}
 
 fn at_market(_: Anyone, request: Request, market: Slug, wanted: OnDay) -> Page<PriceView> {
   database.read(request, state => {
@@ -72,6 +86,6 @@ fn history(
     published = state.prices.all()
       .from(Lot { market, product, day: first_day })
       .before(Lot { market, product, day: unfinished })
-    Page(published.reversed().page(wanted.from, wanted.limit, (lot, fixing) => view(lot, fixing)))
+    Page(published.reversed().page(wanted.from, wanted.limit, (key, row) => view(key, row)))
   })
 }

@@ -26,10 +26,11 @@ test "prices appear at closing, and say how they were reached" {
     wait(10h)
     prices = anonymous().get("/prices/maize")
     expect prices.json_at("items.0")
-      == `{"basis":"observed","market":"town","product":"maize","day":"2027-03-01","price":32.00,`
-        + `"reports":4,"sales":3,"trimmed_reports":1,"traders":3,"capped_traders":1}`
+      == `{"basis":"observed","market":"town","product":"maize","day":"2027-03-01","tier":"all",`
+        + `"price":32.00,"reports":4,"sales":3,"trimmed_reports":1,"traders":3,"capped_traders":1}`
     expect prices.json_at("items.1")
-      == `{"basis":"unavailable","market":"village","product":"maize","day":"2027-03-01"}`
+      == `{"basis":"unavailable","market":"village","product":"maize","day":"2027-03-01",`
+        + `"tier":"all"}`
     expect anonymous().get("/markets/town/prices").json_at("items.0") == prices.json_at("items.0")
     expect anonymous().get("/status").text_at("latest_published") == "2027-03-01"
 
@@ -59,11 +60,11 @@ test "a quiet market falls back on its neighbor, and then on its own last price"
     newest = anonymous().get("/prices/maize/village?limit=2")
     expect newest.json_at("items.0")
       == `{"basis":"earlier_day","market":"village","product":"maize","day":"2027-03-05",`
-        + `"price":25.00,"observed_on":"2027-03-03"}`
+        + `"tier":"all","price":25.00,"observed_on":"2027-03-03"}`
     expect newest.json_at("items.1")
       == `{"basis":"nearby_markets","market":"village","product":"maize","day":"2027-03-04",`
-        + `"price":35.00,"sources":[{"market":"town","observed_price":40.00,`
-        + `"usual_difference":-5.00,"shared_days":3}]}`
+        + `"tier":"all","price":35.00,"sources":[{"market":"town","tier":"all",`
+        + `"observed_price":40.00,"usual_difference":-5.00,"shared_days":3}]}`
     expect anonymous()
         .get("/prices/maize/village?from={newest.text_at("next")}")
         .int_at("items.size")

@@ -13,8 +13,8 @@ pub data Report {
   counterparty: Text?,
 }
 
-// One product at one market on one day, which is what gets a price. The order of the fields keeps
-// a price's history together.
+// One product at one market on one day, which gets a price for each of its tiers. The order of the
+// fields keeps its history together.
 pub data Lot { market: Text, product: Text, day: Date }
 pub Lot is Ordered
 

@@ -2,12 +2,13 @@
 // which it says what each closing has to publish.
 import random
 import time { Date }
-import ./fixing { Fixing }
+import ./fixing { Fixing, Published }
 import ./names { Slug }
 import ./pairing { Weighed }
 import ./plain
 import ./report { Lot, Report, ReportKey }
 import ./state { Measures, Nearby }
+import ./tier { PriceKey }
 import ./units { Kilograms, Money, Price, Quantity }
 
 // Some names begin with others, so that a careless range of keys would take in a neighbor's rows.
@@ -32,7 +33,7 @@ pub type Season {
   measures: Map<(Text, Text), Measures> = Map(),
   licenses: Set<(Text, Text)> = Set(),
   reports: Map<ReportKey, Report> = Map(),
-  pub readonly fixings: Map<Lot, Fixing> = Map(),
+  pub readonly prices: Map<PriceKey, Published> = Map(),
   observed: Map<Lot, Price> = Map(),
 }
 
@@ -53,12 +54,12 @@ pub fn Season.expect_closing(edit self, published: fn(Lot) -> Fixing) {
       expect allowed.has(none)
     }
 
-    @fixings[lot] = fixing
+    @prices[(lot, "all")] = Published { fixing }
   }
 
   for lot in lots {
     if @observed.has(lot) { continue }
-    expect @fixings[lot] == plain.fallback(lot, @nearby[lot.market], @observed)
+    expect @prices[(lot, "all")].fixing == plain.fallback(lot, @nearby[lot.market], @observed)
   }
 
   @reports.clear()

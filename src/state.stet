@@ -4,10 +4,11 @@ import server/private_rows { Private }
 import server/saved_state { Tx }
 import server/store
 import ./calendar { Calendar }
-import ./fixing { Fixing }
+import ./fixing { Published }
 import ./names { Slug, Title }
 import ./report { Lot, Report, ReportKey }
 import ./schedule { Schedule }
+import ./tier { PriceKey, Tier }
 import ./units { Kilograms, Price }
 
 pub const admin_role = 1
@@ -57,11 +58,13 @@ pub type State {
   // By market and member id.
   pub licenses: store.Table<(Text, Text), License> = store.Table(),
   pub reports: store.Table<ReportKey, Private<Report>, store.OnDisk, ReportIndexes> = store.Table(),
-  pub prices: store.Table<Lot, Fixing, store.OnDisk> = store.Table(),
+  pub prices: store.Table<PriceKey, Published, store.OnDisk> = store.Table(),
   pub calendar: Calendar = Calendar {},
 }
 
-pub State is store.Tables
+pub State is store.Tables { prices as store.key_version(2, by: add_tier) }
+
+fn add_tier(lot: Lot) -> PriceKey? { (lot, "all") }
 
 pub const database = saved_state.Database<State>.new()
 
@@ -156,7 +159,7 @@ inline fn guard_closing(before: State, after: State, edit tx: Tx) {
   State { prices, calendar, .. } = after
 
   are_from_closing =
-    prices.all_changes(before.prices, (lot, _, _) => { before.calendar.is_closing(lot.day) })
+    prices.all_changes(before.prices, ((lot, _), _, _) => before.calendar.is_closing(lot.day))
 
   kept_timing = tx.keeps_rule("prices are fixed only while their day is closing", are_from_closing)
   proved require kept_timing
@@ -196,20 +199,26 @@ inline fn guard_hold(before: Calendar, after: Calendar, edit tx: Tx) {
 }
 
 inline fn guard_fallbacks(before: State, after: State, edit tx: Tx) {
-  are_grounded = after.prices.all_changes(before.prices, (lot, _, fixing) => match fixing {
-    some(:nearby_markets(estimate)) => estimate.sources.size > 0
-      and estimate.sources.all(source => {
-        after.was_observed(Lot { ..lot, market: source.market }, source.observed_price)
-      })
-    some(:earlier_day(carried)) =>
-      after.was_observed(Lot { ..lot, day: carried.observed_on }, carried.price)
-    some(:observed(_)) | some(:unavailable) | none => true
-  })
+  are_grounded = after.prices.all_changes(
+    before.prices,
+    ((lot, tier), _, row) => match row?.fixing {
+      some(:nearby_markets(estimate)) => estimate.sources.size > 0
+        and estimate.sources.all(source => {
+          after.was_observed(
+            (Lot { ..lot, market: source.market }, source.tier.name),
+            source.observed_price,
+          )
+        })
+      some(:earlier_day(carried)) =>
+        after.was_observed((Lot { ..lot, day: carried.observed_on }, tier), carried.price)
+      some(:observed(_)) | some(:unavailable) | none => true
+    },
+  )
 
   kept_sources = tx.keeps_rule("a fallback cites only observed prices", are_grounded)
   proved require kept_sources
 }
 
-fn State.was_observed(self, lot: Lot, price: Price) -> Bool {
-  @prices.get(lot) is some(:observed(observation)) and observation.price == price
+fn State.was_observed(self, key: PriceKey, price: Price) -> Bool {
+  @prices.get(key)?.fixing is some(:observed(observation)) and observation.price == price
 }

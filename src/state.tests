@@ -2,7 +2,7 @@
 // would notice if a rule were weakened or removed.
 import time
 import ./calendar { Progress, Stage }
-import ./fixing { Carried, Estimate, Source }
+import ./fixing { Carried, Estimate, Fixing, Source }
 import ./observation { Observation }
 
 with settings.Given = settings.give(Schedule.usual())
@@ -86,7 +86,7 @@ fn set_stage(edit state: State, day: Int, stage: Stage) {
 }
 
 fn fix(edit state: State, market: Str, day: Int, take fixing: Fixing) {
-  state.prices.put(Lot { market, product: "maize", day: march(day) }, fixing)
+  state.prices.put((Lot { market, product: "maize", day: march(day) }, "all"), Published { fixing })
 }
 
 test "a day that has begun to close takes no reports, and never reopens" {

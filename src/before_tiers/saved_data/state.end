@@ -1,0 +1,2 @@
+
+126825720 9398 10 10 7711
