@@ -6,8 +6,8 @@ import ./access
 import ./calendar { Progress }
 import ./fallback { History, fall_back, history_days }
 import ./fixing { Fixing, Published }
-import ./observation { observe }
-import ./pairing { Weighed }
+import ./observation { observe_tier }
+import ./pairing { Pairing, Weighed }
 import ./report { Lot, Report }
 import ./schedule { Schedule }
 import ./state { State }
@@ -91,7 +91,8 @@ fn observe_some(edit state: State, day: Date, last_done: (Text, Text)?) -> (Text
     invariant only_adds_fixings(old state, state, day)
 
     reports = access.unseal(state, lot)
-    if observe(weigh_licensed(state, lot, reports)) is some(observation) {
+    pairing = Pairing(weigh_licensed(state, lot, reports))
+    if observe_tier(pairing, none, :all) is some(observation) {
       fix(edit state, lot, :all, :observed(observation))
     }
 

@@ -1,9 +1,10 @@
-// Turns one lot's reports into an observed price: it pairs them, trims the extremes, and caps each
-// trader's influence.
+// Turns one lot's paired reports into a tier's observed price: it picks out that tier's reports,
+// trims the extremes, and caps each trader's influence.
 import json { Json }
 import ./consensus { Consensus, Vote, are_different, has_three_traders, middle_price, trader_count }
 import ./pairing { Pairing, Weighed, pair_count }
-import ./units { Price, is_rounded, price_per_kilogram }
+import ./tier { Tier }
+import ./units { Kilograms, Price, is_rounded, price_per_kilogram }
 import ./weighting { Quote, min_traders }
 
 const max_deviation_percent = 30
@@ -24,23 +25,23 @@ pub data Observation {
 pub Observation is Json
 
 // Returns none if too few traders support a price.
-pub fn observe(reports: [Weighed]) -> Observation? {
+pub fn observe_tier(pairing: Pairing, wholesale_from: Kilograms?, tier: Tier) -> Observation? {
+  spec own = reports_in(pairing, wholesale_from, tier)
   claim if result is not none {
-    any a in reports {
-      any b in reports {
-        any c in reports { are_different(a.trader, b.trader, c.trader) }
+    any a in own {
+      any b in own {
+        any c in own { are_different(a.trader, b.trader, c.trader) }
       }
     }
   }
 
   // Each step is named here by its function, whose own claims say what it gives.
-  spec paired = Pairing(reports)
-  spec left = trim(cast_votes(paired))
+  spec left = trim(votes_in(pairing, wholesale_from, tier))
   claim (result is not none) == has_three_traders(left)
   claim if result is some(observed) {
-    observed.reports == reports.size
-      and observed.sales == reports.size - pair_count(paired.partners)
-      and observed.trimmed_reports == reports.size - left.size
+    observed.reports == own.size
+      and observed.sales == sales_in(pairing, wholesale_from, tier)
+      and observed.trimmed_reports == own.size - left.size
       and observed.traders == trader_count(left)
   }
 
@@ -51,17 +52,36 @@ pub fn observe(reports: [Weighed]) -> Observation? {
       and observed.capped_traders == agreed.capped_traders
   }
 
-  pairing = Pairing(reports)
-  kept = trim(cast_votes(pairing))
+  votes = votes_in(pairing, wholesale_from, tier)
+  kept = trim(votes)
   consensus = try Consensus.among(kept)
   Observation {
     price: consensus.price,
-    reports: reports.size,
-    sales: pairing.sale_count(),
-    trimmed_reports: reports.size - kept.size,
+    reports: votes.size,
+    sales: sales_in(pairing, wholesale_from, tier),
+    trimmed_reports: votes.size - kept.size,
     traders: consensus.panel.traders.size,
     capped_traders: consensus.capped_traders,
   }
+}
+
+spec fn reports_in(pairing: Pairing, wholesale_from: Kilograms?, tier: Tier) -> [Weighed] {
+  pairing.reports.filter(report => Tier.of_weight(report.weight, wholesale_from) == tier)
+}
+
+// A report goes by its own weight, and not by the half that it may carry.
+fn votes_in(pairing: Pairing, wholesale_from: Kilograms?, tier: Tier) -> List<Vote> {
+  var votes = List<Vote>()
+  for at, vote in cast_votes(pairing) {
+    if Tier.of_weight(pairing.reports[at].weight, wholesale_from) == tier { votes.push(vote) }
+  }
+
+  votes
+}
+
+// A sale goes by its heavier report, so one that has a report in each tier is wholesale.
+fn sales_in(pairing: Pairing, wholesale_from: Kilograms?, tier: Tier) -> Int {
+  pairing.sale_weights().count(weight => Tier.of_weight(weight, wholesale_from) == tier)
 }
 
 // The two reports of a sale get half of their weight each. They keep their own prices, so a wild
@@ -113,22 +133,24 @@ fn is_extreme(price: Price, middle: Price) -> Bool {
 }
 
 // Whatever one trader reports, and however often, an observed price is at most 12% outside the
-// range of the others' prices, plus half a cent of rounding.
+// range of the others' prices in its tier, plus half a cent of rounding.
 pub proof fn one_trader_cannot_set_the_price(
-  reports: [Weighed],
+  pairing: Pairing,
+  wholesale_from: Kilograms?,
+  tier: Tier,
   rogue: Str,
   low: Price,
   high: Price,
   observed: Observation,
 ) {
-  require observe(reports) == observed
-  require every report in reports {
+  require observe_tier(pairing, wholesale_from, tier) == observed
+  require every report in reports_in(pairing, wholesale_from, tier) {
     report.trader == rogue or low <= price_per_kilogram(report.amount, report.weight) <= high
   }
 
   claim 88 * low.units - 50 <= 100 * observed.price.units <= 112 * high.units + 50
 
-  votes = cast_votes(Pairing(reports))
+  votes = votes_in(pairing, wholesale_from, tier)
   left = trim(votes)
   prove every vote in votes { vote.trader == rogue or low <= vote.quote.price <= high }
   if middle_price(votes) is some(middle) and Consensus.among(left) is some(agreed) {
@@ -141,18 +163,20 @@ pub proof fn one_trader_cannot_set_the_price(
 // The same for two who act together. Among fewer than five they aren't a minority, so all that
 // holds them is that a third trader has to survive the trimming.
 pub proof fn two_traders_cannot_set_the_price(
-  reports: [Weighed],
+  pairing: Pairing,
+  wholesale_from: Kilograms?,
+  tier: Tier,
   pair: [Text],
   low: Price,
   high: Price,
   observed: Observation,
 ) {
-  require observe(reports) == observed, pair.size == 2
-  require every report in reports {
+  require observe_tier(pairing, wholesale_from, tier) == observed, pair.size == 2
+  require every report in reports_in(pairing, wholesale_from, tier) {
     pair.has(report.trader) or low <= price_per_kilogram(report.amount, report.weight) <= high
   }
 
-  spec votes = cast_votes(Pairing(reports))
+  spec votes = votes_in(pairing, wholesale_from, tier)
   spec price = 100 * observed.price.units
   claim 63 * low.units - 50 <= price <= 169 * high.units + 50
   claim if trader_count(votes) >= 5 { 76 * low.units - 50 <= price <= 124 * high.units + 50 }

@@ -3,6 +3,9 @@ import ./plain
 import ./report { Side }
 import ./units { Amount, Milligrams, Money }
 
+// Observes a product that isn't split.
+fn observe(reports: [Weighed]) -> Observation? { observe_tier(Pairing(reports), none, :all) }
+
 fn sold(trader: Str, kilograms: Int, price: Money) -> Weighed {
   Weighed {
     trader,
@@ -96,11 +99,13 @@ fn told_by_both(kilograms: Int, price: Money) -> List<Weighed> {
 }
 
 // Returns the price, and then the counts in the order that they're published.
-fn figures(reports: [Weighed]) -> Text? {
+fn describe(observed: Observation?) -> Text? {
   Observation { price, reports: count, sales, trimmed_reports, traders, capped_traders } =
-    try observe(reports)
+    try observed
   "{price}: {count}, {sales}, {trimmed_reports}, {traders}, {capped_traders}"
 }
+
+fn figures(reports: [Weighed]) -> Text? { describe(observe(reports)) }
 
 test "one large sale that both sides report doesn't get twenty traders trimmed" {
   expect figures(steady_traders(20) + told_by_both(2_100, 20)) == "30.00: 22, 21, 2, 20, 0"
@@ -340,4 +345,76 @@ test "it agrees with the plain version at any weight and amount" (sales: FewSale
   })
 
   expect plain.observations(reports).has(observe(reports))
+}
+
+// Returns the wholesale observation, and then the retail one.
+fn observe_split(reports: [Weighed], wholesale_from: Kilograms) -> List<Observation?> {
+  pairing = Pairing(reports)
+  [Tier.wholesale, :retail].map(tier => observe_tier(pairing, wholesale_from, tier))
+}
+
+fn split_at_50(reports: [Weighed]) -> List<Text> {
+  observe_split(reports, 50).map(observed => describe(observed) else "too few")
+}
+
+fn several(name: Str, count: Size, kilograms: Int, price: Money) -> List<Weighed> {
+  List.filled_by(count, i => sold("{name} {i}", kilograms, price))
+}
+
+test "stalls that sell tins don't outvote the wholesalers of a split product" {
+  reports = several("store", 3, 900, 30) + several("stall", 4, 2, 45)
+  expect split_at_50(reports) == ["30.00: 3, 3, 0, 3, 0", "45.00: 4, 4, 0, 4, 0"]
+  expect figures(reports) == "45.00: 7, 7, 3, 4, 0"
+}
+
+test "a report is wholesale from just that weight, and a trader's aren't added up" {
+  (two, at_limit) = (several("store", 2, 9_000, 30), sold("cy", 50, 39))
+  expect split_at_50(two + [at_limit]) == ["31.80: 3, 3, 0, 3, 2", "too few"]
+  expect split_at_50(two + [Weighed { ..at_limit, weight: each(49_990_000, 49_999_990) }])
+    == ["too few", "too few"]
+  expect split_at_50(two + List.filled(2, sold("cy", 25, 39))) == ["too few", "too few"]
+}
+
+test "a pair across the tiers carries a half in each, and is a wholesale sale" {
+  pair: List<Weighed> = [
+    Weighed { ..sold("ann", 60, 36), counterparty: "bo" },
+    Weighed { ..bought("bo", 48, 45), counterparty: "ann" },
+  ]
+  reports = several("stall", 3, 20, 40) + each(pair, pair.reversed())
+  expect split_at_50(reports + several("store", 3, 100, 30))
+    == ["30.55: 4, 4, 0, 4, 0", "41.43: 4, 3, 0, 4, 0"]
+  expect split_at_50(reports) == ["too few", "41.43: 4, 3, 0, 4, 0"]
+}
+
+test "reports are paired before they're put in tiers, in any order of filing" {
+  reports = several("both", 2, 90, 30) + several("both", 2, 2, 45) + [
+    Weighed { ..sold("ann", 2, 39), counterparty: "bo" },
+    sack("ann", :sold, 3_240, naming: "bo"),
+    sack("bo", :bought, 3_150, naming: "ann"),
+  ]
+
+  var filed = copy reports[..4]
+  for report in reports[4..] { filed.insert(each(0..=filed.size), report) }
+  expect split_at_50(filed) == ["31.83: 4, 3, 0, 4, 0", "43.00: 3, 3, 0, 3, 0"]
+}
+
+test "each tier has its own middle and cap, and a trader may count in both" {
+  reports = several("trader", 9, 2, 45)
+    + several("trader", 8, 100, 30)
+    + [sold("ann", 9_000, 24), sold("ann", 40, 40), sold("bo", 2, 30)]
+  expect split_at_50(reports) == ["27.60: 9, 9, 0, 9, 1", "44.00: 11, 11, 1, 10, 1"]
+}
+
+test "both tiers agree with the plain version, on one pairing" (seed: u64) {
+  reports = mixed_day(seed)
+  limits: List<Kilograms> = [2, 50, 90, 90.001, 900]
+  for limit in limits {
+    expect plain.outcomes(reports, limit).has(observe_split(reports, limit))
+  }
+}
+
+test "the two tiers' sales add up to those of the unsplit product" (seed: u64) {
+  reports = mixed_day(seed) + several("store", 7, 900, 30) + several("stall", 7, 2, 30)
+  expect observe_split(reports, 100) is [some(wholesale), some(retail)]
+    and observe(reports)?.sales == wholesale.sales + retail.sales
 }

@@ -85,11 +85,19 @@ fn Pairing.surest_first(take reports: List<Weighed>) -> Pairing {
   pairing
 }
 
-pub fn Pairing.sale_count(self) -> Int {
-  claim result == @reports.size - pair_count(@partners)
+// Returns a weight for each sale. For a pair, it's that of the heavier report.
+pub fn Pairing.sale_weights(self) -> List<Milligrams> {
+  claim result.size == @reports.size - pair_count(@partners)
 
-  proof two_reports_to_a_pair(@partners)
-  @reports.size - @partners.count(partner => partner is not none) / 2
+  var weights = List<Milligrams>()
+  for at, report in @reports {
+    match @partners[at] {
+      none => weights.push(report.weight)
+      some(other) => if other < at { weights.push(max(report.weight, @reports[other].weight)) }
+    }
+  }
+
+  weights
 }
 
 pub spec fn pair_count(partners: [Size?]) -> Int {
@@ -98,28 +106,6 @@ pub spec fn pair_count(partners: [Size?]) -> Int {
 
 spec fn is_first_of_pair(partners: [Size?], at: Int) -> Bool {
   partners.get(at) is some(some(other)) and at < other
-}
-
-proof fn two_reports_to_a_pair(partners: [Size?]) {
-  require every i in 0..partners.size {
-    if partners[i] is some(j) {
-      j < partners.size and j != i and partners[j] is some(back) and back == i
-    }
-  }
-
-  decreases partners.count(partner => partner is not none)
-  claim partners.count(partner => partner is not none) == 2 * pair_count(partners)
-
-  if partners.find_where(partner => partner is not none) is some(i) and partners[i] is some(j) {
-    rest = partners.with_item_at(i, none).with_item_at(j, none)
-    two_reports_to_a_pair(rest)
-    count_differs_at(
-      range_list(0, partners.size),
-      i,
-      at => is_first_of_pair(partners, at),
-      at => is_first_of_pair(rest, at),
-    )
-  }
 }
 
 fn Pairing.can_link(self, i: Size, j: Size) -> Bool {

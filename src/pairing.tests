@@ -11,6 +11,8 @@ fn bought(trader: Str, kilograms: Int, amount: Amount, from: Text? = none) -> We
   Weighed { ..sold(trader, kilograms, amount, from), side: :bought }
 }
 
+fn Pairing.sale_count(self) -> Int { @sale_weights().size }
+
 fn sales(take reports: List<Weighed>) -> Int { Pairing(reports).sale_count() }
 
 expect sales([]) == 0

@@ -5,23 +5,45 @@ import ./fixing { Carried, Estimate, Fixing, Source }
 import ./observation { Observation }
 import ./pairing { Weighed }
 import ./report { Lot }
-import ./units { Money, Price }
+import ./tier { Tier }
+import ./units { Kilograms, Money, Price }
 
-// Returns what may be observed of the reports. That can depend on which of the best pairings is
-// taken, so there's an answer for each.
-pub fn observations(reports: [Weighed]) -> List<Observation?> {
-  best_pairings(reports).map(is_paired => observation(reports, is_paired))
+pub fn tiers(wholesale_from: Kilograms?) -> List<Tier> {
+  if wholesale_from is none { [:all] } else { [:wholesale, :retail] }
 }
 
-// Tries every way to pair the reports. A way says which of them are paired.
-fn best_pairings(reports: [Weighed]) -> List<List<Bool>> {
-  var ways = Set.of([List.filled(reports.size, false)])
+fn tier_of(report: Weighed, wholesale_from: Kilograms?) -> Tier {
+  grams = wholesale_from?.units else return :all
+  if report.weight / 1_000 < grams { :retail } else { :wholesale }
+}
+
+// Returns what may be observed of the reports, in each of the `tiers`. That can depend on which of
+// the best pairings is taken, so there's an answer for each.
+pub fn outcomes(reports: [Weighed], wholesale_from: Kilograms?) -> List<List<Observation?>> {
+  best_pairings(reports, wholesale_from).map(way => tiers(wholesale_from).map(tier => {
+    with_roles = List.filled_by(reports.size, at => (copy reports[at], way[at]))
+    observation(with_roles.filter(((report, _)) => tier_of(report, wholesale_from) == tier), tier)
+  }))
+}
+
+// The same for a product that isn't split.
+pub fn observations(reports: [Weighed]) -> List<Observation?> {
+  outcomes(reports, none).map(outcome => outcome[0])
+}
+
+type Role = single | paired_in_tier | paired_across_tiers
+
+// Tries every way to pair the reports. A way gives each of them a role.
+fn best_pairings(reports: [Weighed], wholesale_from: Kilograms?) -> List<List<Role>> {
+  var ways = Set.of([List.filled(reports.size, Role.single)])
   for i, sale in reports {
     for j, purchase in reports {
       if not fits(sale, purchase) { continue }
+      is_across = tier_of(sale, wholesale_from) != tier_of(purchase, wholesale_from)
+      role: Role = if is_across { :paired_across_tiers } else { :paired_in_tier }
       for way in ways.keys() {
-        if way[i] or way[j] { continue }
-        ways.add(List.filled_by(way.size, at => way[at] or at == i or at == j))
+        if way[i] is not :single or way[j] is not :single { continue }
+        ways.add(List.filled_by(way.size, at => if at == i or at == j { role } else { way[at] }))
       }
     }
   }
@@ -30,7 +52,7 @@ fn best_pairings(reports: [Weighed]) -> List<List<Bool>> {
   ways.keys().filter(way => pairs_in(way) == most)
 }
 
-fn pairs_in(way: [Bool]) -> Int { way.count(is_paired => is_paired) / 2 }
+fn pairs_in(way: [Role]) -> Int { way.count(role => role is not :single) / 2 }
 
 pub fn fits(sale: Weighed, purchase: Weighed) -> Bool {
   if sale.side != :sold or purchase.side != :bought or sale.trader == purchase.trader {
@@ -49,12 +71,17 @@ pub fn fits(sale: Weighed, purchase: Weighed) -> Bool {
 // What a report counts for, or all of a trader's together.
 data Say { trader: Text, cents: i128, weight: i128 }
 
-fn observation(reports: [Weighed], is_paired: [Bool]) -> Observation? {
-  says = List.filled_by(reports.size, at => {
-    Weighed { trader, weight, amount, .. } = reports[at]
+fn observation(reports: [(Weighed, Role)], tier: Tier) -> Observation? {
+  says = reports.map(((report, role)) => {
+    Weighed { trader, weight, amount, .. } = report
     cents = rounded(i128(amount.units) * 1_000_000, weight)
-    Say { trader, cents, weight: if is_paired[at] { weight / 2 } else { weight } }
+    Say { trader, cents, weight: if role is :single { weight } else { weight / 2 } }
   })
+
+  var sales = reports.size - reports.count(((_, role)) => role is :paired_in_tier) / 2
+  if tier is :retail {
+    sales -= reports.count(((_, role)) => role is :paired_across_tiers)
+  }
 
   own_prices = (try by_trader(says, median)).map(say => Money.units(Int(say.cents)))
   middle = i128(middle_of(own_prices).units)
@@ -64,7 +91,7 @@ fn observation(reports: [Weighed], is_paired: [Bool]) -> Observation? {
   Observation {
     price: Money.units(Int(mean(limited))),
     reports: reports.size,
-    sales: reports.size - pairs_in(is_paired),
+    sales,
     trimmed_reports: says.size - kept.size,
     traders: traders.size,
     capped_traders: traders.count(say => not limited.has(say)),

@@ -1,9 +1,26 @@
-// Which of a lot's sales a price is for.
+// Which of a lot's sales a price is for. A product that's split at a weight, `wholesale_from`, has
+// a wholesale and a retail price. Where that's none, it has one price for all sales.
 import json { Json }
 import ./report { Lot }
+import ./units { Kilograms, Milligrams, weigh }
 
 pub type Tier = wholesale | retail | all
 pub Tier is Json
+
+pub fn Tier.of_weight(weight: Milligrams, wholesale_from: Kilograms?) -> Tier {
+  // `units` counts grams.
+  claim match wholesale_from {
+    none => result is :all
+    some(limit) => if weight < limit.units * 1_000 {
+      result is :retail
+    } else {
+      result is :wholesale
+    }
+  }
+
+  limit = wholesale_from else return :all
+  if weight >= weigh(1, limit) { :wholesale } else { :retail }
+}
 
 // A price's lot and its tier's name, since a key can't hold a case.
 pub type PriceKey = (Lot, Text)
