@@ -11,7 +11,7 @@ import ./pairing { Pairing, Weighed }
 import ./report { Lot, Report }
 import ./schedule { Schedule }
 import ./state { State }
-import ./tier { PriceKey, Tier }
+import ./tier { PriceKey, Tier, offered_tier, tiers }
 import ./units { Price, weigh }
 
 const lots_per_step = 20
@@ -92,8 +92,10 @@ fn observe_some(edit state: State, day: Date, last_done: (Text, Text)?) -> (Text
 
     reports = access.unseal(state, lot)
     pairing = Pairing(weigh_licensed(state, lot, reports))
-    if observe_tier(pairing, none, :all) is some(observation) {
-      fix(edit state, lot, :all, :observed(observation))
+    wholesale_from = state.wholesale_from(lot)
+    for tier in tiers(wholesale_from) {
+      observation = observe_tier(pairing, wholesale_from, tier) else continue
+      fix(edit state, lot, tier, :observed(observation))
     }
 
     reached = (lot.market, lot.product)
@@ -122,8 +124,10 @@ fn fall_back_on_some(edit state: State, day: Date, last_done: (Text, Text)?) -> 
 
   lots = next_lots(state, day, last_done)
   for lot in lots {
-    if state.prices.has((lot, Tier.all.name)) { continue }
-    fix(edit state, lot, :all, fallback_for(state, lot, :all))
+    for tier in tiers(state.wholesale_from(lot)) {
+      if state.prices.has((lot, tier.name)) { continue }
+      fix(edit state, lot, tier, fallback_for(state, lot, tier))
+    }
   }
 
   last = try lots.last()
@@ -134,9 +138,13 @@ fn fallback_for(state: State, lot: Lot, tier: Tier) -> Fixing {
   claim is_grounded(state, (lot, tier.name), result) and result is not :observed(_)
 
   market = state.markets.get(lot.market) else panic("a market is never removed")
-  nearby = market.nearby.map(other => history_up_to(state, Lot { ..lot, market: other }, :all))
+  nearby = market.nearby.map(other => offered_history(state, Lot { ..lot, market: other }, tier))
   prove every other in nearby { is_on_record(state, lot.product, other) }
   fall_back(lot.day, history_up_to(state, lot, tier), nearby)
+}
+
+fn offered_history(state: State, neighbor: Lot, wanted: Tier) -> History {
+  history_up_to(state, neighbor, offered_tier(wanted, state.wholesale_from(neighbor) is not none))
 }
 
 fn history_up_to(state: State, lot: Lot, tier: Tier) -> History {
@@ -166,7 +174,8 @@ fn fix(edit state: State, lot: Lot, tier: Tier, take fixing: Fixing) {
   proved require is_grounded(state, (lot, tier.name), fixing)
   claim only_adds_fixings(old state, state, lot.day)
 
-  state.prices.insert((lot, tier.name), Published { fixing })
+  wholesale_from = state.wholesale_from(lot)
+  state.prices.insert((lot, tier.name), Published { fixing, wholesale_from })
 }
 
 // No price is changed, and each new one is for this day and cites only observed prices.

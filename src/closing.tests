@@ -54,10 +54,12 @@ fn passes_rules(before: State, after: State, role: Int, now: Moment) -> Bool {
   tx.broken_rule is none
 }
 
-fn fixing_at(state: State, market: Str, day: Int) -> Fixing { fixing_of(state, maize(market, day)) }
+fn fixing_at(state: State, market: Str, day: Int, tier: Tier = :all) -> Fixing {
+  fixing_of(state, maize(market, day), tier)
+}
 
-fn fixing_of(state: State, lot: Lot) -> Fixing {
-  state.prices.get((lot, "all"))?.fixing else panic("every listing gets one")
+fn fixing_of(state: State, lot: Lot, tier: Tier = :all) -> Fixing {
+  state.prices.get((lot, tier.name))?.fixing else panic("every listing gets one")
 }
 
 test "every listing is fixed, however many steps that takes" {
@@ -145,6 +147,91 @@ test "an estimate doesn't travel along a chain of markets, in either order of cl
   // The first shared day is 28 days old, and then too old.
   expect fixing_at(state, "b", 29) is :nearby_markets(_)
     and fixing_at(state, "b", 30) is :unavailable
+}
+
+fn split(edit state: State, market: Str, wholesale_from: Kilograms?) {
+  expect state.listings.update((market, "maize"), listing => {
+    listing.wholesale_from = wholesale_from
+  })
+}
+
+// Each sells 2 kg.
+fn all_retail(edit state: State, market: Str, day: Int, amount: Amount) {
+  report = Report { side: :sold, quantity: 0.02, measure: "sack", amount, counterparty: none }
+  for trader in traders {
+    state.reports.insert((maize(market, day), trader, "{day} {market}"), Private(trader, report))
+  }
+}
+
+fn describe(fixing: Fixing) -> Text {
+  match fixing {
+    :observed(observation) => "{observation.price}"
+    :nearby_markets(estimate) => {
+      sources = estimate.sources.map(source => {
+        "{source.market} {source.tier.name}, {source.usual_difference}, {source.shared_days} days"
+      })
+
+      "{estimate.price} ({sources.join("; ")})"
+    }
+    :earlier_day(carried) => "{carried.price} from {carried.observed_on}"
+    :unavailable => "unavailable"
+  }
+}
+
+test "each tier falls back on the one that its neighbor offers, and then on its own past" {
+  var state = State {}
+  add_market(edit state, "town")
+  add_market(edit state, "lake", nearby: ["town"])
+  add_market(edit state, "hill", nearby: ["town", "lake"])
+  for market in ["town", "hill"] { split(edit state, market, 50) }
+  for day in 1..=3 {
+    all_sell(edit state, "town", day, 3_000)
+    all_retail(edit state, "town", day, 90)
+    all_sell(edit state, "hill", day, 2_800)
+    all_retail(edit state, "hill", day, 80)
+    all_sell(edit state, "lake", day, 3_300)
+  }
+
+  all_sell(edit state, "town", 4, 3_200)
+  all_retail(edit state, "town", 5, 100)
+  all_sell(edit state, "lake", 6, 3_600)
+  close_through(edit state, 6)
+
+  cases: List<(Int, Text, Tier, Text)> = [
+    (4, "hill", :wholesale, "30.00 (town wholesale, -2.00, 3 days)"),
+    (4, "hill", :retail, "40.00 from 2027-03-03"),
+    (4, "lake", :all, "35.00 (town wholesale, 3.00, 3 days)"),
+    (4, "town", :retail, "45.00 from 2027-03-03"),
+    (5, "hill", :wholesale, "28.00 from 2027-03-03"),
+    (5, "hill", :retail, "45.00 (town retail, -5.00, 3 days)"),
+    (5, "lake", :all, "33.00 from 2027-03-03"),
+    (6, "hill", :wholesale, "31.00 (lake all, -5.00, 3 days)"),
+    (6, "hill", :retail, "43.00 (lake all, 7.00, 3 days)"),
+    (6, "lake", :all, "36.00"),
+  ]
+  for (day, market, tier, expected) in cases {
+    expect describe(fixing_at(state, market, day, tier)) == expected
+  }
+}
+
+test "a newly split product can't use a nearby source, or serve as one" {
+  (newly_split, tier, expected) =
+    each(("town", Tier.all, "28.00 from 2027-03-03"), ("hill", :wholesale, "unavailable"))
+  var state = State {}
+  add_market(edit state, "town")
+  add_market(edit state, "hill", nearby: ["town"])
+  for day in 1..=5 { all_sell(edit state, "town", day, 3_000) }
+  for day in 1..=3 { all_sell(edit state, "hill", day, 2_800) }
+  close_through(edit state, 3)
+
+  split(edit state, newly_split, 50)
+  close(edit state, march(4))
+  expect describe(fixing_at(state, "hill", 4, tier)) == expected
+
+  // Ending the split finds the shared days again.
+  split(edit state, newly_split, none)
+  close(edit state, march(5))
+  expect describe(fixing_at(state, "hill", 5)) == "28.00 (town all, -2.00, 3 days)"
 }
 
 fn apply(edit state: State, event: Event) {

@@ -8,7 +8,7 @@ import ./fixing { Published }
 import ./names { Slug, Title }
 import ./report { Lot, Report, ReportKey }
 import ./schedule { Schedule }
-import ./tier { PriceKey, Tier }
+import ./tier { PriceKey, Tier, offered_tier }
 import ./units { Kilograms, Price }
 
 pub const admin_role = 1
@@ -26,8 +26,9 @@ pub data Market { name: Title, nearby: Nearby }
 pub type Measures = Map<Slug, Kilograms> where it.size <= 100
 
 // A product that a market trades. A sack of maize needn't weigh what a sack of beans does, or what
-// it does in the next town, so each listing has its own measures.
-pub data Listing { measures: Measures }
+// it does in the next town, so each listing has its own measures. With `wholesale_from`, it's
+// split into two tiers.
+pub data Listing { measures: Measures, wholesale_from: Kilograms? = none }
 
 pub fn Listing.has_measures_of(self, earlier: Listing) -> Bool {
   earlier.measures.all((measure, _) => @measures.has(measure))
@@ -70,6 +71,11 @@ pub const database = saved_state.Database<State>.new()
 
 pub fn State.is_licensed(self, market: Str, member_id: Str) -> Bool {
   @licenses.has((market, member_id))
+}
+
+// Returns none if the product isn't split at that market, or isn't listed there.
+pub fn State.wholesale_from(self, lot: Lot) -> Kilograms? {
+  @listings.get((lot.market, lot.product))?.wholesale_from
 }
 
 pub State is saved_state.Stored {
@@ -217,6 +223,17 @@ inline fn guard_fallbacks(before: State, after: State, edit tx: Tx) {
 
   kept_sources = tx.keeps_rule("a fallback cites only observed prices", are_grounded)
   proved require kept_sources
+
+  are_offered = after.prices.all_changes(before.prices, (key, _, row) => {
+    some(:nearby_markets(estimate)) = row?.fixing else return true
+    estimate.sources.all(source => {
+      is_split = after.wholesale_from(Lot { ..key.0, market: source.market }) is not none
+      source.tier == offered_tier(Tier.of_key(key), is_split)
+    })
+  })
+
+  kept_tiers = tx.keeps_rule("a source is of the tier that its market offers", are_offered)
+  proved require kept_tiers
 }
 
 fn State.was_observed(self, key: PriceKey, price: Price) -> Bool {

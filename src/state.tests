@@ -4,6 +4,7 @@ import time
 import ./calendar { Progress, Stage }
 import ./fixing { Carried, Estimate, Fixing, Source }
 import ./observation { Observation }
+import ./tier { every_tier }
 
 with settings.Given = settings.give(Schedule.usual())
 
@@ -85,8 +86,10 @@ fn set_stage(edit state: State, day: Int, stage: Stage) {
   state.calendar.days.put(march(day), Progress { stage, due: none })
 }
 
-fn fix(edit state: State, market: Str, day: Int, take fixing: Fixing) {
-  state.prices.put((Lot { market, product: "maize", day: march(day) }, "all"), Published { fixing })
+fn fix(edit state: State, market: Str, day: Int, take fixing: Fixing, tier: Tier = :all) {
+  state.prices.put((Lot { market, product: "maize", day: march(day) }, tier.name), Published {
+    fixing,
+  })
 }
 
 test "a day that has begun to close takes no reports, and never reopens" {
@@ -187,8 +190,8 @@ fn observed_at(price: Price) -> Fixing {
   })
 }
 
-fn estimate_from(market: Str, observed_price: Price) -> Fixing {
-  source = Source { market, observed_price, usual_difference: 0, shared_days: 3 }
+fn estimate_from(market: Str, observed_price: Price, tier: Tier = :all) -> Fixing {
+  source = Source { market, tier, observed_price, usual_difference: 0, shared_days: 3 }
   :nearby_markets(Estimate { price: observed_price, sources: [source] })
 }
 
@@ -207,4 +210,33 @@ test "a fallback cites only observed prices" {
     expect broken_rule(before, "", state => fix(edit state, "farm", 2, bad))
       == "a fallback cites only observed prices"
   }
+}
+
+test "an earlier day's price comes only from the same tier" {
+  (earlier, tier) = (each(every_tier), each(every_tier))
+  var before = State {}
+  set_stage(edit before, 2, :falling_back)
+  fix(edit before, "town", 1, observed_at(30), earlier)
+  carried = Fixing.earlier_day(Carried { price: 30, observed_on: march(1) })
+  expected: Text? = if tier == earlier { none } else { "a fallback cites only observed prices" }
+  expect broken_rule(before, "", state => fix(edit state, "town", 2, carried, tier)) == expected
+}
+
+test "a source is of the tier that its market offers" {
+  (tier, cited, is_split) = (each(every_tier), each(every_tier), each(false, true))
+  var before = State {}
+  set_stage(edit before, 1, :falling_back)
+  wholesale_from: Kilograms? = if is_split { 50 } else { none }
+  before.listings.put(("town", "maize"), Listing { measures: Map(), wholesale_from })
+  fix(edit before, "town", 1, observed_at(30), cited)
+
+  offered: Tier = if not is_split { :all } else if tier is :retail { :retail } else { :wholesale }
+  expected: Text? = if cited == offered {
+    none
+  } else {
+    "a source is of the tier that its market offers"
+  }
+
+  estimate = estimate_from("town", 30, cited)
+  expect broken_rule(before, "", state => fix(edit state, "farm", 1, estimate, tier)) == expected
 }

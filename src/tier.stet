@@ -7,6 +7,14 @@ import ./units { Kilograms, Milligrams, weigh }
 pub type Tier = wholesale | retail | all
 pub Tier is Json
 
+// In the order in which they're listed.
+pub const every_tier: List<Tier> = [:wholesale, :retail, :all]
+
+// The prices that a product gets each day.
+pub fn tiers(wholesale_from: Kilograms?) -> List<Tier> {
+  if wholesale_from is none { [:all] } else { [:wholesale, :retail] }
+}
+
 pub fn Tier.of_weight(weight: Milligrams, wholesale_from: Kilograms?) -> Tier {
   // `units` counts grams.
   claim match wholesale_from {
@@ -20,6 +28,13 @@ pub fn Tier.of_weight(weight: Milligrams, wholesale_from: Kilograms?) -> Tier {
 
   limit = wholesale_from else return :all
   if weight >= weigh(1, limit) { :wholesale } else { :retail }
+}
+
+// The one tier that a nearby market offers to a price that has to fall back.
+pub table offered_tier(wanted: Tier, is_neighbor_split: Bool) -> Tier {
+  :wholesale or :all | true  => :wholesale
+  :retail            | true  => :retail
+  _                  | false => :all
 }
 
 // A price's lot and its tier's name, since a key can't hold a case.
