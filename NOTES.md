@@ -46,6 +46,7 @@ Each tier of a split product is a price of its own in these.
 - When the weight splits evenly, a trader's weighted median is the lower price.
 - A nearby market that would suggest a price of zero or less, or of over 10,000,000,000,000, is passed over.
 - A day's prices appear together, moments after closing. Days that ended while the server was down are closed when it starts, unless it's held.
+- Paging through the latest day's prices stays on that day, even if another is published meanwhile.
 - While the server is held, a day that had begun to close is finished. Reports can't be withdrawn, and an admin's changes to markets get 409, since the missed days need them as they stood. The log says that it's held, and for a minute after the clock is put right, closing may be late.
 - A new closing time applies to the open day. Nothing reopens a closed one, even if a wrong clock closed it.
 - Data from an earlier release may have several admins. They all stay until the server starts with a new `ADMIN_NAME`.

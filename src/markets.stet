@@ -6,6 +6,7 @@ import server/verbs { Verbs }
 import ./names { Slug, Title }
 import ./paging { Page, Wanted }
 import ./state { database, Listing, Market, Measures, Nearby }
+import ./units { Kilograms }
 
 pub fn add_routes(edit router: http.Router<Text>) {
   router.read("GET /markets", list_markets)
@@ -36,15 +37,15 @@ fn put_market(admin: Staff<Text>, request: Request, market: Slug, form: MarketFo
   })
 }
 
-data ProductForm is Json { measures: Measures }
-data ProductView is Json { product: Text, measures: Measures }
+data ProductForm is Json { measures: Measures, wholesale_from: Kilograms? }
+data ProductView is Json { product: Text, measures: Measures, wholesale_from: Kilograms? }
 
 fn list_products(_: Anyone, request: Request, market: Slug, wanted: Wanted) -> Page<ProductView> {
   database.read(request, state => {
     _ = error.found(state.markets.get(market))
     listings = state.listings.all().under(market)
     Page(listings.page(wanted.from, wanted.limit, ((_, product), listing) => {
-      ProductView { product, measures: listing.measures }
+      ProductView { product, measures: listing.measures, wholesale_from: listing.wholesale_from }
     }))
   })
 }
@@ -56,7 +57,7 @@ fn put_product(
   product: Slug,
   form: ProductForm,
 ) -> Response {
-  listing = Listing { measures: form.measures }
+  listing = Listing { measures: form.measures, wholesale_from: form.wholesale_from }
   database.write(request, admin, (state, _) => {
     _ = error.found(state.markets.get(market))
     if state.listings.get((market, product)) is some(earlier)
@@ -65,6 +66,10 @@ fn put_product(
     }
 
     state.listings.put((market, product), listing)
-    http.json_of(200, ProductView { product, measures: listing.measures })
+    http.json_of(200, ProductView {
+      product,
+      measures: listing.measures,
+      wholesale_from: listing.wholesale_from,
+    })
   })
 }

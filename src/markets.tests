@@ -1,4 +1,4 @@
-import server/scenarios { anonymous, kill, start }
+import server/scenarios { anonymous, day, kill, move_clock, start }
 import ./scenes { add_market, list_maize, log_in, sign_up, with_server }
 
 with scenarios
@@ -56,5 +56,48 @@ test "a measure needs a lower-case name and a weight in range" {
       form = `{"measures":` + measures + "}"
       expect admin.put("/markets/town/products/maize", form).status() == 400
     }
+  })
+}
+
+const town_maize: Str = "/markets/town/products/maize"
+
+fn split_form(wholesale_from: Str) -> Text {
+  `{"measures":{"sack":90},"wholesale_from":` + wholesale_from + "}"
+}
+
+fn listed_maize() -> Text { anonymous().get("/markets/town/products").json_at("items.0") }
+
+test "a product is split within a measure's limits, until a PUT leaves that out" {
+  with_server(() => {
+    admin = log_in("boss")
+    add_market(admin, "town")
+    for (sent, shown) in [("0.01", "0.010"), ("1000", "1000.000")] {
+      reply = admin.put(town_maize, split_form(sent))
+      expect reply.status() == 200 and reply.json_at("wholesale_from") == shown
+      expect listed_maize() == reply.body
+    }
+
+    before = listed_maize()
+    for bad in ["0", "-1", "1000.001", "50.0001", `"heavy"`] {
+      expect admin.put(town_maize, split_form(bad)).status() == 400
+    }
+
+    expect sign_up("ann").put(town_maize, split_form("50")).status() == 403
+    expect listed_maize() == before
+
+    reply = admin.put(town_maize, `{"measures":{"sack":90}}`)
+    expect reply.body == `{"product":"maize","measures":{"sack":90.000}}`
+    expect listed_maize() == reply.body
+  })
+}
+
+test "a product can't be split while the day is closing, or the server is held" {
+  with_server(() => {
+    admin = log_in("boss")
+    add_market(admin, "town")
+    unsplit = admin.put(town_maize, `{"measures":{"sack":90}}`)
+    move_clock(each(9h, day * 8))
+    expect admin.put(town_maize, split_form("50")).status() == 409
+    expect listed_maize() == unsplit.body
   })
 }

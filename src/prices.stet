@@ -34,10 +34,35 @@ fn view(key: PriceKey, take row: Published) -> PriceView {
   PriceView { market, product, day, tier: Tier.of_key(key), wholesale_from, fixing: Flat(fixing) }
 }
 
+// The price at which a page of one day's prices begins. The store's own cursor would be a listing,
+// but a page may end between a listing's two tiers.
+data Cursor { lot: Lot, tier: Tier }
+
+fn Cursor.text(self) -> Text { "{@lot.day}.{@lot.market}.{@lot.product}.{@tier.name}" }
+
+fn Cursor.parse(text: Str) -> Cursor? {
+  [day, market, product, tier] = text.split('.').list() else return none
+  lot = Lot { market: try Slug.of(market), product: try Slug.of(product), day: try Date.parse(day) }
+  Cursor { lot, tier: try Tier.from_name(tier) }
+}
+
+fn Cursor.listing(self) -> (Text, Text) { (@lot.market, @lot.product) }
+
 data OnDay is http.Query { day: Date?, from: Text = "", limit: PageSize = 50 }
 
-fn OnDay.published_day(self, state: State) -> Date {
-  if (@day else state.calendar.latest_published()) is some(day)
+// As in the other lists, a `from` that isn't from this one gets the first page. A list stays on its
+// day, even if another is published between its pages.
+fn OnDay.start(self, state: State, is_in_list: fn(Lot) -> Bool) -> Cursor {
+  if Cursor.parse(@from) is some(cursor) and is_in_list(cursor.lot) {
+    day = published_day(state, @day else cursor.lot.day)
+    return Cursor { ..cursor, lot: Lot { ..cursor.lot, day } }
+  }
+
+  Cursor { lot: Lot { market: "", product: "", day: published_day(state, @day) }, tier: :wholesale }
+}
+
+fn published_day(state: State, wanted: Date?) -> Date {
+  if (wanted else state.calendar.latest_published()) is some(day)
       and state.calendar.is_published(day) {
     return day
   }
@@ -45,31 +70,56 @@ fn OnDay.published_day(self, state: State) -> Date {
   fail error.new(404, "that day's prices haven't been published", code: "not_published")
 }
 
-// Returns none if the product wasn't listed there yet.
-fn find(state: State, lot: Lot) -> PriceView? {
-  key: PriceKey = (lot, Tier.all.name)
-  view(key, try state.prices.get(key))
-}
-
 fn at_market(_: Anyone, request: Request, market: Slug, wanted: OnDay) -> Page<PriceView> {
   database.read(request, state => {
     _ = error.found(state.markets.get(market))
-    day = wanted.published_day(state)
-    Page(state.listings.all().under(market).page(wanted.from, wanted.limit, ((_, product), _) => {
-      find(state, Lot { market, product, day })
-    }))
+    start = wanted.start(state, lot => lot.market == market)
+    var listings = state.listings.all().under(market).from(start.listing())
+    page_of_day(state, start, wanted.limit, () => listings.next()?.key())
   })
 }
 
 fn across_markets(_: Anyone, request: Request, product: Slug, wanted: OnDay) -> Page<PriceView> {
   database.read(request, state => {
     if state.listings.count_by(it => it.product, product) == 0 { fail error.not_found() }
-    day = wanted.published_day(state)
-    listings = state.listings.all_with_key(it => it.product, product)
-    Page(listings.page(wanted.from, wanted.limit, ((market, _), _) => {
-      find(state, Lot { market, product, day })
-    }))
+    start = wanted.start(state, lot => lot.product == product)
+    var listings = state.listings.all_with_key(it => it.product, product).from(start.listing())
+    page_of_day(state, start, wanted.limit, () => listings.next()?.key())
   })
+}
+
+fn page_of_day(
+  state: State,
+  start: Cursor,
+  limit: PageSize,
+  next_listing: fn() -> (Text, Text)?,
+) -> Page<PriceView> {
+  var items = List<PriceView>()
+  while next_listing() is some((market, product)) {
+    lot = Lot { market, product, day: start.lot.day }
+    for price in prices_of(state, lot) {
+      if lot == start.lot and Int(price.tier) < Int(start.tier) { continue }
+      if items.size == limit {
+        return Page { items, next: Cursor { lot, tier: price.tier }.text() }
+      }
+
+      items.push(price)
+    }
+  }
+
+  Page { items, next: none }
+}
+
+// Returns the tiers that the lot was published with, however its product is set up now. There are
+// none if it wasn't listed yet.
+fn prices_of(state: State, lot: Lot) -> List<PriceView> {
+  if find(state, lot, :all) is some(price) { return [price] }
+  [Tier.wholesale, :retail].filter_map(tier => find(state, lot, tier))
+}
+
+fn find(state: State, lot: Lot, tier: Tier) -> PriceView? {
+  key: PriceKey = (lot, tier.name)
+  view(key, try state.prices.get(key))
 }
 
 fn history(
@@ -86,6 +136,8 @@ fn history(
     published = state.prices.all()
       .from(Lot { market, product, day: first_day })
       .before(Lot { market, product, day: unfinished })
+
+    // A key ends with its tier's name, so going backward also puts wholesale before retail.
     Page(published.reversed().page(wanted.from, wanted.limit, (key, row) => view(key, row)))
   })
 }

@@ -3,7 +3,8 @@
 import json
 import server/scenarios { Reply, TestClient, anonymous, as_user }
 import ./main
-import ./units { Money }
+import ./state { Listing, Measures }
+import ./units { Kilograms, Money }
 
 pub const first_day: Str = "2027-03-01"
 pub const second_day: Str = "2027-03-02"
@@ -29,6 +30,14 @@ pub fn add_market(admin: TestClient, market: Str, nearby: List<Text> = []) {
 pub fn list_maize(admin: TestClient, market: Str) {
   form = `{"measures":{"kg":1,"tin":18,"sack":90}}`
   expect admin.put("/markets/{market}/products/maize", form).status() == 200
+}
+
+data ProductForm is json.Json { measures: Measures, wholesale_from: Kilograms? }
+
+pub fn set_product(admin: TestClient, market: Str, product: Str, listing: Listing) {
+  Listing { measures, wholesale_from } = listing
+  form = json.encode(ProductForm { measures, wholesale_from })
+  expect admin.put("/markets/{market}/products/{product}", form).status() == 200
 }
 
 pub fn add_trader(admin: TestClient, name: Str, markets: [Str]) -> TestClient {

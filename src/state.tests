@@ -4,7 +4,6 @@ import time
 import ./calendar { Progress, Stage }
 import ./fixing { Carried, Estimate, Fixing, Source }
 import ./observation { Observation }
-import ./tier { every_tier }
 
 with settings.Given = settings.give(Schedule.usual())
 
@@ -211,6 +210,8 @@ test "a fallback cites only observed prices" {
       == "a fallback cites only observed prices"
   }
 }
+
+const every_tier: List<Tier> = [:wholesale, :retail, :all]
 
 test "an earlier day's price comes only from the same tier" {
   (earlier, tier) = (each(every_tier), each(every_tier))

@@ -4,11 +4,9 @@ import json { Json }
 import ./report { Lot }
 import ./units { Kilograms, Milligrams, weigh }
 
+// They're listed in this order.
 pub type Tier = wholesale | retail | all
 pub Tier is Json
-
-// In the order in which they're listed.
-pub const every_tier: List<Tier> = [:wholesale, :retail, :all]
 
 // The prices that a product gets each day.
 pub fn tiers(wholesale_from: Kilograms?) -> List<Tier> {

@@ -1,0 +1,224 @@
+// Split products, through the routes.
+import json
+import server/scenarios { TestClient, anonymous, day, kill, start, wait }
+import ./scenes {
+  Form, add_market, add_three_traders, add_trader, first_day, log_in, open_markets, sack, sell,
+  set_product, with_server,
+}
+import ./state { Listing }
+import ./upgrade { with_old_data }
+
+with scenarios
+
+fn listing(wholesale_from: Kilograms?, tin: Kilograms = 2) -> Listing {
+  Listing { measures: Map.of_pairs([("kg", 1), ("tin", tin), ("sack", 90)]), wholesale_from }
+}
+
+fn split_maize(market: Str, wholesale_from: Kilograms?) {
+  set_product(log_in("boss"), market, "maize", listing(wholesale_from))
+}
+
+// Three stores sell sacks at 30, and four stalls sell tins at 45.
+fn sell_sacks_and_tins(admin: TestClient, date: Str = first_day) {
+  for i in 0..7 {
+    form = if i < 3 {
+      Form { ..sack("town", 27_000, date), quantity: 10 }
+    } else {
+      Form { ..sack("town", 90, date), measure: "tin" }
+    }
+
+    expect form.file(add_trader(admin, "trader-{i}", ["town"])).status() == 201
+  }
+}
+
+// Returns the JSON of each item on every page. `path` has to end in ? or &.
+fn read_pages(path: Str, limit: Int) -> List<Text> {
+  var items = List<Text>(), from = ""
+  loop {
+    page = anonymous().get("{path}limit={limit}&from={from}")
+    size = page.int_at("items.size")
+    for i in 0..size { items.push(page.json_at("items.{i}")) }
+    expect 1 <= size <= limit
+    if page.json_at("next") == "null" { return items }
+    expect size == limit
+    from = page.text_at("next")
+  }
+}
+
+// Returns these fields of each price that has them, which mustn't depend on the size of a page.
+fn listed(path: Str, fields: [Str]) -> List<Text> {
+  items = read_pages(path, 200)
+  for limit in 1..=3 { expect read_pages(path, limit) == items }
+  items.map(item => {
+    price = json.try_decode<Map<Text, json.RawJson>>(item) else panic("a price is an object")
+    fields.filter_map(field => price.get(field)?.text().replace(`"`, "")).join(" ")
+  })
+}
+
+test "a split product has two prices, even if it's split after the reports were filed" {
+  with_server(() => {
+    admin = log_in("boss")
+    add_market(admin, "town")
+    split_maize("town", if each(true, false) { 50 } else { none })
+    sell_sacks_and_tins(admin)
+    split_maize("town", 50)
+    wait(10h)
+
+    both = `{"basis":"observed","market":"town","product":"maize","day":"2027-03-01",`
+    expect read_pages("/prices/maize?", 50) == [
+      both
+        + `"tier":"wholesale","wholesale_from":50.000,"price":30.00,`
+        + `"reports":3,"sales":3,"trimmed_reports":0,"traders":3,"capped_traders":0}`,
+      both
+        + `"tier":"retail","wholesale_from":50.000,"price":45.00,`
+        + `"reports":4,"sales":4,"trimmed_reports":0,"traders":4,"capped_traders":0}`,
+    ]
+  })
+}
+
+test "a report's tier goes by its measure as it stands at closing" {
+  with_server(() => {
+    admin = open_markets()
+    split_maize("town", 50)
+    [ann, bo, cy] = add_three_traders(admin)
+    for trader in [ann, bo] {
+      expect Form { ..sack("town", 270_000), quantity: 100 }.file(trader).status() == 201
+    }
+
+    expect Form { ..sack("town", 1_950), quantity: 25, measure: "tin" }.file(cy).status() == 201
+    is_corrected = each(false, true)
+    if is_corrected { set_product(admin, "town", "maize", listing(50, tin: 1.999)) }
+    wait(10h)
+    expect listed("/markets/town/prices?", ["basis", "price"])
+      == [if is_corrected { "unavailable" } else { "observed 31.80" }, "unavailable"]
+  })
+}
+
+// Begins on March 2, with the town's unsplit maize observed at 33 the day before.
+fn split_for_three_days() {
+  split_maize("town", 50)
+  wait(day)
+  sell_sacks_and_tins(log_in("boss"), "2027-03-03")
+  wait(day)
+  split_maize("town", 100)
+  wait(day)
+  split_maize("town", none)
+  wait(day)
+
+  expect_five_days()
+  kill()
+  start([])
+  wait(1m)
+  expect_five_days()
+}
+
+fn expect_five_days() {
+  fields: List<Str> = ["day", "tier", "wholesale_from", "basis", "price", "observed_on"]
+  past = listed("/prices/maize/town?", fields)
+  expect past == [
+    "2027-03-05 all earlier_day 33.00 2027-03-01",
+    "2027-03-04 wholesale 100.000 earlier_day 30.00 2027-03-03",
+    "2027-03-04 retail 100.000 earlier_day 45.00 2027-03-03",
+    "2027-03-03 wholesale 50.000 observed 30.00",
+    "2027-03-03 retail 50.000 observed 45.00",
+    "2027-03-02 wholesale 50.000 unavailable",
+    "2027-03-02 retail 50.000 unavailable",
+    "2027-03-01 all observed 33.00",
+  ]
+  for path in ["/prices/maize", "/markets/town/prices"] {
+    expect listed("{path}?day=2027-03-03&", fields) == past[3..5]
+    expect listed("{path}?day=2027-03-01&", fields) == past[7..]
+  }
+}
+
+test "each tier keeps its own history, and a past day keeps its tiers" {
+  with_server(() => {
+    admin = log_in("boss")
+    add_market(admin, "town")
+    split_maize("town", none)
+    for name in ["ann", "bo", "cy"] { _ = sell(add_trader(admin, name, ["town"]), "town", 2_970) }
+    wait(day)
+    split_for_three_days()
+  })
+}
+
+test "ending a split finds the prices of the release before tiers" {
+  with_old_data(split_for_three_days)
+}
+
+// Publishes March 1. The lake's maize and the town's maize meal aren't split, and the rest are.
+fn publish_mixed_markets() {
+  admin = log_in("boss")
+  for market in ["hill", "lake", "town"] {
+    add_market(admin, market)
+    split_maize(market, if market == "lake" { none } else { 50 })
+  }
+
+  set_product(admin, "town", "maize-meal", listing(none))
+  set_product(admin, "town", "rice", listing(25))
+  wait(10h)
+}
+
+const every_maize_price: List<Text> = [
+  "hill wholesale", "hill retail", "lake all", "town wholesale", "town retail",
+]
+
+test "a day's list has split and unsplit products in order, without those that are newer" {
+  with_server(() => {
+    publish_mixed_markets()
+    for product in ["beans", "yams"] { set_product(log_in("boss"), "town", product, listing(50)) }
+    expect listed("/prices/maize?", ["market", "tier"]) == every_maize_price
+    expect listed("/markets/town/prices?", ["product", "tier"])
+      == ["maize wholesale", "maize retail", "maize-meal all", "rice wholesale", "rice retail"]
+  })
+}
+
+test "no price is skipped if a split ends and a day is published between two pages" {
+  with_server(() => {
+    publish_mixed_markets()
+    prices = read_pages("/prices/maize?", 50)
+    next = anonymous().get("/prices/maize?limit=1").text_at("next")
+    split_maize("hill", none)
+    wait(day)
+    expect anonymous().get("/prices/maize?from={next}").json_at("items")
+      == "[{prices[1..].join(",")}]"
+  })
+}
+
+test "a `from` that isn't from this list gets its first page" {
+  with_server(() => {
+    publish_mixed_markets()
+    of_rice = anonymous().get("/prices/rice?limit=1").text_at("next")
+    for path in ["/prices/maize", "/markets/hill/prices", "/prices/maize/town"] {
+      for from in [of_rice, "junk", "...", "2027-03-01.hill.maize.bulk"] {
+        expect anonymous().get("{path}?from={from}").body == anonymous().get(path).body
+      }
+    }
+  })
+}
+
+test "a made-up `from` doesn't show a day that isn't published" {
+  with_server(() => {
+    publish_mixed_markets()
+    expect anonymous().get("/prices/maize?from=2027-03-02.hill.maize.retail").status() == 404
+  })
+}
+
+test "whatever fails during closing, both tiers appear together and are right" {
+  set_time_limit(5m)
+  with_server(() => {
+    admin = log_in("boss")
+    add_market(admin, "town")
+    split_maize("town", 50)
+    sell_sacks_and_tins(admin)
+    simulate(() => {
+      scenarios.move_clock(9h)
+      wait(3s)
+      meanwhile = anonymous().get("/prices/maize/town")
+      if meanwhile.end is :status(200) { expect meanwhile.int_at("items.size") is 0 | 2 }
+    })
+
+    wait(2m)
+    expect listed("/prices/maize?", ["tier", "price"]) == ["wholesale 30.00", "retail 45.00"]
+  })
+}
