@@ -34,6 +34,21 @@ fn view(key: PriceKey, take row: Published) -> PriceView {
   PriceView { market, product, day, tier: Tier.of_key(key), wholesale_from, fixing: Flat(fixing) }
 }
 
+type ChosenTier = wholesale | retail
+
+// It's apart from the other parameters, which may be empty, since an empty `tier` gets 400.
+data TierFilter { tier: ChosenTier? }
+TierFilter is http.Query { null_is_none = false }
+
+// Either choice keeps `all`, so that a farmer still sees every market.
+fn TierFilter.keeps(self, tier: Tier) -> Bool {
+  match @tier {
+    some(:wholesale) => tier is not :retail
+    some(:retail) => tier is not :wholesale
+    none => true
+  }
+}
+
 // The price at which a page of one day's prices begins. The store's own cursor would be a listing,
 // but a page may end between a listing's two tiers.
 data Cursor { lot: Lot, tier: Tier }
@@ -70,21 +85,33 @@ fn published_day(state: State, wanted: Date?) -> Date {
   fail error.new(404, "that day's prices haven't been published", code: "not_published")
 }
 
-fn at_market(_: Anyone, request: Request, market: Slug, wanted: OnDay) -> Page<PriceView> {
+fn at_market(
+  _: Anyone,
+  request: Request,
+  market: Slug,
+  wanted: OnDay,
+  filter: TierFilter,
+) -> Page<PriceView> {
   database.read(request, state => {
     _ = error.found(state.markets.get(market))
     start = wanted.start(state, lot => lot.market == market)
     var listings = state.listings.all().under(market).from(start.listing())
-    page_of_day(state, start, wanted.limit, () => listings.next()?.key())
+    page_of_day(state, start, wanted.limit, filter, () => listings.next()?.key())
   })
 }
 
-fn across_markets(_: Anyone, request: Request, product: Slug, wanted: OnDay) -> Page<PriceView> {
+fn across_markets(
+  _: Anyone,
+  request: Request,
+  product: Slug,
+  wanted: OnDay,
+  filter: TierFilter,
+) -> Page<PriceView> {
   database.read(request, state => {
     if state.listings.count_by(it => it.product, product) == 0 { fail error.not_found() }
     start = wanted.start(state, lot => lot.product == product)
     var listings = state.listings.all_with_key(it => it.product, product).from(start.listing())
-    page_of_day(state, start, wanted.limit, () => listings.next()?.key())
+    page_of_day(state, start, wanted.limit, filter, () => listings.next()?.key())
   })
 }
 
@@ -92,6 +119,7 @@ fn page_of_day(
   state: State,
   start: Cursor,
   limit: PageSize,
+  filter: TierFilter,
   next_listing: fn() -> (Text, Text)?,
 ) -> Page<PriceView> {
   var items = List<PriceView>()
@@ -99,6 +127,7 @@ fn page_of_day(
     lot = Lot { market, product, day: start.lot.day }
     for price in prices_of(state, lot) {
       if lot == start.lot and Int(price.tier) < Int(start.tier) { continue }
+      if not filter.keeps(price.tier) { continue }
       if items.size == limit {
         return Page { items, next: Cursor { lot, tier: price.tier }.text() }
       }
@@ -128,6 +157,7 @@ fn history(
   product: Slug,
   market: Slug,
   wanted: Wanted,
+  filter: TierFilter,
 ) -> Page<PriceView> {
   database.read(request, state => {
     _ = error.found(state.listings.get((market, product)))
@@ -138,6 +168,8 @@ fn history(
       .before(Lot { market, product, day: unfinished })
 
     // A key ends with its tier's name, so going backward also puts wholesale before retail.
-    Page(published.reversed().page(wanted.from, wanted.limit, (key, row) => view(key, row)))
+    Page(published.reversed().page(wanted.from, wanted.limit, (key, row) => {
+      if filter.keeps(Tier.of_key(key)) { some(view(key, row)) } else { none }
+    }))
   })
 }

@@ -6,6 +6,7 @@ import ./scenes {
   set_product, with_server,
 }
 import ./state { Listing }
+import ./units { Money }
 import ./upgrade { with_old_data }
 
 with scenarios
@@ -125,6 +126,8 @@ fn expect_five_days() {
     "2027-03-02 retail 50.000 unavailable",
     "2027-03-01 all observed 33.00",
   ]
+  expect listed("/prices/maize/town?tier=retail&", fields) == [0, 2, 4, 6, 7].map(i => past[i])
+  expect listed("/prices/maize/town?tier=wholesale&", fields) == [0, 1, 3, 5, 7].map(i => past[i])
   for path in ["/prices/maize", "/markets/town/prices"] {
     expect listed("{path}?day=2027-03-03&", fields) == past[3..5]
     expect listed("{path}?day=2027-03-01&", fields) == past[7..]
@@ -170,6 +173,56 @@ test "a day's list has split and unsplit products in order, without those that a
     expect listed("/prices/maize?", ["market", "tier"]) == every_maize_price
     expect listed("/markets/town/prices?", ["product", "tier"])
       == ["maize wholesale", "maize retail", "maize-meal all", "rice wholesale", "rice retail"]
+  })
+}
+
+test "choosing a tier leaves out the other, and keeps unsplit products" {
+  with_server(() => {
+    publish_mixed_markets()
+    for tier in ["wholesale", "retail"] {
+      expect listed("/prices/maize?tier={tier}&", ["market", "tier"])
+        == ["hill {tier}", "lake all", "town {tier}"]
+      expect listed("/markets/town/prices?tier={tier}&", ["product", "tier"])
+        == ["maize {tier}", "maize-meal all", "rice {tier}"]
+    }
+
+    for path in ["/prices/maize", "/markets/town/prices", "/prices/maize/town"] {
+      for tier in ["all", "bulk", "Retail", ""] {
+        expect anonymous().get("{path}?tier={tier}").status() == 400
+      }
+    }
+  })
+}
+
+test "a farmer sees what a sack fetches at every market, and which tier an estimate rests on" {
+  set_time_limit(120s)
+  with_server(() => {
+    admin = log_in("boss")
+    add_market(admin, "town")
+    add_market(admin, "lake", nearby: ["town"])
+    add_market(admin, "hill", nearby: ["town", "lake"])
+    markets: List<Str> = ["hill", "lake", "town"]
+    for market in markets {
+      split_maize(market, if market == "lake" { none } else { 50 })
+    }
+
+    traders = ["ann", "bo", "cy"].map(name => add_trader(admin, name, markets))
+    sacks: List<(Text, Money)> = [("hill", 2_520), ("lake", 2_970), ("town", 2_700)]
+    for date in 1..=3 {
+      for trader in traders {
+        for (market, amount) in sacks { _ = sell(trader, market, amount, "2027-03-0{date}") }
+      }
+
+      wait(day)
+    }
+
+    for trader in traders { _ = sell(trader, "town", 2_880, "2027-03-04") }
+    wait(day)
+    expect listed("/prices/maize?day=2027-03-03&tier=wholesale&", ["market", "price"])
+      == ["hill 28.00", "lake 33.00", "town 30.00"]
+    expect anonymous().get("/markets/lake/prices").json_at("items.0.sources")
+      == `[{"market":"town","tier":"wholesale","observed_price":32.00,"usual_difference":3.00,`
+        + `"shared_days":3}]`
   })
 }
 
