@@ -55,11 +55,11 @@ fn passes_rules(before: State, after: State, role: Int, now: Moment) -> Bool {
 }
 
 fn fixing_at(state: State, market: Str, day: Int, tier: Tier = :all) -> Fixing {
-  fixing_of(state, maize(market, day), tier)
+  published(state, maize(market, day), tier).fixing
 }
 
-fn fixing_of(state: State, lot: Lot, tier: Tier = :all) -> Fixing {
-  state.prices.get((lot, tier.name))?.fixing else panic("every listing gets one")
+fn published(state: State, lot: Lot, tier: Tier) -> Published {
+  state.prices.get((lot, tier.name)) else panic("every tier of a listing gets one")
 }
 
 test "every listing is fixed, however many steps that takes" {
@@ -237,8 +237,7 @@ test "a newly split product can't use a nearby source, or serve as one" {
 fn apply(edit state: State, event: Event) {
   match event {
     :set_market(market, nearby) => state.markets.put(market, Market { name: "A market", nearby })
-    :set_measures(market, product, measures) =>
-      state.listings.put((market, product), Listing { measures })
+    :set_product(market, product, listing) => state.listings.put((market, product), listing)
     :grant(market, trader) =>
       state.licenses.put((market, trader), License { since: Moment.epoch() })
     :revoke(market, trader) => state.licenses.remove((market, trader))
@@ -253,7 +252,7 @@ fn trade_and_close(seed: u64, days: Int) -> (State, Season) {
   for _ in 0..days {
     for event in trading.draw_day() { apply(edit state, event) }
     close(edit state, trading.day)
-    trading.expect_closing(lot => fixing_of(state, lot))
+    trading.expect_closing((lot, tier) => published(state, lot, tier))
   }
 
   (state, trading)
@@ -289,6 +288,26 @@ test "the seasons reach every kind of fixing" {
   expect fixings.any(fixing => fixing is :earlier_day(_)) and fixings.has(:unavailable)
 }
 
+test "the seasons reach every way for one tier to rest on another" {
+  set_time_limit(120s)
+  var ways = Set<Text>()
+  for seed in 1..=6 {
+    for (_, tier), row in trade_and_close(u64(seed), days: 40).1.prices {
+      :nearby_markets(estimate) = row.fixing else continue
+      for source in estimate.sources { ways.add("{tier} on {source.tier.name}") }
+    }
+  }
+
+  expect ways.keys().sorted() == [
+    "all on all",
+    "all on wholesale",
+    "retail on all",
+    "retail on retail",
+    "wholesale on all",
+    "wholesale on wholesale",
+  ]
+}
+
 // As on the server, the change is saved only if the rules allow it.
 fn attempt_as_admin(edit state: State, event: Event, now: Moment) {
   var after = copy state
@@ -311,6 +330,6 @@ test "nothing that an admin tries between the steps of closing changes a price" 
     step(edit state, Schedule.usual(), trading.day, closing_time)
   }
 
-  trading.expect_closing(lot => fixing_of(state, lot))
+  trading.expect_closing((lot, tier) => published(state, lot, tier))
   expect state.prices.all().to_map() == trading.prices
 }

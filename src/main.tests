@@ -16,6 +16,8 @@ fn set_up_trader(name: Str) -> Customer {
   for market in ["port", "village"] { add_market(admin, market) }
   add_market(admin, "town", nearby: ["port", "village"])
   list_maize(admin, "town")
+  split = `{"measures":{"sack":90},"wholesale_from":50}`
+  expect admin.put("/markets/port/products/maize", split).status() == 200
   joined = add_trader(admin, name, ["town", "port"])
   passwords = "old_password={name}+password&new_password={name}+password"
   trader = as_user(name).with_login(joined.post("/password", passwords, :form))

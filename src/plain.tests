@@ -130,9 +130,14 @@ fn median(says: [Say]) -> i128 {
   upper.map(say => say.cents).min() else panic("the highest price is one")
 }
 
-// Returns the fixing of a lot that wasn't observed, given the price of every lot that was.
-pub fn fallback(lot: Lot, nearby: [Text], observed: Map<Lot, Price>) -> Fixing {
-  sources = nearby.filter_map(market => source_at(market, lot, observed))
+pub type Observed = Map<(Lot, Tier), Price>
+
+// A nearby market, and whether the product is split there that day.
+pub data Neighbor { market: Text, is_split: Bool }
+
+// Returns the fixing of a tier that wasn't observed, given the price of every one that was.
+pub fn fallback(lot: Lot, tier: Tier, nearby: [Neighbor], observed: Observed) -> Fixing {
+  sources = nearby.filter_map(neighbor => source_at(neighbor, lot, tier, observed))
   if sources.size > 0 {
     price = middle_of(sources.map(source => source.observed_price + source.usual_difference))
     return :nearby_markets(Estimate { price, sources })
@@ -140,7 +145,7 @@ pub fn fallback(lot: Lot, nearby: [Text], observed: Map<Lot, Price>) -> Fixing {
 
   for age in 1..=7 {
     observed_on = days_before(lot.day, age)
-    if observed.get(Lot { ..lot, day: observed_on }) is some(price) {
+    if observed.get((Lot { ..lot, day: observed_on }, tier)) is some(price) {
       return :earlier_day(Carried { price, observed_on })
     }
   }
@@ -148,20 +153,26 @@ pub fn fallback(lot: Lot, nearby: [Text], observed: Map<Lot, Price>) -> Fixing {
   :unavailable
 }
 
-fn source_at(market: Str, lot: Lot, observed: Map<Lot, Price>) -> Source? {
-  observed_price = try observed.get(Lot { ..lot, market })
+fn source_at(neighbor: Neighbor, lot: Lot, own_tier: Tier, observed: Observed) -> Source? {
+  Neighbor { market, is_split } = neighbor
+  var tier = Tier.all
+  if is_split {
+    tier = if own_tier is :retail { :retail } else { :wholesale }
+  }
+
+  observed_price = try observed.get((Lot { ..lot, market }, tier))
   var differences = List<Money>()
   for age in 1..=28 {
     day = days_before(lot.day, age)
-    here = observed.get(Lot { ..lot, day }) else continue
-    there = observed.get(Lot { ..lot, market, day }) else continue
+    here = observed.get((Lot { ..lot, day }, own_tier)) else continue
+    there = observed.get((Lot { ..lot, market, day }, tier)) else continue
     differences.push(here - there)
   }
 
   if differences.size < 3 { return none }
   usual_difference = middle_of(differences)
   if observed_price + usual_difference <= 0 { return none }
-  Source { market, observed_price, usual_difference, shared_days: differences.size }
+  Source { market, tier, observed_price, usual_difference, shared_days: differences.size }
 }
 
 fn middle_of(amounts: [Money]) -> Money {

@@ -2,10 +2,12 @@ import json
 import sim
 import tasks
 import server/scenarios { TestClient, anonymous, day, kill, move_clock, start, wait }
-import ./fixing { Fixing }
+import ./fixing { Fixing, Published }
 import ./report { Lot, Report, ReportKey }
 import ./scenes { Form, add_three_traders, log_in, open_markets, sack, sell, sign_up, with_server }
 import ./season { Event, Season }
+import ./tier { Tier }
+import ./units { Kilograms }
 
 with scenarios
 
@@ -183,10 +185,7 @@ data Callers {
 fn Callers.send(edit self, event: Event) {
   match event {
     :set_market(market, nearby) => scenes.add_market(@admin, market, nearby)
-    :set_measures(market, product, measures) => {
-      form = json.object().put("measures", measures).finish()
-      expect @admin.put("/markets/{market}/products/{product}", form).status() == 200
-    }
+    :set_product(market, product, listing) => scenes.set_product(@admin, market, product, listing)
     :grant(market, name) =>
       expect @admin.put("/markets/{market}/traders/{name}", "").status() == 204
     :revoke(market, name) =>
@@ -203,17 +202,22 @@ fn form_of(lot: Lot, report: Report) -> Text {
   json.encode(Filing { lot: format.Flat(lot), report: format.Flat(report) })
 }
 
-// Reads a fixing of the latest day, on which all three routes have to agree.
-fn read_fixing(lot: Lot) -> Fixing {
+data Split is json.Json { wholesale_from: Kilograms? }
+
+// Reads a price of the latest day, on which all three routes have to agree.
+fn read_price(lot: Lot, tier: Tier) -> Published {
   Lot { market, product, .. } = lot
   past = anonymous().get("/prices/{product}/{market}")
-  expect past.text_at("items.0.day") == "{lot.day}"
-  newest = past.json_at("items.0")
+  item = if tier is :retail { "items.1" } else { "items.0" }
+  expect past.text_at("{item}.day") == "{lot.day}" and past.text_at("{item}.tier") == tier.name
+  newest = past.json_at(item)
   for path in ["/prices/{product}", "/markets/{market}/prices"] {
     expect anonymous().get(path).body.contains(newest)
   }
 
-  json.try_decode<Fixing>(newest) else panic("a reply holds a fixing")
+  fixing = json.try_decode<Fixing>(newest) else panic("a reply holds a fixing")
+  split = json.try_decode<Split>(newest) else panic("a reply's `wholesale_from` is a weight")
+  Published { fixing, wholesale_from: split.wholesale_from }
 }
 
 test "the server publishes what the plain version does, day after day" {
@@ -224,7 +228,7 @@ test "the server publishes what the plain version does, day after day" {
     for _ in 0..6 {
       for event in trading.draw_day() { callers.send(event) }
       wait(day)
-      trading.expect_closing(read_fixing)
+      trading.expect_closing(read_price)
     }
   })
 }

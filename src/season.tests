@@ -2,14 +2,15 @@
 // which it says what each closing has to publish.
 import random
 import time { Date }
-import ./fixing { Fixing, Published }
+import ./fixing { Published }
 import ./names { Slug }
+import ./observation { Observation }
 import ./pairing { Weighed }
 import ./plain
 import ./report { Lot, Report, ReportKey }
-import ./state { Measures, Nearby }
-import ./tier { PriceKey }
-import ./units { Kilograms, Money, Price, Quantity }
+import ./state { Listing, Measures, Nearby }
+import ./tier { PriceKey, Tier }
+import ./units { Kilograms, Money, Quantity }
 
 // Some names begin with others, so that a careless range of keys would take in a neighbor's rows.
 const markets: List<Slug> = ["farm", "port", "town", "town-2"]
@@ -18,7 +19,7 @@ pub const traders: List<Text> = ["ann", "bo", "cy", "di", "ed"]
 
 pub type Event =
   | set_market(market: Text, nearby: Nearby)
-  | set_measures(market: Text, product: Text, measures: Measures)
+  | set_product(market: Text, product: Text, listing: Listing)
   | grant(market: Text, trader: Text)
   | revoke(market: Text, trader: Text)
   | file(ReportKey, Report)
@@ -30,51 +31,67 @@ pub type Season {
   pub readonly day: Date,
   events: List<Event> = [],
   nearby: Map<Text, Nearby> = Map(),
-  measures: Map<(Text, Text), Measures> = Map(),
+  listings: Map<(Text, Text), Listing> = Map(),
   licenses: Set<(Text, Text)> = Set(),
   reports: Map<ReportKey, Report> = Map(),
   pub readonly prices: Map<PriceKey, Published> = Map(),
-  observed: Map<Lot, Price> = Map(),
+  observed: plain.Observed = Map(),
 }
 
 pub fn Season.new(seed: u64) -> Season {
   Season { rng: random.new(seed), day: Date.of(2027, 3, 1) else panic("that's a date") }
 }
 
-// Takes what was published for each of the day's lots, checks it, and goes on to the next day.
-pub fn Season.expect_closing(edit self, published: fn(Lot) -> Fixing) {
-  lots = @lots()
-  for lot in lots {
-    fixing = published(lot)
-    allowed = plain.observations(@weighed(lot))
-    if fixing is :observed(observation) {
-      expect allowed.has(observation)
-      @observed[lot] = observation.price
-    } else {
-      expect allowed.has(none)
+// Takes each price that was published for the day, checks it, and goes on to the next day.
+pub fn Season.expect_closing(edit self, published: fn(Lot, Tier) -> Published) {
+  for lot in @lots() {
+    var outcome = List<Observation?>()
+    for tier in plain.tiers(@wholesale_from(lot)) {
+      row = published(lot, tier)
+      expect row.wholesale_from == @wholesale_from(lot)
+      if row.fixing is :observed(observation) {
+        outcome.push(observation)
+        @observed[(lot, tier)] = observation.price
+      } else {
+        outcome.push(none)
+      }
+
+      @prices[(lot, tier.name)] = row
     }
 
-    @prices[(lot, "all")] = Published { fixing }
+    expect plain.outcomes(@weighed(lot), @wholesale_from(lot)).has(outcome)
   }
 
-  for lot in lots {
-    if @observed.has(lot) { continue }
-    expect @prices[(lot, "all")].fixing == plain.fallback(lot, @nearby[lot.market], @observed)
-  }
+  for lot in @lots() { @expect_fallbacks(lot) }
 
   @reports.clear()
   @day = @day.plus_days(1) else panic("that's a date")
 }
 
+fn Season.expect_fallbacks(self, lot: Lot) {
+  nearby = @nearby[lot.market].map(market => {
+    plain.Neighbor { market, is_split: @wholesale_from(Lot { ..lot, market }) is not none }
+  })
+
+  for tier in plain.tiers(@wholesale_from(lot)) {
+    if @observed.has((lot, tier)) { continue }
+    expect @prices[(lot, tier.name)].fixing == plain.fallback(lot, tier, nearby, @observed)
+  }
+}
+
+fn Season.wholesale_from(self, lot: Lot) -> Kilograms? {
+  @listings.get((lot.market, lot.product))?.wholesale_from
+}
+
 fn Season.lots(self) -> List<Lot> {
-  @measures.keys().map(((market, product)) => Lot { market, product, day: @day })
+  @listings.keys().map(((market, product)) => Lot { market, product, day: @day })
 }
 
 fn Season.weighed(self, wanted: Lot) -> List<Weighed> {
   @reports.filter_map(((lot, trader, _), report) => {
     if lot != wanted or not @licenses.has((lot.market, trader)) { return none }
     Report { side, quantity, measure, amount, counterparty } = report
-    grams_each = @measures[(lot.market, lot.product)][measure].units
+    grams_each = @listings[(lot.market, lot.product)].measures[measure].units
     some(Weighed {
       trader,
       side,
@@ -106,7 +123,7 @@ fn Season.draw_change(edit self) -> Event {
   match @rng.below(4) {
     0 => @draw_nearby(market)
     1 => :revoke(market, @one_of(traders))
-    else => @draw_measures(market, @one_of(products))
+    else => @draw_listing(market, @one_of(products))
   }
 }
 
@@ -119,7 +136,7 @@ fn Season.record(edit self, event: Event) {
   @events.push(event)
   match event {
     :set_market(market, nearby) => @nearby[market] = nearby
-    :set_measures(market, product, measures) => @measures[(market, product)] = measures
+    :set_product(market, product, listing) => @listings[(market, product)] = listing
     :grant(market, trader) => @licenses.add((market, trader))
     :revoke(market, trader) => _ = @licenses.swap_remove((market, trader))
     :file(key, report) => @reports[key] = report
@@ -134,7 +151,7 @@ fn Season.open_markets(edit self) {
   for market in markets { @record(:set_market(market, [])) }
   for market in markets {
     @record(@draw_nearby(market))
-    @record(@draw_measures(market, "maize"))
+    @record(@draw_listing(market, "maize"))
   }
 }
 
@@ -144,10 +161,19 @@ fn Season.draw_nearby(edit self, market: Str) -> Event {
   :set_market(market, nearby)
 }
 
-fn Season.draw_measures(edit self, market: Str, product: Str) -> Event {
+// Five tins are 90 kg, so with another sack, a pair's reports may fall in different tiers.
+fn Season.draw_listing(edit self, market: Str, product: Str) -> Event {
   sacks: List<Kilograms> = [90, 90, 87.5, 100]
   measures: Measures = Map.of_pairs([("tin", 18), ("sack", @one_of(sacks))])
-  :set_measures(market, product, measures)
+
+  // Most changes keep the split, or few markets would have enough shared days.
+  splits: List<Kilograms?> = [none, none, 90, 100]
+  var wholesale_from = @one_of(splits)
+  if @rng.below(3) > 0 and @listings.get((market, product)) is some(earlier) {
+    wholesale_from = earlier.wholesale_from
+  }
+
+  :set_product(market, product, Listing { measures, wholesale_from })
 }
 
 // Maize trades on most days, and the other product so seldom that its prices grow too old. Now and
@@ -156,7 +182,8 @@ fn Season.trade(edit self, lot: Lot) {
   if @rng.below(100) >= (if lot.product == "maize" { 80 } else { 25 }) { return }
   usual = 2_000 + 200 * lot.market.size
   shillings = if @rng.below(12) == 0 { 100 } else { usual + @rng.below(300) }
-  for _ in 0..2 + @rng.below(3) { @draw_sale(lot, shillings) }
+  fewest_sales = if @wholesale_from(lot) is none { 2 } else { 4 }
+  for _ in 0..fewest_sales + @rng.below(3) { @draw_sale(lot, shillings) }
 }
 
 // A seller counts in sacks, and a buyer may count in tins, or dispute the amount.
