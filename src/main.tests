@@ -98,6 +98,29 @@ test "a report that's too lonely to make a price stays secret after closing" {
   })
 }
 
+test "a lonely wholesale report stays secret beside an observed retail price" {
+  set_time_limit(5m)
+  two_worlds.run(with_server, worlds => {
+    admin = open_markets()
+    split = `{"measures":{"kg":1,"tin":18,"sack":90},"wholesale_from":100}`
+    expect admin.put("/markets/town/products/maize", split).status() == 200
+    [ann, bo, cy] = add_three_traders(admin)
+    for trader in [ann, bo, cy] { _ = sell(trader, "town", 3_100) }
+    secret = worlds.secretly(
+      owner: ann,
+      outsiders: [bo, admin, anonymous()],
+      () => scenes.Form { ..sack("town", 6_000), quantity: 2 }.file(ann),
+    )
+    scenarios.wait(10h)
+    expect anonymous().get("/prices/maize?tier=retail").text_at("items.0.basis") == "observed"
+    for outsider in [bo, admin] {
+      expect outsider.delete("/reports/{secret.text_at("id")}").status() == 404
+    }
+
+    try_other_writes([bo, admin, anonymous()])
+  })
+}
+
 // With a day published, the price routes have real replies in which something could leak.
 test "nobody can tell before closing that a third trader has made a price possible" {
   set_time_limit(5m)

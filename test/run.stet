@@ -1,6 +1,7 @@
-// Runs the built server on two of the largest lots that its quotas allow: 500 traders, each with
-// 100 reports. The town's are of the largest sale, and the village's compete for partners. It
-// starts in an empty folder, with the program's path in PROGRAM and its address in URL.
+// Runs the built server on three of the largest lots that its quotas allow: 500 traders, each with
+// 100 reports. The town's are of the largest sale, the village's compete for partners, and the
+// port's are split. It starts in an empty folder, with the program's path in PROGRAM and its
+// address in URL.
 import client
 import exec
 import json { Json }
@@ -63,7 +64,7 @@ fn name_at(place: Int) -> Text { "trader-{place.floor_mod(trader_count)}" }
 
 fn add_trader(url: Url, admin: web.Client, name: Str) -> web.Client {
   trader = sign_in(url, "/join", name)
-  for market in ["town", "village"] { put(admin, "/markets/{market}/traders/{name}", `{}`) }
+  for market in ["town", "village", "port"] { put(admin, "/markets/{market}/traders/{name}", `{}`) }
   trader
 }
 
@@ -106,6 +107,15 @@ fn trade_in_village(trader: web.Client, place: Int, day: Date) {
   }
 }
 
+// Each sale to the next trader is wholesale to its seller, and retail to its buyer.
+fn trade_at_port(trader: web.Client, place: Int, day: Date) {
+  sale = Report { day, market: "port", side: "sold", quantity: 60, measure: "kg", amount: 2_160 }
+  for _ in 0..reports_each / 2 {
+    file(trader, Report { ..sale, counterparty: name_at(place + 1) })
+    file(trader, Report { ..sale, side: "bought", quantity: 48, counterparty: name_at(place - 1) })
+  }
+}
+
 fn fix_largest_lots(url: Url) {
   // In this zone, it's at least three hours from midnight.
   hour = (Clock.now() - Moment.epoch()).seconds() / 3_600 % 24
@@ -117,11 +127,14 @@ fn fix_largest_lots(url: Url) {
   put(admin, "/markets/town/products/maize", `{"measures":{"ton":1000}}`)
   put(admin, "/markets/village", `{"name":"Village"}`)
   put(admin, "/markets/village/products/maize", `{"measures":{"sack":90}}`)
+  put(admin, "/markets/port", `{"name":"Port"}`)
+  put(admin, "/markets/port/products/maize", `{"measures":{"kg":1},"wholesale_from":50}`)
   traders = tasks.map_index(trader_count, max_tasks: 16, i => add_trader(url, admin, name_at(i)))
   today = admin.get_json<Status>("/status").today
   _ = tasks.map_index(trader_count, max_tasks: 16, i => {
     trade_in_town(traders[i], today)
     trade_in_village(traders[i], i, today)
+    trade_at_port(traders[i], i, today)
   })
 
   // The reports outlast a kill, and the new closing time has already passed.
@@ -134,8 +147,13 @@ fn fix_largest_lots(url: Url) {
   }
 
   Console.print("Closing took {Clock.monotonic() - began}.")
-  counts = `"reports":50000,"sales":25000,"trimmed_reports":0,"traders":500,"capped_traders":0`
-  for (market, price) in [("town", `"price":10.00`), ("village", `"price":30.28`)] {
+  counts = `"trimmed_reports":0,"traders":500,"capped_traders":0`
+  for (market, price) in [
+    ("town", `"price":10.00,"reports":50000,"sales":25000`),
+    ("village", `"price":30.28,"reports":50000,"sales":25000`),
+    ("port", `"wholesale","wholesale_from":50.000,"price":36.00,"reports":25000,"sales":25000`),
+    ("port", `"retail","wholesale_from":50.000,"price":45.00,"reports":25000,"sales":0`),
+  ] {
     published = admin.get("/markets/{market}/prices").body
     if not published.contains("{price},{counts}") { panic("the {market}'s price is wrong") }
   }
