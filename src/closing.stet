@@ -140,6 +140,10 @@ fn fallback_for(state: State, lot: Lot, tier: Tier) -> Fixing {
   market = state.markets.get(lot.market) else panic("a market is never removed")
   nearby = market.nearby.map(other => offered_history(state, Lot { ..lot, market: other }, tier))
   prove every other in nearby { is_on_record(state, lot.product, other) }
+  prove every other in nearby {
+    is_offered(state, (lot, tier.name), other.market, other.tier)
+  }
+
   fall_back(lot.day, history_up_to(state, lot, tier), nearby)
 }
 
@@ -178,7 +182,8 @@ fn fix(edit state: State, lot: Lot, tier: Tier, take fixing: Fixing) {
   state.prices.insert((lot, tier.name), Published { fixing, wholesale_from })
 }
 
-// No price is changed, and each new one is for this day and cites only observed prices.
+// No price is changed, and each new one is for this day and cites only observed prices, of the
+// tiers that it may use.
 spec fn only_adds_fixings(before: State, after: State, day: Date) -> Bool {
   every key: PriceKey {
     identical(after.prices.row(key), before.prices.row(key))
@@ -197,11 +202,20 @@ spec fn is_grounded(state: State, key: PriceKey, fixing: Fixing) -> Bool {
         state,
         (Lot { ..lot, market: source.market }, source.tier.name),
         source.observed_price,
-      )
+      ) and is_offered(state, key, source.market, source.tier)
     }
     :earlier_day(carried) =>
       is_observed(state, (Lot { ..lot, day: carried.observed_on }, tier), carried.price)
     :observed(_) | :unavailable => true
+  }
+}
+
+spec fn is_offered(state: State, key: PriceKey, market: Text, tier: Tier) -> Bool {
+  is_split = state.listings.row((market, key.0.product))?.wholesale_from is not none
+  match tier {
+    :wholesale => is_split and key.1 != Tier.retail.name
+    :retail => is_split and key.1 == Tier.retail.name
+    :all => not is_split
   }
 }
 

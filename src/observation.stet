@@ -71,6 +71,20 @@ spec fn reports_in(pairing: Pairing, wholesale_from: Kilograms?, tier: Tier) -> 
 
 // A report goes by its own weight, and not by the half that it may carry.
 fn votes_in(pairing: Pairing, wholesale_from: Kilograms?, tier: Tier) -> List<Vote> {
+  claim result
+    == range_list(0, pairing.reports.size)
+      .filter(at => Tier.of_weight(pairing.reports[at].weight, wholesale_from) == tier)
+      .map(at => cast_votes(pairing)[at])
+
+  spec own = reports_in(pairing, wholesale_from, tier)
+  claim result.size == own.size
+  claim every vote in result {
+    any report in own {
+      vote.trader == report.trader
+        and vote.quote.price == price_per_kilogram(report.amount, report.weight)
+    }
+  }
+
   var votes = List<Vote>()
   for at, vote in cast_votes(pairing) {
     if Tier.of_weight(pairing.reports[at].weight, wholesale_from) == tier { votes.push(vote) }
@@ -81,7 +95,22 @@ fn votes_in(pairing: Pairing, wholesale_from: Kilograms?, tier: Tier) -> List<Vo
 
 // A sale goes by its heavier report, so one that has a report in each tier is wholesale.
 fn sales_in(pairing: Pairing, wholesale_from: Kilograms?, tier: Tier) -> Int {
+  claim result == range_list(0, pairing.reports.size)
+    .count(at => sale_tier(pairing, wholesale_from, at) == tier)
+
   pairing.sale_weights().count(weight => Tier.of_weight(weight, wholesale_from) == tier)
+}
+
+// The tier that counts this report's sale. It's none for the first report of a pair.
+spec fn sale_tier(pairing: Pairing, wholesale_from: Kilograms?, at: Int) -> Tier? {
+  own = Tier.of_weight((try pairing.reports.get(at)).weight, wholesale_from)
+  other = pairing.partners[at] else return own
+  if at < other { return none }
+  if Tier.of_weight(pairing.reports[other].weight, wholesale_from) == own {
+    own
+  } else {
+    Tier.wholesale
+  }
 }
 
 // The two reports of a sale get half of their weight each. They keep their own prices, so a wild
@@ -130,6 +159,54 @@ fn trim(votes: [Vote]) -> List<Vote> {
 
 fn is_extreme(price: Price, middle: Price) -> Bool {
   100 * (price.units - middle.units).abs() > max_deviation_percent * middle.units
+}
+
+pub proof fn a_sale_counts_in_one_tier(
+  pairing: Pairing,
+  wholesale_from: Kilograms,
+  wholesale: Observation,
+  retail: Observation,
+) {
+  require observe_tier(pairing, wholesale_from, :wholesale) == wholesale
+  require observe_tier(pairing, wholesale_from, :retail) == retail
+  claim wholesale.reports + retail.reports == pairing.reports.size
+  claim wholesale.sales + retail.sales == pairing.reports.size - pair_count(pairing.partners)
+
+  places = range_list(0, pairing.reports.size)
+  prove places.count(at => sale_tier(pairing, wholesale_from, at) is none)
+    == pair_count(pairing.partners)
+  prove places.count(at => sale_tier(pairing, wholesale_from, at) is none)
+      + places.count(at => sale_tier(pairing, wholesale_from, at) == Tier.wholesale)
+      + places.count(at => sale_tier(pairing, wholesale_from, at) == Tier.retail)
+    == places.size
+  prove pairing.reports.count(report => Tier.of_weight(report.weight, wholesale_from) == :wholesale)
+      + pairing.reports.count(report => Tier.of_weight(report.weight, wholesale_from) == :retail)
+    == pairing.reports.size
+}
+
+// Whatever is reported in the other tier, a price is within the range of its own tier's reports.
+pub proof fn the_other_tier_cannot_set_the_price(
+  pairing: Pairing,
+  wholesale_from: Kilograms,
+  tier: Tier,
+  low: Price,
+  high: Price,
+  observed: Observation,
+) {
+  require observe_tier(pairing, wholesale_from, tier) == observed
+  require every report in pairing.reports {
+    if (report.weight < wholesale_from.units * 1_000) == (tier is :retail) {
+      low <= price_per_kilogram(report.amount, report.weight) <= high
+    }
+  }
+
+  claim low <= observed.price <= high
+
+  votes = votes_in(pairing, wholesale_from, tier)
+  prove every vote in votes { low <= vote.quote.price <= high }
+  if Consensus.among(trim(votes)) is some(agreed) {
+    consensus.mean_stays_near_the_others(agreed, trim(votes), [], low.units, high.units, 0, 0)
+  }
 }
 
 // Whatever one trader reports, and however often, an observed price is at most 12% outside the
