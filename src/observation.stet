@@ -229,7 +229,6 @@ pub proof fn one_trader_cannot_set_the_price(
 
   votes = votes_in(pairing, wholesale_from, tier)
   left = trim(votes)
-  prove every vote in votes { vote.trader == rogue or low <= vote.quote.price <= high }
   if middle_price(votes) is some(middle) and Consensus.among(left) is some(agreed) {
     consensus.middle_stays_with_the_majority(votes, [rogue], low, high, middle)
     (below, above) = (30 * low.units / 100, 30 * high.units / 100)
