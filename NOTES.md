@@ -18,7 +18,7 @@ SPEC.md gives no numbers or roles, and the owner has settled these choices:
 - Days that a wrong clock closed stay closed.
 
 ## Rules that must always hold
-Each tier of a split product is a price of its own in these.
+For a split product, rules 1 and 7 are about both tiers together, and 2, 3 and 8 about each one.
 
 1. A sale that both its buyer and its seller report counts once: if the two reports of each such sale fit step 2 of README.md, `sales` is never more than the number of sales really reported, whatever else was reported, and in whatever order.
 2. A price is labeled as observed only when at least three different traders support it.

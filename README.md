@@ -1,6 +1,6 @@
 # Daily Market Price Fixing
 
-An HTTP service that turns traders' sealed reports of produce sales into daily reference prices. Traders report in tins, crates and sacks. At closing, each product at each market gets a price per kilogram, which anyone can read along with how it was reached.
+An HTTP service that turns traders' sealed reports of produce sales into daily reference prices. Traders report in tins, crates and sacks. At closing, each product at each market gets a price per kilogram, or a wholesale and a retail one. Anyone can read them, along with how each was reached.
 
 ## Running it
 
@@ -38,27 +38,48 @@ Before closing time, set up a market and have three traders report:
 
 After closing, `curl 127.0.0.1:8080/prices/maize` gives:
 
-    {"items":[{"basis":"observed","market":"town","product":"maize","day":"2027-01-08","price":30.00,
-      "reports":3,"sales":3,"trimmed_reports":0,"traders":3,"capped_traders":0}],"next":null}
+    {"items":[{"basis":"observed","market":"town","product":"maize","day":"2027-01-08","tier":"all",
+      "price":30.00,"reports":3,"sales":3,"trimmed_reports":0,"traders":3,"capped_traders":0}],"next":null}
+
+## Wholesale and retail
+
+Where stalls sell tins beside those who sell sacks, an admin can *split* the product at a weight in kilograms:
+
+    call PUT /markets/town/products/maize '{"measures":{"kg":1,"tin":2,"sack":90},"wholesale_from":50}' $admin
+
+A report of 50 kg or more is then wholesale, and a lighter one is retail. Traders report as before. If three each sell 10 sacks for 27,000, and four a tin for 90, the day's items are:
+
+    {"basis":"observed","market":"town","product":"maize","day":"2027-03-01","tier":"wholesale","wholesale_from":50.000,
+     "price":30.00,"reports":3,"sales":3,"trimmed_reports":0,"traders":3,"capped_traders":0}
+    {"basis":"observed","market":"town","product":"maize","day":"2027-03-01","tier":"retail","wholesale_from":50.000,
+     "price":45.00,"reports":4,"sales":4,"trimmed_reports":0,"traders":4,"capped_traders":0}
+
+A split product has both prices every day, and an unsplit one has the single tier `all`. A PUT without `wholesale_from` ends the split. It counts as it stands at closing, and a past day keeps the tiers that it was published with.
+
+**A newly split product needs three shared days before it can use, or serve as, a nearby source.** Its tiers inherit nothing from `all`, so at first they have no earlier price to carry either. Changing the number keeps each tier's history, and ending the split finds the earlier `all` prices again.
+
+Prices that were saved before there were tiers read as `all`. The first start upgrades them, and the earlier release then refuses the data, so take a backup if you may want to go back.
 
 ## Routes
 
 | Route | Who | |
 |-|-|-|
-| `GET /prices/:product` | Anyone | Its price at every market, on `?day=` or else the latest day |
-| `GET /markets/:market/prices` | Anyone | Every product's price there, likewise |
-| `GET /prices/:product/:market` | Anyone | One price's history, newest first |
+| `GET /prices/:product` | Anyone | Its prices at every market, on `?day=` or else the latest day |
+| `GET /markets/:market/prices` | Anyone | Every product's prices there, likewise |
+| `GET /prices/:product/:market` | Anyone | Its prices at one market, newest first |
 | `GET /status` | Anyone | Today's date and closing time, `is_open`, `held`, and the latest published day |
-| `GET /markets`, `GET /markets/:market/products` | Anyone | The markets, and their products and measures |
+| `GET /markets`, `GET /markets/:market/products` | Anyone | The markets, and their products, with `measures` and any `wholesale_from` |
 | `POST /join`, `POST /login`, `POST /logout` | Anyone | The first two take `name` and `password`, and give a bearer `token` |
 | `POST /password` | Anyone signed in | `old_password` and `new_password`. It gives a new `token`, and the account's earlier ones get 401. A wrong old password gets 403 |
 | `POST /reports` | The market's traders | As above. `side` is `sold` or `bought`, and `amount` is for the whole sale. If the other side trades there too, add their name as `counterparty` |
 | `GET /reports`, `DELETE /reports/:id` | The author | List one's own reports, or withdraw one before closing |
 | `GET /markets/:market/traders` | Its traders, admin | Who is licensed there |
 | `PUT /markets/:market` | Admin | `name`, and `nearby`, a list of the markets that it may fall back on |
-| `PUT /markets/:market/products/:product` | Admin | `measures`, in kilograms |
+| `PUT /markets/:market/products/:product` | Admin | `measures`, and `wholesale_from` to split it, in kilograms |
 | `PUT`, `DELETE /markets/:market/traders/:name` | Admin | Grant or revoke a license |
 | `POST /catch-up` | Admin | `today`, to end a hold after downtime. It replies as `GET /status` does |
+
+The three price routes list wholesale before retail, and each counts toward `limit`. `?tier=wholesale` or `?tier=retail` leaves out the other, and keeps `all`. Any other value, even an empty one, gets 400.
 
 Lists take `?limit=` (up to 200) and `?from=`, which is the `next` of the page before. Send an `Idempotency-Key` header with a report to make a retry safe.
 
@@ -91,6 +112,8 @@ To replace the admin, start the server with a new `ADMIN_NAME` and `ADMIN_PASSWO
 3. **Trim** reports that are over 30% from the middle price. Each trader's own price is the weighted median of their reports, and the middle is the plain median of those prices, so each trader counts once. With an even number it's halfway between the middle two, rounded to the cent, half up.
 4. **Cap** each trader at 40% of the remaining weight, or at 20% if ten or more traders are left, and take the weighted mean.
 
+For a split product, all of the day's reports are paired together. Each then goes to a tier by its own weight before halving, and a trader's reports aren't added up for that. Steps 3 and 4, the counts and the fallbacks are for each tier alone, and a trader may count in both. If a pair's reports fall in different tiers, each carries its half in its own, and only wholesale's `sales` counts the sale.
+
 Reports can't always show whether two sales were really one, so separate sales may be taken for one. Two reports with different figures are paired only if each names the other's author, and otherwise count as two sales.
 
 The first `basis` that applies is published:
@@ -102,6 +125,13 @@ The first `basis` that applies is published:
 | `earlier_day` | This market was observed in the last 7 days | The latest such price, with `observed_on` |
 | `unavailable` | Otherwise | None |
 
+An earlier day's price is always of the same tier, and a market's other tier is never evidence. Each nearby market offers one tier, by how it's set up that day, and each of `sources` names its `tier`. The shared days are those on which this tier here and that tier there were both observed.
+
+| This price | A split neighbor offers | An unsplit one offers |
+|-|-|-|
+| `wholesale` or `all` | `wholesale` | `all` |
+| `retail` | `retail` | `all` |
+
 **Two who act together can still move a price,** by at most this much outside the range of the others' prices, plus half a cent:
 
 | When | Below | Above | If the others all sell at 30 |
@@ -112,7 +142,9 @@ The first `basis` that applies is published:
 
 One trader alone can move it by 12%. One or two can also leave a thin market with a fallback in place of an observed price. Sales at 22, 30 and 38 give 30.00, but a fourth trader's at 1 gets itself and the 38 trimmed.
 
-**A thin market doesn't keep prices secret.** When just three traders support a price, two of them who compare their own reports can roughly work out the third's price from the published one.
+**These limits apply to each tier alone,** counting just its traders and their prices there. So a busy market with three wholesalers has a thin wholesale price. A trader can reach either tier, or both, by the weights that they report. A report in the other tier can change which reports here are paired, and so halved, but can't take the price outside the range of this tier's own.
+
+**A thin market doesn't keep prices secret.** When just three traders support a price, two of them who compare their own reports can roughly work out the third's price from the published one. That goes for a tier with three traders, however busy the other is. A split product's counts also show how many reports were on each side of `wholesale_from`. And a pair across the tiers shows in the halved weight and in retail's `sales`, so one tier's price can reveal that the other had such a report, even if that tier wasn't observed.
 
 ## What's proved, and what isn't
 
@@ -120,7 +152,8 @@ The proofs cover calls that return, so they don't rule out a panic. Those about 
 
 **Proved of an observed price,** from the reports that it's given:
 - A measure is converted to weight exactly, and a report's price is rounded to the cent, half up.
-- A report is paired with at most one other, and only as step 2 allows. Each then carries half of its weight, so the two weigh no more than the heavier did alone. `sales` is the number of reports less the number of pairs.
+- A report is paired with at most one other, and only as step 2 allows. Each then carries half of its weight, so the two weigh no more than the heavier did alone. Unsplit, `sales` is the number of reports less the number of pairs. When both tiers are observed, their `sales` add up to that, and a pair across them counts in wholesale's.
+- A wholesale price is made of just the reports of at least `wholesale_from`, and a retail one of just the lighter ones. Whatever the other tier reports, it's within the range of its own reports' prices. The rest of this list is proved of each tier.
 - The middle price is as step 3 says. If more than half of the traders report only prices within some range, it's within that range, whatever the rest report.
 - Just the reports over 30% from step 3's middle price are trimmed. There's a price just when three different traders are left.
 - Each trader's quote is made of all of their own remaining reports, and nobody else's. The quotes' weights are held to the highest ceiling that leaves none over 40%, or 20% with ten or more traders, and the price is their mean, to the cent.
@@ -131,10 +164,10 @@ The proofs cover calls that return, so they don't rule out a panic. Those about 
 **Proved of a fallback,** from the histories that it's given:
 - A nearby market is a source just when it was observed that day, shares 3 of the 28 days before, and suggests a price above zero and within the limit on prices. Its usual difference is the median over just those days, and the estimate is the median of what the sources suggest.
 - With no source, the latest observed price that's 1 to 7 days old is carried. Only if there's none is the price `unavailable`. A fallback is never labeled as observed.
-- Each price in those histories was saved as observed, for that market, product and day. This rests on a check at every read that the rows are that market's and product's.
+- Each price in those histories was saved as observed, for that market, product, tier and day. This rests on a check at every read that the rows are that market's and product's.
 
 **Proved of every route and job,** and also checked on every write:
-- A saved fallback cites at least one price, and each that it cites is saved as observed.
+- A saved fallback cites at least one price, and each that it cites is saved as observed. An earlier day's is of the same tier, and a nearby market's is of the tier that it offers.
 - A price is saved only while its day is closing, and never changes. A closed day never reopens, and its reports never change.
 - No day begins to close while the server is held, and only an admin confirms a date, which has to be today's.
 - Only its author, while licensed at that market, files or withdraws a report.
@@ -145,9 +178,10 @@ It's also proved that a stored report is opened only for its author or by the cl
 **Only checked on every write:** the quotas, and that markets, products and licenses stay as they are from closing time until the prices are published.
 
 **Only tested:**
-- That pairing makes as many pairs as possible (against a plain version), and which it prefers. So `sales` is never more than the sales really reported, if the two reports of each fit step 2 (on generated sales).
-- That filing saves what was sent, that closing gives the proved code all the right reports, measures, licenses, nearby markets and earlier days, and that its answers are what's published. Generated trading at four markets is compared with a plain version of the whole method, in src/plain.tests: 40 days at a time on the stored data, and 6 through the routes.
+- That pairing makes as many pairs as possible (against a plain version), and which it prefers. So `sales`, over both tiers, is never more than the sales really reported, if the two reports of each fit step 2 (on generated sales).
+- That filing saves what was sent, that closing gives the proved code all the right reports, measures, splits, licenses, nearby markets and earlier days, and that its answers are what's published. Generated trading at four markets is compared with a plain version of the whole method, in src/plain.tests: 40 days at a time on the stored data, and 6 through the routes.
+- The order of prices, `?tier=` and paging, and that data from before tiers still opens.
 - Closing times, when a hold begins and ends, and closing through crashes, downtime and races.
 - Changing a password, and replacing the admin.
-- That replies give away nothing of a report, even that it exists, until it's part of an observed price.
-- That the built server closes two of the largest lots, of 50,000 reports each, within 10 seconds.
+- That replies give away nothing of a report, even that it exists, until its product has an observed price at that market that day. Even then, a report in a tier that wasn't observed stays secret if it fits no other in step 2.
+- That the built server closes three of the largest lots, of 50,000 reports each and one of them split, within 10 seconds.
