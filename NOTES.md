@@ -1,7 +1,7 @@
 # Notes
 
 ## Open questions
-None.
+- Should a past day's `per_measure` follow a measure that's corrected or added later? The ticket asks for every measure that the market "lists", but a sack's published price would then change, against rule 6. So a day keeps the measures that it closed with, even a mistyped one, and a change first shows at the next closing.
 
 SPEC.md gives no numbers or roles, and the owner has settled these choices:
 - Three traders are enough, even though two of them can then roughly work out the third's price. The buyer and the seller of one sale are two of the three.
@@ -25,19 +25,23 @@ For a split product, rules 1 and 7 are about both tiers together, and 2, 3 and 8
 3. No trader carries more than 40% of an observed price, or more than 20% when ten or more support it, however much they report.
 4. A fallback rests on observed prices alone, and says which. It is never evidence for another fallback.
 5. Nobody but its author can read or withdraw a report. So nobody can reset a trader's password.
-6. Once a day has closed, its reports and its published prices never change.
+6. Once a day has closed, its reports and its published prices never change, including those in `per_measure`.
 7. A report is paired with at most one other, from the other side and another trader.
 8. If more than half of a tier's traders report only prices within some range, the middle is within it, whatever the rest report.
 9. No day begins to close while the server is held.
 10. No report lighter than `wholesale_from` supports an observed wholesale price, and no other report supports an observed retail one, whatever anyone else reports.
 11. When both tiers are observed, their `sales` add up to the day's reports less its pairs.
 12. An earlier day's price comes only from the same tier. An unsplit neighbor offers only `all`. A split one offers only `retail` to a retail price, and only `wholesale` to any other. So a market's other tier is never evidence.
+13. A measure's price is always the kilogram's price beside it, times the weight shown, to the cent.
+14. A market's price is never shown in another market's measures.
 
 ## Other rules
 - All markets share one currency, time zone and closing time, and every day is a trading day.
-- Prices are rounded to the cent, half up: for each report, for each trader, and at the end.
+- Prices are rounded to the cent, half up: for each report, for each trader, and at the end. A measure's price is worked out from that rounded price, and rounded likewise.
 - In a fallback, the median of an even number of amounts is halfway between the middle two, and half a cent goes away from zero. A usual difference is rounded before it's added.
 - Measures, `wholesale_from`, licenses and `nearby` lists count as they stand at closing time. A trader whose license was revoked can read their reports, but not withdraw them.
+- Every item with a `price` has `per_measure`, with all of its market's measures for that product, whatever its tier or basis.
+- Days that were published before there was `per_measure` show the measures as they stood at that upgrade, since no earlier weights were saved.
 - Markets, products and measures can be added and corrected, but not removed. Accounts and closed days' reports are kept.
 - `nearby` goes one way, so list each of two markets in the other.
 - Pairing prefers the same figures, with names before without, and then the closest weight among reports that name each other. Those choices give way only if more pairs can be made, and a report that they paired stays paired, perhaps with another.
