@@ -237,7 +237,7 @@ test "a newly split product can't use a nearby source, or serve as one" {
 fn apply(edit state: State, event: Event) {
   match event {
     :set_market(market, nearby) => state.markets.put(market, Market { name: "A market", nearby })
-    :set_product(market, product, listing) => state.listings.put((market, product), listing)
+    :set_product(market, product, listing) => state.put_listing(market, product, listing)
     :grant(market, trader) =>
       state.licenses.put((market, trader), License { since: Moment.epoch() })
     :revoke(market, trader) => state.licenses.remove((market, trader))

@@ -65,7 +65,7 @@ fn put_product(
       fail error.conflict("a measure can be corrected, but not removed", code: "measure_removed")
     }
 
-    state.listings.put((market, product), listing)
+    state.put_listing(market, product, listing)
     http.json_of(200, ProductView {
       product,
       measures: listing.measures,

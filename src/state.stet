@@ -1,5 +1,6 @@
 // The stored data, and the rules that every change to it has to follow.
 import settings
+import time { Date }
 import server/private_rows { Private }
 import server/saved_state { Tx }
 import server/store
@@ -56,6 +57,9 @@ pub type State {
   pub markets: store.Table<Text, Market> = store.Table(),
   // By market and product.
   pub listings: store.Table<(Text, Text), Listing, store.InMemory, ListingIndexes> = store.Table(),
+  // Measures that an admin has since changed, by market, product and the last day that closed with
+  // them. They aren't saved with each price, since they seldom change and may be far larger.
+  pub former_measures: store.Table<(Text, Text, Date), Measures, store.OnDisk> = store.Table(),
   // By market and member id.
   pub licenses: store.Table<(Text, Text), License> = store.Table(),
   pub reports: store.Table<ReportKey, Private<Report>, store.OnDisk, ReportIndexes> = store.Table(),
@@ -78,6 +82,26 @@ pub fn State.wholesale_from(self, lot: Lot) -> Kilograms? {
   @listings.get((lot.market, lot.product))?.wholesale_from
 }
 
+// Sets a product up, and leaves the days that are published with the measures that they had.
+pub fn State.put_listing(edit self, market: Str, product: Str, take listing: Listing) {
+  if @listings.get((market, product)) is some(earlier)
+      and earlier.measures != listing.measures
+      and @calendar.latest_published() is some(day)
+      and not @former_measures.has((market, product, day)) {
+    @former_measures.insert((market, product, day), earlier.measures)
+  }
+
+  @listings.put((market, product), listing)
+}
+
+// Returns the measures that a published lot's day closed with.
+pub fn State.measures_at_closing(self, lot: Lot) -> Measures {
+  Lot { market, product, day } = lot
+  since = @former_measures.all().under((market, product)).from((market, product, day))
+  if since.limit(1).values().first() is some(measures) { return measures }
+  @listings.get((market, product))?.measures else panic("a lot is of a listing")
+}
+
 pub State is saved_state.Stored {
   keeps_members = true
 
@@ -85,7 +109,15 @@ pub State is saved_state.Stored {
   // saved.
   fn rules(before: State, after: State, edit tx: Tx) {
     // A new table won't compile until it's listed here.
-    State { markets: _, listings: _, licenses: _, reports, prices, calendar: _ } = after
+    State {
+      markets: _,
+      listings: _,
+      former_measures: _,
+      licenses: _,
+      reports,
+      prices,
+      calendar: _,
+    } = after
 
     are_in_time = reports.all_changes(before.reports, ((lot, _, _), _, _) => {
       not before.calendar.is_closed(lot.day)
@@ -99,6 +131,7 @@ pub State is saved_state.Stored {
     proved require kept_prices
 
     guard_setup(before, after, edit tx)
+    guard_former_measures(before, after, edit tx)
     guard_reports(before, after, edit tx)
     guard_closing(before, after, edit tx)
     guard_hold(before.calendar, after.calendar, edit tx)
@@ -136,6 +169,30 @@ inline fn guard_setup(before: State, after: State, edit tx: Tx) {
   })
 
   tx.guard_rule("the quota of traders", has_room, message: "This market has too many traders.")
+}
+
+// A published price is shown in its measures, so changing those would change it too.
+inline fn guard_former_measures(before: State, after: State, edit tx: Tx) {
+  State { listings, former_measures, .. } = after
+  latest = before.calendar.latest_published()
+
+  are_saved = listings.all_changes(before.listings, ((market, product), old_row, new_row) => {
+    earlier = old_row else return true
+    day = latest else return true
+    new_row?.measures == earlier.measures or former_measures.has((market, product, day))
+  })
+
+  are_true = former_measures.all_changes(
+    before.former_measures,
+    ((market, product, day), old_row, new_row) => {
+      old_row is none
+        and day == latest
+        and new_row == before.listings.get((market, product))?.measures
+    },
+  )
+
+  kept_former = tx.keeps_rule("a published day keeps its measures", are_saved and are_true)
+  proved require kept_former
 }
 
 inline fn guard_reports(before: State, after: State, edit tx: Tx) {

@@ -241,3 +241,61 @@ test "a source is of the tier that its market offers" {
   estimate = estimate_from("town", 30, cited)
   expect broken_rule(before, "", state => fix(edit state, "farm", 1, estimate, tier)) == expected
 }
+
+fn sack_of(weight: Kilograms) -> Measures { Map.of_pairs([("sack", weight)]) }
+
+fn correct_sack(edit state: State, weight: Kilograms) {
+  state.put_listing("town", "maize", Listing { measures: sack_of(weight) })
+}
+
+fn publish_through(edit state: State, last_day: Int) {
+  for day in 1..=last_day { set_stage(edit state, day, :published) }
+  set_stage(edit state, last_day + 1, :open)
+}
+
+test "a day has the measures that it closed with, however often they're corrected" {
+  var state = State {}
+  corrections: List<List<Kilograms>> = [[80, 90], [], [95, 100], [100], [85, 100], [90]]
+  for closed_days, weights in corrections {
+    for weight in weights { correct_sack(edit state, weight) }
+    publish_through(edit state, closed_days + 1)
+  }
+
+  correct_sack(edit state, 50)
+  sacks = [1, 2, 3, 4, 5, 6].map(day => {
+    state.measures_at_closing(Lot { market: "town", product: "maize", day: march(day) })["sack"]
+  })
+
+  expect sacks == [90, 90, 100, 100, 100, 90]
+}
+
+test "a published day keeps its measures" {
+  rule = "a published day keeps its measures"
+  var before = State {}
+  correct_sack(edit before, 90)
+  before.put_listing("hill", "maize", Listing { measures: sack_of(100) })
+  publish_through(edit before, 2)
+  expect broken_rule(before, "admin", state => correct_sack(edit state, 100)) is none
+  expect broken_rule(before, "admin", state => list_maize(edit state, "sack", 100)) == rule
+
+  forged: List<(Text, Int, Kilograms)> = [
+    ("town", 2, 100),
+    ("town", 1, 90),
+    ("town", 3, 90),
+    ("hill", 2, 90),
+  ]
+  for (market, day, weight) in forged {
+    expect broken_rule(
+      before,
+      "admin",
+      state => state.former_measures.put((market, "maize", march(day)), sack_of(weight)),
+    ) == rule
+  }
+
+  correct_sack(edit before, 100)
+  saved: (Text, Text, Date) = ("town", "maize", march(2))
+  expect broken_rule(before, "admin", state => correct_sack(edit state, 110)) is none
+  expect broken_rule(before, "admin", state => state.former_measures.put(saved, sack_of(100)))
+    == rule
+  expect broken_rule(before, "admin", state => state.former_measures.remove(saved)) == rule
+}
