@@ -4,7 +4,9 @@ import tasks
 import time { Date }
 import server/scenarios { TestClient, anonymous, day, kill, move_clock, start, wait }
 import ./main
-import ./scenes { add_three_traders, add_trader, log_in, open_markets, sack, sell, with_server }
+import ./scenes {
+  add_three_traders, add_trader, log_in, open_markets, per_maize_measure, sack, sell, with_server,
+}
 
 with scenarios
 
@@ -40,6 +42,7 @@ test "a clock that was a year ahead costs no trading day" {
     wait(9h)
     expect anonymous().get("/prices/maize").json_at("items.0")
       == `{"basis":"observed","market":"town","product":"maize","day":"2027-03-01","tier":"all",`
+        + per_maize_measure(30)
         + `"price":30.00,"reports":4,"sales":4,"trimmed_reports":0,"traders":4,"capped_traders":0}`
   })
 }

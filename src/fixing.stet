@@ -44,6 +44,15 @@ pub Source is Json
 pub data Carried { price: Price, observed_on: Date }
 pub Carried is Json
 
+pub fn Fixing.price(self) -> Price? {
+  match self {
+    :observed(observation) => observation.price
+    :nearby_markets(estimate) => estimate.price
+    :earlier_day(carried) => carried.price
+    :unavailable => none
+  }
+}
+
 // This is all that a fixing can give as evidence for another.
 pub fn Fixing.observed_price(self) -> Price? {
   claim match self {

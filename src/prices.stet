@@ -8,6 +8,7 @@ import server/verbs { Verbs }
 import ./fixing { Fixing, Published }
 import ./names { Slug }
 import ./paging { Page, PageSize, Wanted }
+import ./per_measure { PerMeasure, price_measures }
 import ./report { Lot }
 import ./state { database, State }
 import ./tier { PriceKey, Tier }
@@ -25,13 +26,23 @@ data PriceView is Json {
   day: Date,
   tier: Tier,
   wholesale_from: Kilograms?,
+  per_measure: PerMeasure?,
   fixing: Flat<Fixing>,
 }
 
-fn view(key: PriceKey, take row: Published) -> PriceView {
+fn view(state: State, key: PriceKey, take row: Published) -> PriceView {
   Lot { market, product, day } = key.0
   Published { fixing, wholesale_from } = take row
-  PriceView { market, product, day, tier: Tier.of_key(key), wholesale_from, fixing: Flat(fixing) }
+  per_measure = fixing.price().map(price => price_measures(price, state.measures_at_closing(key.0)))
+  PriceView {
+    market,
+    product,
+    day,
+    tier: Tier.of_key(key),
+    wholesale_from,
+    per_measure,
+    fixing: Flat(fixing),
+  }
 }
 
 type ChosenTier = wholesale | retail
@@ -148,7 +159,7 @@ fn prices_of(state: State, lot: Lot) -> List<PriceView> {
 
 fn find(state: State, lot: Lot, tier: Tier) -> PriceView? {
   key: PriceKey = (lot, tier.name)
-  view(key, try state.prices.get(key))
+  view(state, key, try state.prices.get(key))
 }
 
 fn history(
@@ -169,7 +180,7 @@ fn history(
 
     // A key ends with its tier's name, so going backward also puts wholesale before retail.
     Page(published.reversed().page(wanted.from, wanted.limit, (key, row) => {
-      if filter.keeps(Tier.of_key(key)) { some(view(key, row)) } else { none }
+      if filter.keeps(Tier.of_key(key)) { some(view(state, key, row)) } else { none }
     }))
   })
 }

@@ -4,7 +4,10 @@ import tasks
 import server/scenarios { TestClient, anonymous, day, kill, move_clock, start, wait }
 import ./fixing { Fixing, Published }
 import ./report { Lot, Report, ReportKey }
-import ./scenes { Form, add_three_traders, log_in, open_markets, sack, sell, sign_up, with_server }
+import ./scenes {
+  Form, add_three_traders, log_in, open_markets, per_maize_measure, sack, sell, sign_up,
+  with_server,
+}
 import ./season { Event, Season }
 import ./tier { Tier }
 import ./units { Kilograms }
@@ -29,6 +32,7 @@ test "prices appear at closing, and say how they were reached" {
     prices = anonymous().get("/prices/maize")
     expect prices.json_at("items.0")
       == `{"basis":"observed","market":"town","product":"maize","day":"2027-03-01","tier":"all",`
+        + per_maize_measure(32)
         + `"price":32.00,"reports":4,"sales":3,"trimmed_reports":1,"traders":3,"capped_traders":1}`
     expect prices.json_at("items.1")
       == `{"basis":"unavailable","market":"village","product":"maize","day":"2027-03-01",`
@@ -62,10 +66,14 @@ test "a quiet market falls back on its neighbor, and then on its own last price"
     newest = anonymous().get("/prices/maize/village?limit=2")
     expect newest.json_at("items.0")
       == `{"basis":"earlier_day","market":"village","product":"maize","day":"2027-03-05",`
-        + `"tier":"all","price":25.00,"observed_on":"2027-03-03"}`
+        + `"tier":"all",`
+        + per_maize_measure(25)
+        + `"price":25.00,"observed_on":"2027-03-03"}`
     expect newest.json_at("items.1")
       == `{"basis":"nearby_markets","market":"village","product":"maize","day":"2027-03-04",`
-        + `"tier":"all","price":35.00,"sources":[{"market":"town","tier":"all",`
+        + `"tier":"all",`
+        + per_maize_measure(35)
+        + `"price":35.00,"sources":[{"market":"town","tier":"all",`
         + `"observed_price":40.00,"usual_difference":-5.00,"shared_days":3}]}`
     expect anonymous()
         .get("/prices/maize/village?from={newest.text_at("next")}")

@@ -32,6 +32,15 @@ pub fn list_maize(admin: TestClient, market: Str) {
   expect admin.put("/markets/{market}/products/maize", form).status() == 200
 }
 
+// The `per_measure` field of a reply, at a whole price, for the measures in `list_maize`.
+pub fn per_maize_measure(price: Int, tin: Int = 18) -> Text {
+  weights: List<(Text, Int)> = [("kg", 1), ("tin", tin), ("sack", 90)]
+  entries = weights.map(
+    ((id, weight)) => "\"{id}\":\{\"kilograms\":{weight}.000,\"price\":{price * weight}.00}"
+  )
+  "\"per_measure\":\{{entries.join(",")}},"
+}
+
 data ProductForm is json.Json { measures: Measures, wholesale_from: Kilograms? }
 
 pub fn set_product(admin: TestClient, market: Str, product: Str, listing: Listing) {

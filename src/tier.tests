@@ -2,8 +2,8 @@
 import json
 import server/scenarios { TestClient, anonymous, day, kill, start, wait }
 import ./scenes {
-  Form, add_market, add_three_traders, add_trader, first_day, log_in, open_markets, sack, sell,
-  set_product, with_server,
+  Form, add_market, add_three_traders, add_trader, first_day, log_in, open_markets,
+  per_maize_measure, sack, sell, set_product, with_server,
 }
 import ./state { Listing }
 import ./units { Money }
@@ -68,11 +68,13 @@ test "a split product has two prices, even if it's split after the reports were 
     both = `{"basis":"observed","market":"town","product":"maize","day":"2027-03-01",`
     expect read_pages("/prices/maize?", 50) == [
       both
-        + `"tier":"wholesale","wholesale_from":50.000,"price":30.00,`
-        + `"reports":3,"sales":3,"trimmed_reports":0,"traders":3,"capped_traders":0}`,
+        + `"tier":"wholesale","wholesale_from":50.000,`
+        + per_maize_measure(30, tin: 2)
+        + `"price":30.00,"reports":3,"sales":3,"trimmed_reports":0,"traders":3,"capped_traders":0}`,
       both
-        + `"tier":"retail","wholesale_from":50.000,"price":45.00,`
-        + `"reports":4,"sales":4,"trimmed_reports":0,"traders":4,"capped_traders":0}`,
+        + `"tier":"retail","wholesale_from":50.000,`
+        + per_maize_measure(45, tin: 2)
+        + `"price":45.00,"reports":4,"sales":4,"trimmed_reports":0,"traders":4,"capped_traders":0}`,
     ]
   })
 }

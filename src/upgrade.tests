@@ -27,10 +27,12 @@ test "old prices and their sources read as the tier `all`" {
     prices = anonymous().get("/prices/beans")
     expect prices.json_at("items.0")
       == `{"basis":"nearby_markets","market":"hill","product":"beans","day":"2027-03-01",`
-        + `"tier":"all","price":31.00,"sources":[{"market":"lake","tier":"all",`
+        + `"tier":"all","per_measure":{"sack":{"kilograms":100.000,"price":3100.00}},`
+        + `"price":31.00,"sources":[{"market":"lake","tier":"all",`
         + `"observed_price":36.00,"usual_difference":-5.00,"shared_days":3}]}`
     expect prices.json_at("items.1")
       == `{"basis":"observed","market":"lake","product":"beans","day":"2027-03-01","tier":"all",`
+        + `"per_measure":{"sack":{"kilograms":100.000,"price":3600.00}},`
         + `"price":36.00,"reports":3,"sales":3,"trimmed_reports":0,"traders":3,"capped_traders":0}`
     expect anonymous().get("/prices/beans/hill").int_at("items.size") == 4
   })
@@ -43,5 +45,19 @@ test "old reports still count, and old prices are still evidence" {
     beans = anonymous().get("/prices/beans?day=2027-03-02")
     expect beans.json_at("items.0.price") == "35.00" and beans.json_at("items.1.price") == "40.00"
     expect anonymous().get("/prices/maize").text_at("items.0.observed_on") == "2027-03-01"
+  })
+}
+
+test "old prices keep the measures that they had at the upgrade" {
+  with_old_data(() => {
+    published = anonymous().get("/prices/beans/hill").body
+    correction = log_in("boss").put("/markets/hill/products/beans", `{"measures":{"sack":50}}`)
+    expect correction.status() == 200
+    expect anonymous().get("/prices/beans/hill").body == published
+
+    wait(day)
+    past = anonymous().get("/prices/beans/hill")
+    expect [0, 1, 4].map(i => past.json_at("items.{i}.per_measure.sack.price"))
+      == ["1750.00", "3100.00", "2800.00"]
   })
 }

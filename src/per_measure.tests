@@ -1,0 +1,230 @@
+// The prices of measures, through the routes.
+import json
+import server/scenarios { TestClient, anonymous, day, kill, start, wait }
+import ./names { Slug }
+import ./scenes {
+  add_market, add_three_traders, add_trader, first_day, log_in, open_markets, sell, set_product,
+  with_server,
+}
+import ./state { Listing }
+import ./units { Amount, Money, Quantity }
+
+with scenarios
+
+fn set_measures(
+  market: Str,
+  product: Str,
+  measures: [(Slug, Kilograms)],
+  wholesale_from: Kilograms? = none,
+) {
+  set_product(log_in("boss"), market, product, Listing {
+    measures: Map.of_pairs(measures),
+    wholesale_from,
+  })
+}
+
+data Sale is Json {
+  day: Text = "2027-03-01",
+  market: Text = "town",
+  product: Text,
+  side: Text = "sold",
+  quantity: Quantity = 1,
+  measure: Text,
+  amount: Amount,
+}
+
+fn all_report(traders: [TestClient], sale: Sale) {
+  for trader in traders {
+    expect trader.post("/reports", json.encode(sale)).status() == 201
+  }
+}
+
+// Returns the JSON of a day's prices of a product, on which all three routes have to agree.
+fn read_items(market: Str, product: Str, date: Str = first_day) -> List<Text> {
+  paths = [
+    "/prices/{product}?day={date}",
+    "/markets/{market}/prices?day={date}",
+    "/prices/{product}/{market}",
+  ]
+  lot = `"market":"` + market + `","product":"` + product + `","day":"` + date
+  by_route = paths.map(path => {
+    page = anonymous().get(path)
+    List
+      .filled_by(page.int_at("items.size"), i => page.json_at("items.{i}"))
+      .filter(item => item.contains(lot))
+  })
+
+  expect by_route.all(items => items == by_route[0])
+  by_route[0]
+}
+
+data Item is Json { basis: Text, price: Money, per_measure: PerMeasure }
+
+fn describe(market: Str, product: Str, date: Str = first_day) -> List<Text> {
+  read_items(market, product, date).map(text => {
+    item = json.try_decode<Item>(text) else panic("it has a price")
+    entries = item.per_measure.map((id, entry) => "{id} {entry.price}")
+    "{item.basis} {item.price}: {entries.join(", ")}"
+  })
+}
+
+test "a price lists every measure on all three routes, also after a restart" {
+  with_server(() => {
+    traders = add_three_traders(open_markets())
+    all_report(traders, Sale { product: "maize", quantity: 2, measure: "sack", amount: 5_400 })
+    wait(10h)
+    if each(false, true) {
+      kill()
+      start([])
+    }
+
+    expect read_items("town", "maize") == [
+      `{"basis":"observed","market":"town","product":"maize","day":"2027-03-01","tier":"all",`
+        + `"per_measure":{"kg":{"kilograms":1.000,"price":30.00},`
+        + `"tin":{"kilograms":18.000,"price":540.00},"sack":{"kilograms":90.000,"price":2700.00}},`
+        + `"price":30.00,"reports":3,"sales":3,"trimmed_reports":0,"traders":3,"capped_traders":0}`,
+    ]
+  })
+}
+
+test "a measure's price comes from the price as shown, and is rounded half up" {
+  with_server(() => {
+    traders = add_three_traders(open_markets())
+    set_measures("town", "beans", [("sack", 90), ("tin", 2.125), ("cup", 0.5), ("pinch", 0.01)])
+    all_report(traders, Sale { product: "beans", measure: "sack", amount: 3_000 })
+    wait(10h)
+    expect describe("town", "beans")
+      == ["observed 33.33: sack 2999.70, tin 70.83, cup 16.67, pinch 0.33"]
+  })
+}
+
+test "both prices of a split product list all of its measures" {
+  with_server(() => {
+    admin = open_markets()
+    set_measures("town", "millet", [("tin", 2), ("sack", 90)], wholesale_from: 50)
+    traders = List.filled_by(7, i => add_trader(admin, "trader-{i}", ["town"]))
+    all_report(traders[..3], Sale {
+      product: "millet",
+      quantity: 10,
+      measure: "sack",
+      amount: 27_000,
+    })
+
+    all_report(traders[3..], Sale { product: "millet", measure: "tin", amount: 90 })
+    wait(10h)
+    expect describe("town", "millet")
+      == ["observed 30.00: tin 60.00, sack 2700.00", "observed 45.00: tin 90.00, sack 4050.00"]
+  })
+}
+
+test "a fallback is in the measures of its own market, and its sources are by the kilogram" {
+  set_time_limit(120s)
+  with_server(() => {
+    admin = log_in("boss")
+    add_market(admin, "town")
+    add_market(admin, "hill", nearby: ["town"])
+    set_measures("town", "rice", [("sack", 90), ("tin", 18)])
+    set_measures("hill", "rice", [("sack", 100), ("crate", 25)])
+    traders = ["ann", "bo", "cy"].map(name => add_trader(admin, name, ["town", "hill"]))
+    in_town = Sale { product: "rice", measure: "sack", amount: 2_700 }
+    for date in ["2027-03-01", "2027-03-02", "2027-03-03"] {
+      all_report(traders, Sale { ..in_town, day: date })
+      all_report(traders, Sale { ..in_town, day: date, market: "hill", amount: 2_800 })
+      wait(day)
+    }
+
+    all_report(traders, Sale { ..in_town, day: "2027-03-04", amount: 2_880 })
+    wait(day * 2)
+    expect describe("town", "rice", "2027-03-04") == ["observed 32.00: sack 2880.00, tin 576.00"]
+    expect describe("hill", "rice", "2027-03-04")
+      == ["nearby_markets 30.00: sack 3000.00, crate 750.00"]
+    expect describe("hill", "rice", "2027-03-05")
+      == ["earlier_day 28.00: sack 2800.00, crate 700.00"]
+    expect anonymous().get("/markets/hill/prices?day=2027-03-04").json_at("items.0.sources")
+      == `[{"market":"town","tier":"all","observed_price":32.00,"usual_difference":-2.00,`
+        + `"shared_days":3}]`
+  })
+}
+
+test "an unavailable item has no measures" {
+  with_server(() => {
+    _ = open_markets()
+    set_measures("town", "peas", [("sack", 90)])
+    wait(10h)
+    expect read_items("town", "peas") == [
+      `{"basis":"unavailable","market":"town","product":"peas","day":"2027-03-01","tier":"all"}`,
+    ]
+  })
+}
+
+test "the highest and lowest prices are shown in the lightest and heaviest measures" {
+  with_server(() => {
+    traders = add_three_traders(open_markets())
+    set_measures("town", "saffron", [("pinch", 0.01), ("tonne", 1_000)])
+    all_report(traders, Sale {
+      product: "saffron",
+      quantity: 0.01,
+      measure: "pinch",
+      amount: 1_000_000_000,
+    })
+
+    wait(day)
+    all_report(traders, Sale {
+      day: "2027-03-02",
+      product: "saffron",
+      measure: "tonne",
+      amount: 0.01,
+    })
+
+    wait(day)
+    expect describe("town", "saffron")
+      == ["observed 10000000000000.00: pinch 100000000000.00, tonne 10000000000000000.00"]
+    expect describe("town", "saffron", "2027-03-02") == ["observed 0.00: pinch 0.00, tonne 0.00"]
+  })
+}
+
+test "a page's limit counts items, and not their measures" {
+  with_server(() => {
+    traders = add_three_traders(open_markets())
+    set_measures(
+      "town",
+      "salt",
+      List.filled_by(100, i => ("m{i + 1}", Kilograms.units(1_000 * (i + 1)))),
+    )
+    all_report(traders, Sale { product: "salt", measure: "m1", amount: 30 })
+    wait(10h)
+    page = anonymous().get("/prices/salt?limit=1")
+    expect page.int_at("items.size") == 1 and page.json_at("next") == "null"
+    entries = List.filled_by(
+      100,
+      i => `"m`
+        + "{i + 1}"
+        + `":{"kilograms":`
+        + "{i + 1}"
+        + `.000,"price":`
+        + "{30 * (i + 1)}"
+        + ".00}",
+    )
+    expect page.json_at("items.0.per_measure") == "\{{entries.join(",")}}"
+  })
+}
+
+test "a published price stays as it is when measures are corrected or added" {
+  with_server(() => {
+    for trader in add_three_traders(open_markets()) { _ = sell(trader, "town", 2_700) }
+    wait(10h)
+    published = read_items("town", "maize")
+    sacks: List<Kilograms> = [95, 100]
+    for sack in sacks {
+      set_measures("town", "maize", [("kg", 1), ("tin", 18), ("sack", sack), ("crate", 25)])
+      expect read_items("town", "maize") == published
+    }
+
+    kill()
+    start([])
+    wait(day)
+    expect read_items("town", "maize") == published
+    expect describe("town", "maize", "2027-03-02")
+      == ["earlier_day 30.00: kg 30.00, tin 540.00, sack 3000.00, crate 750.00"]
+  })
+}
