@@ -262,6 +262,7 @@ fn trade_and_close(seed: u64, days: Int) -> (State, Season) {
 fn close_season(seed: u64) -> List<Fixing> {
   (state, trading) = trade_and_close(seed, days: 40)
   expect state.prices.all().to_map() == trading.prices
+  for lot, measures in trading.closed_with { expect state.measures_at_closing(lot) == measures }
   trading.prices.map((_, row) => row.fixing)
 }
 

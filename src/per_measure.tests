@@ -1,5 +1,6 @@
 // The prices of measures, through the routes.
 import json
+import tasks
 import server/scenarios { TestClient, anonymous, day, kill, start, wait }
 import ./names { Slug }
 import ./scenes {
@@ -226,5 +227,24 @@ test "a published price stays as it is when measures are corrected or added" {
     expect read_items("town", "maize") == published
     expect describe("town", "maize", "2027-03-02")
       == ["earlier_day 30.00: kg 30.00, tin 540.00, sack 3000.00, crate 750.00"]
+  })
+}
+
+test "whatever fails while corrections race with readers, a published price stays as it is" {
+  set_time_limit(5m)
+  with_server(() => {
+    admin = open_markets()
+    for trader in add_three_traders(admin) { _ = sell(trader, "town", 2_700) }
+    wait(10h)
+    published = anonymous().get("/prices/maize").body
+    _ = simulate(() => tasks.map_index(2, i => {
+      form = `{"measures":{"kg":1,"tin":18,"sack":` + "{95 + i}}}"
+      _ = admin.put("/markets/town/products/maize", form)
+      meanwhile = anonymous().get("/prices/maize")
+      if meanwhile.end is :status(200) { expect meanwhile.body == published }
+    }))
+
+    wait(2m)
+    expect anonymous().get("/prices/maize").body == published
   })
 }

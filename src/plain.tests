@@ -4,7 +4,9 @@ import time { Date }
 import ./fixing { Carried, Estimate, Fixing, Source }
 import ./observation { Observation }
 import ./pairing { Weighed }
+import ./per_measure { PerMeasure, PricedMeasure }
 import ./report { Lot }
+import ./state { Measures }
 import ./tier { Tier }
 import ./units { Kilograms, Money, Price }
 
@@ -173,6 +175,22 @@ fn source_at(neighbor: Neighbor, lot: Lot, own_tier: Tier, observed: Observed) -
   usual_difference = middle_of(differences)
   if observed_price + usual_difference <= 0 { return none }
   Source { market, tier, observed_price, usual_difference, shared_days: differences.size }
+}
+
+// Returns what an item has to show, given the measures that its market listed when the day closed.
+pub fn per_measure(fixing: Fixing, measures: Measures) -> PerMeasure? {
+  cents = match fixing {
+    :observed(observation) => observation.price.units
+    :nearby_markets(estimate) => estimate.price.units
+    :earlier_day(carried) => carried.price.units
+    :unavailable => return none
+  }
+
+  Map.of(measures.keys(), id => {
+    kilograms = measures[id]
+    price = Money.units(Int(rounded(i128(cents) * kilograms.units, 1_000)))
+    (id, PricedMeasure { kilograms, price })
+  })
 }
 
 fn middle_of(amounts: [Money]) -> Money {

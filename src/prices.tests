@@ -1,8 +1,11 @@
 import json
 import sim
 import tasks
+import time { Date }
 import server/scenarios { TestClient, anonymous, day, kill, move_clock, start, wait }
 import ./fixing { Fixing, Published }
+import ./per_measure { PerMeasure }
+import ./plain
 import ./report { Lot, Report, ReportKey }
 import ./scenes {
   Form, add_three_traders, log_in, open_markets, per_maize_measure, sack, sell, sign_up,
@@ -179,6 +182,8 @@ test "corrections that race with closing don't count, and can be sent again afte
     for i, status in statuses {
       expect anonymous().get("/prices/maize").json_at("items.{i}.price") == "30.00"
       expect status is 200 | 409 and admin.put(paths[i], form).status() == 200
+      expect anonymous().get("/prices/maize").json_at("items.{i}.per_measure.sack.price")
+        == "2700.00"
     }
   })
 }
@@ -228,6 +233,24 @@ fn read_price(lot: Lot, tier: Tier) -> Published {
   Published { fixing, wholesale_from: split.wholesale_from }
 }
 
+data Priced is json.Json { day: Date, tier: Tier, per_measure: PerMeasure? }
+
+// Reads every day so far, since a later change to the measures mustn't reach any of them.
+fn expect_measures(trading: Season) {
+  var seen = 0
+  for (market, product) in Set.of(trading.closed_with.map((lot, _) => (lot.market, lot.product))) {
+    past = anonymous().get("/prices/{product}/{market}").json_at("items")
+    for item in json.try_decode<List<Priced>>(past) else panic("a reply lists prices") {
+      lot = Lot { market, product, day: item.day }
+      fixing = trading.prices[(lot, item.tier.name)].fixing
+      expect item.per_measure == plain.per_measure(fixing, trading.closed_with[lot])
+      seen += 1
+    }
+  }
+
+  expect seen == trading.prices.size
+}
+
 test "the server publishes what the plain version does, day after day" {
   set_time_limit(5m)
   with_server(() => {
@@ -238,5 +261,7 @@ test "the server publishes what the plain version does, day after day" {
       wait(day)
       trading.expect_closing(read_price)
     }
+
+    expect_measures(trading)
   })
 }

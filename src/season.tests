@@ -35,6 +35,7 @@ pub type Season {
   licenses: Set<(Text, Text)> = Set(),
   reports: Map<ReportKey, Report> = Map(),
   pub readonly prices: Map<PriceKey, Published> = Map(),
+  pub readonly closed_with: Map<Lot, Measures> = Map(),
   observed: plain.Observed = Map(),
 }
 
@@ -60,6 +61,7 @@ pub fn Season.expect_closing(edit self, published: fn(Lot, Tier) -> Published) {
     }
 
     expect plain.outcomes(@weighed(lot), @wholesale_from(lot)).has(outcome)
+    @closed_with[lot] = @listings[(lot.market, lot.product)].measures
   }
 
   for lot in @lots() { @expect_fallbacks(lot) }
