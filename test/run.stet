@@ -1,7 +1,7 @@
 // Runs the built server on three of the largest lots that its quotas allow: 500 traders, each with
 // 100 reports. The town's are of the largest sale, the village's compete for partners, and the
-// port's are split. It starts in an empty folder, with the program's path in PROGRAM and its
-// address in URL.
+// port's are split. It also reads the largest page of prices, at the bazaar. It starts in an empty
+// folder, with the program's path in PROGRAM and its address in URL.
 import client
 import exec
 import json { Json }
@@ -13,6 +13,8 @@ import web { Http }
 
 const trader_count = 500
 const reports_each = 100
+const page_size = 200
+const measures_each = 100
 
 data Login is Json { name: Text, password: Text = "a long password" }
 data Joined is Json { token: Text }
@@ -116,6 +118,44 @@ fn trade_at_port(trader: web.Client, place: Int, day: Date) {
   }
 }
 
+// It's as long as an id may be.
+fn measure_at(place: Int) -> Text { place.zero_pad(40) }
+
+data Product is Json { measures: Map<Text, Int> }
+
+fn stock_bazaar(admin: web.Client, kilograms: Int) {
+  measures = Map.of_pairs(List.filled_by(measures_each, i => (measure_at(i), kilograms)))
+  for i in 0..page_size {
+    put(admin, "/markets/bazaar/products/spice-{i}", json.encode(Product { measures }))
+  }
+}
+
+fn open_bazaar(admin: web.Client, traders: [web.Client], day: Date) {
+  put(admin, "/markets/bazaar", `{"name":"Bazaar"}`)
+  stock_bazaar(admin, 1_000)
+  sale = Report {
+    day,
+    market: "bazaar",
+    side: "sold",
+    quantity: 1,
+    measure: measure_at(0),
+    amount: 1_000_000_000,
+  }
+
+  for place, trader in traders {
+    put(admin, "/markets/bazaar/traders/{name_at(place)}", `{}`)
+    for i in 0..page_size { file(trader, Report { ..sale, product: "spice-{i}" }) }
+  }
+}
+
+fn check_largest_page(admin: web.Client) {
+  page =
+    admin.get("/markets/bazaar/prices?limit={page_size}").body.utf8() else panic("a reply is text")
+  if page.count(`{"kilograms":1000.000,"price":1000000000.00}`) != page_size * measures_each {
+    panic("the bazaar's measures are wrong")
+  }
+}
+
 fn fix_largest_lots(url: Url) {
   // In this zone, it's at least three hours from midnight.
   hour = (Clock.now() - Moment.epoch()).seconds() / 3_600 % 24
@@ -137,6 +177,8 @@ fn fix_largest_lots(url: Url) {
     trade_at_port(traders[i], i, today)
   })
 
+  open_bazaar(admin, traders[..3], today)
+
   // The reports outlast a kill, and the new closing time has already passed.
   _ = exec.stop(server, :kill, 0s)
   server = start(time_zone, closes_at: "00:01")
@@ -148,15 +190,23 @@ fn fix_largest_lots(url: Url) {
 
   Console.print("Closing took {Clock.monotonic() - began}.")
   counts = `"trimmed_reports":0,"traders":500,"capped_traders":0`
+  split = `"wholesale_from":50.000,"per_measure":{"kg":{"kilograms":1.000,`
   for (market, price) in [
     ("town", `"price":10.00,"reports":50000,"sales":25000`),
     ("village", `"price":30.28,"reports":50000,"sales":25000`),
-    ("port", `"wholesale","wholesale_from":50.000,"price":36.00,"reports":25000,"sales":25000`),
-    ("port", `"retail","wholesale_from":50.000,"price":45.00,"reports":25000,"sales":0`),
+    (
+      "port",
+      `"wholesale",` + split + `"price":36.00}},"price":36.00,"reports":25000,"sales":25000`,
+    ),
+    ("port", `"retail",` + split + `"price":45.00}},"price":45.00,"reports":25000,"sales":0`),
   ] {
     published = admin.get("/markets/{market}/prices").body
     if not published.contains("{price},{counts}") { panic("the {market}'s price is wrong") }
   }
+
+  check_largest_page(admin)
+  stock_bazaar(admin, 500)
+  check_largest_page(admin)
 
   if exec.stop(server, :term, 10s) is not :exited(0) { panic("the server didn't stop cleanly") }
 }
