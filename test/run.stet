@@ -125,8 +125,9 @@ data Product is Json { measures: Map<Text, Int> }
 
 fn stock_bazaar(admin: web.Client, kilograms: Int) {
   measures = Map.of_pairs(List.filled_by(measures_each, i => (measure_at(i), kilograms)))
+  product = Product { measures }
   for i in 0..page_size {
-    put(admin, "/markets/bazaar/products/spice-{i}", json.encode(Product { measures }))
+    put(admin, "/markets/bazaar/products/spice-{i}", json.encode(product))
   }
 }
 
