@@ -8,11 +8,11 @@ import server/verbs { Verbs }
 import ./fixing { Fixing, Published }
 import ./names { Slug }
 import ./paging { Page, PageSize, Wanted }
-import ./per_measure { PerMeasure, price_measures }
+import ./per_measure { PerMeasure, is_priced_at, price_measures, shows_just }
 import ./report { Lot }
 import ./state { database, State }
 import ./tier { PriceKey, Tier }
-import ./units { Kilograms }
+import ./units { Kilograms, Price }
 
 pub fn add_routes(edit router: http.Router<Text>) {
   router.read("GET /markets/:market/prices", at_market)
@@ -31,6 +31,13 @@ data PriceView is Json {
 }
 
 fn view(state: State, key: PriceKey, take row: Published) -> PriceView {
+  claim match result.fixing.value {
+    :observed(observation) => is_shown_by_measure(state, result, observation.price)
+    :nearby_markets(estimate) => is_shown_by_measure(state, result, estimate.price)
+    :earlier_day(carried) => is_shown_by_measure(state, result, carried.price)
+    :unavailable => result.per_measure is none
+  }
+
   Lot { market, product, day } = key.0
   Published { fixing, wholesale_from } = take row
   per_measure = fixing.price().map(price => price_measures(price, state.measures_at_closing(key.0)))
@@ -43,6 +50,20 @@ fn view(state: State, key: PriceKey, take row: Published) -> PriceView {
     per_measure,
     fixing: Flat(fixing),
   }
+}
+
+// Whether the item has this price in the measures that its own market lists for its product, or
+// once did.
+spec fn is_shown_by_measure(state: State, item: PriceView, price: Price) -> Bool {
+  shown = item.per_measure else return false
+  is_current = state.listings.row((item.market, item.product)) is some(listing)
+    and shows_just(shown, listing.measures)
+  is_former = any last_day: Date {
+    state.former_measures.row((item.market, item.product, last_day)) is some(former)
+      and shows_just(shown, former)
+  }
+
+  is_priced_at(shown, price) and (is_current or is_former)
 }
 
 type ChosenTier = wholesale | retail

@@ -96,9 +96,19 @@ pub fn State.put_listing(edit self, market: Str, product: Str, take listing: Lis
 
 // Returns the measures that a published lot's day closed with.
 pub fn State.measures_at_closing(self, lot: Lot) -> Measures {
+  claim identical(@listings.row((lot.market, lot.product))?.measures, some(result))
+    or any last_day: Date {
+      identical(@former_measures.row((lot.market, lot.product, last_day)), some(result))
+    }
+
   Lot { market, product, day } = lot
   since = @former_measures.all().under((market, product)).from((market, product, day))
-  if since.limit(1).values().first() is some(measures) { return measures }
+  if since.limit(1).to_list().first() is some((key, measures)) {
+    prove key.0 == market and key.1 == product
+    prove identical(@former_measures.row((market, product, key.2)), some(measures))
+    return measures
+  }
+
   @listings.get((market, product))?.measures else panic("a lot is of a listing")
 }
 
