@@ -1,6 +1,6 @@
 # Daily Market Price Fixing
 
-An HTTP service that turns traders' sealed reports of produce sales into daily reference prices. Traders report in tins, crates and sacks. At closing, each product at each market gets a price per kilogram, or a wholesale and a retail one. Anyone can read them, along with how each was reached.
+An HTTP service that turns traders' sealed reports of produce sales into daily reference prices. Traders report in tins, crates and sacks. At closing, each product at each market gets a price per kilogram, or a wholesale and a retail one. Anyone can read them, along with what each measure fetches and how the price was reached.
 
 ## Running it
 
@@ -39,7 +39,17 @@ Before closing time, set up a market and have three traders report:
 After closing, `curl 127.0.0.1:8080/prices/maize` gives:
 
     {"items":[{"basis":"observed","market":"town","product":"maize","day":"2027-01-08","tier":"all",
+      "per_measure":{"kg":{"kilograms":1.000,"price":30.00},"tin":{"kilograms":18.000,"price":540.00},
+        "sack":{"kilograms":90.000,"price":2700.00}},
       "price":30.00,"reports":3,"sales":3,"trimmed_reports":0,"traders":3,"capped_traders":0}],"next":null}
+
+## What a sack or a tin fetches
+
+Every item with a `price` has `per_measure`, with an entry for each of that market's measures for the product, whether or not anyone reported in it. An entry's `price` is the item's `price` times its `kilograms`, rounded to the cent, half up. So it may differ a little from what was reported: sacks of 90 kg at 3,000 give 33.33 a kilogram, and 2,999.70 a sack.
+
+A fallback is in the measures of the market that it's for, and its `sources` are by the kilogram. Both prices of a split product list all of its measures.
+
+**A past day keeps the measures that it closed with,** so its prices never change. A measure that's corrected or added first shows at the next closing. Days that were published before there was `per_measure` keep the measures as they stood at that upgrade. Once an admin changes a product's measures, the earlier release may refuse the data, so take a backup if you may want to go back.
 
 ## Wholesale and retail
 
@@ -50,8 +60,12 @@ Where stalls sell tins beside those who sell sacks, an admin can *split* the pro
 A report of 50 kg or more is then wholesale, and a lighter one is retail. Traders report as before. If three each sell 10 sacks for 27,000, and four a tin for 90, the day's items are:
 
     {"basis":"observed","market":"town","product":"maize","day":"2027-03-01","tier":"wholesale","wholesale_from":50.000,
+     "per_measure":{"kg":{"kilograms":1.000,"price":30.00},"tin":{"kilograms":2.000,"price":60.00},
+       "sack":{"kilograms":90.000,"price":2700.00}},
      "price":30.00,"reports":3,"sales":3,"trimmed_reports":0,"traders":3,"capped_traders":0}
     {"basis":"observed","market":"town","product":"maize","day":"2027-03-01","tier":"retail","wholesale_from":50.000,
+     "per_measure":{"kg":{"kilograms":1.000,"price":45.00},"tin":{"kilograms":2.000,"price":90.00},
+       "sack":{"kilograms":90.000,"price":4050.00}},
      "price":45.00,"reports":4,"sales":4,"trimmed_reports":0,"traders":4,"capped_traders":0}
 
 A split product has both prices every day, and an unsplit one has the single tier `all`. A PUT without `wholesale_from` ends the split. It counts as it stands at closing, and a past day keeps the tiers that it was published with.
@@ -166,12 +180,17 @@ The proofs cover calls that return, so they don't rule out a panic. Those about 
 - With no source, the latest observed price that's 1 to 7 days old is carried. Only if there's none is the price `unavailable`. A fallback is never labeled as observed.
 - Each price in those histories was saved as observed, for that market, product, tier and day. This rests on a check at every read that the rows are that market's and product's.
 
+**Proved of an item's `per_measure`,** before it's written as JSON:
+- It's there just when the item has a `price`, and each entry's price is that price times the entry's weight, to the cent, half up.
+- Its entries are exactly the measures that the item's own market lists for that product, or a set that's saved as that market's former ones. Picking the right day's is only tested.
+
 **Proved of every route and job,** and also checked on every write:
 - A saved fallback cites at least one price, and each that it cites is saved as observed. An earlier day's is of the same tier, and a nearby market's is of the tier that it offers.
 - A price is saved only while its day is closing, and never changes. A closed day never reopens, and its reports never change.
 - No day begins to close while the server is held, and only an admin confirms a date, which has to be today's.
 - Only its author, while licensed at that market, files or withdraws a report.
 - Only an admin changes markets, products and licenses, and no measure is removed.
+- Once a day is published, changing a product's measures leaves its former ones saved under the latest such day. Only that market's own measures for that product are saved there, and they never change.
 
 It's also proved that a stored report is opened only for its author or by the closing. That covers its side, figures and counterparty, but not who filed it, or for which market, product and day.
 
@@ -180,8 +199,9 @@ It's also proved that a stored report is opened only for its author or by the cl
 **Only tested:**
 - That pairing makes as many pairs as possible (against a plain version), and which it prefers. So `sales`, over both tiers, is never more than the sales really reported, if the two reports of each fit step 2 (on generated sales).
 - That filing saves what was sent, that closing gives the proved code all the right reports, measures, splits, licenses, nearby markets and earlier days, and that its answers are what's published. Generated trading at four markets is compared with a plain version of the whole method, in src/plain.tests: 40 days at a time on the stored data, and 6 through the routes.
+- That each day's `per_measure` is in the measures that it closed with, through corrections, crashes and races, and against the plain version.
 - The order of prices, `?tier=` and paging, and that data from before tiers still opens.
 - Closing times, when a hold begins and ends, and closing through crashes, downtime and races.
 - Changing a password, and replacing the admin.
 - That replies give away nothing of a report, even that it exists, until its product has an observed price at that market that day. Even then, a report in a tier that wasn't observed stays secret if it fits no other in step 2.
-- That the built server closes three of the largest lots, of 50,000 reports each and one of them split, within 10 seconds.
+- That the built server closes three of the largest lots, of 50,000 reports each and one of them split, within 10 seconds, and serves a page of 200 prices with 100 measures each.
