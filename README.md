@@ -146,7 +146,7 @@ An earlier day's price is always of the same tier, and a market's other tier is 
 | `wholesale` or `all` | `wholesale` | `all` |
 | `retail` | `retail` | `all` |
 
-**Two who act together can still move a price,** by at most this much outside the range of the others' prices, plus half a cent:
+**Two who act together can still move an observed price,** by at most this much outside the range of the others' prices, plus half a cent:
 
 | When | Below | Above | If the others all sell at 30 |
 |-|-|-|-|
@@ -156,48 +156,51 @@ An earlier day's price is always of the same tier, and a market's other tier is 
 
 One trader alone can move it by 12%. One or two can also leave a thin market with a fallback in place of an observed price. Sales at 22, 30 and 38 give 30.00, but a fourth trader's at 1 gets itself and the 38 trimmed.
 
+**A fallback has no such limit,** since it adds up prices from several days and markets. Where everyone else sells at 30, one trader who reports at two neighboring markets for four days can get 40.80 published by `nearby_markets`.
+
 **These limits apply to each tier alone,** counting just its traders and their prices there. So a busy market with three wholesalers has a thin wholesale price. A trader can reach either tier, or both, by the weights that they report. A report in the other tier can change which reports here are paired, and so halved, but can't take the price outside the range of this tier's own.
 
 **A thin market doesn't keep prices secret.** When just three traders support a price, two of them who compare their own reports can roughly work out the third's price from the published one. That goes for a tier with three traders, however busy the other is. A split product's counts also show how many reports were on each side of `wholesale_from`. And a pair across the tiers shows in the halved weight and in retail's `sales`, so one tier's price can reveal that the other had such a report, even if that tier wasn't observed.
 
 ## What's proved, and what isn't
 
-The proofs cover calls that return, so they don't rule out a panic. Those about saved data trust the store, and those about who acts trust sign-in.
+The proofs cover calls that return, so they don't rule out a panic. Those about saved data trust the store, and those about who acts trust sign-in. Prices are proved from the reports and earlier prices that the calculation is given. That it's given the right ones, and that its answers are what's published, is only tested.
 
-**Proved of an observed price,** from the reports that it's given:
+**Proved of an observed price,** and of each tier's if the product is split:
 - A measure is converted to weight exactly, and a report's price is rounded to the cent, half up.
-- A report is paired with at most one other, and only as step 2 allows. Each then carries half of its weight, so the two weigh no more than the heavier did alone. Unsplit, `sales` is the number of reports less the number of pairs. When both tiers are observed, their `sales` add up to that, and a pair across them counts in wholesale's.
-- A wholesale price is made of just the reports of at least `wholesale_from`, and a retail one of just the lighter ones. Whatever the other tier reports, it's within the range of its own reports' prices. The rest of this list is proved of each tier.
+- A report is paired with at most one other, and only as step 2 allows. Each then carries half of its weight, so the two weigh no more than the heavier did alone. Finding every pair, so that no sale counts twice, is only tested.
+- For an unsplit product, `sales` is the number of reports less the number of pairs. When both tiers are observed, their `sales` add up to that, and a pair across them counts in wholesale's.
+- A wholesale price is made of just the reports of at least `wholesale_from`, and a retail one of just the lighter ones. Whatever the other tier reports, it's within the range of its own reports' prices.
 - The middle price is as step 3 says. If more than half of the traders report only prices within some range, it's within that range, whatever the rest report.
-- Just the reports over 30% from step 3's middle price are trimmed. There's a price just when three different traders are left.
-- Each trader's quote is made of all of their own remaining reports, and nobody else's. The quotes' weights are held to the highest ceiling that leaves none over 40%, or 20% with ten or more traders, and the price is their mean, to the cent.
+- A report is trimmed if, and only if, it's over 30% from the middle price. A price is observed if, and only if, three or more different traders are left.
+- Each trader counts for all of their own remaining reports, and nobody else's. None carries over 40% of the weight, or 20% with ten or more traders, and no weight is cut further than that takes. The price is the weighted mean of their prices, to the cent.
 - `reports`, `trimmed_reports`, `traders` and `capped_traders` count what those steps did.
 - Whatever one trader reports, the price is at most 12% below the lowest of the others' prices or above the highest, plus half a cent.
 - Two who act together can't move it further than the table above says.
 
-**Proved of a fallback,** from the histories that it's given:
-- A nearby market is a source just when it was observed that day, shares 3 of the 28 days before, and suggests a price above zero and within the limit on prices. Its usual difference is the median over just those days, and the estimate is the median of what the sources suggest.
+**Proved of a fallback:**
+- A nearby market is a source if, and only if, it was observed that day, both were observed on 3 or more of the 28 days before, and it suggests a price above zero and within the limit on prices. Its usual difference is the median over those shared days, and the estimate is the median of what the sources suggest.
 - With no source, the latest observed price that's 1 to 7 days old is carried. Only if there's none is the price `unavailable`. A fallback is never labeled as observed.
-- Each price in those histories was saved as observed, for that market, product, tier and day. This rests on a check at every read that the rows are that market's and product's.
+- Each price that a fallback uses was saved as observed, for that market, product, tier and day. This rests on a check at every read that the rows are that market's and product's.
 
 **Proved of an item's `per_measure`,** before it's written as JSON:
-- It's there just when the item has a `price`, and each entry's price is that price times the entry's weight, to the cent, half up.
-- Its entries are exactly the measures that the item's own market lists for that product, or a set that's saved as that market's former ones. Picking the right day's is only tested.
+- It's there if, and only if, the item has a `price`, and each entry's price is that price times the entry's weight, to the cent, half up.
+- Its measures are never another market's or product's. They're the whole list that this market has for this product, as it is now or as it once was. That it's the list that the day closed with, so that a past sack's price never changes, is only tested.
 
 **Proved of every route and job,** and also checked on every write:
 - A saved fallback cites at least one price, and each that it cites is saved as observed. An earlier day's is of the same tier, and a nearby market's is of the tier that it offers.
-- A price is saved only while its day is closing, and never changes. A closed day never reopens, and its reports never change.
+- A kilogram's price is saved only while its day is closing, and never changes. Once a day has begun to close, it never reopens, and its reports never change.
 - No day begins to close while the server is held, and only an admin confirms a date, which has to be today's.
 - Only its author, while licensed at that market, files or withdraws a report.
 - Only an admin changes markets, products and licenses, and no measure is removed.
-- Once a day is published, changing a product's measures leaves its former ones saved under the latest such day. Only that market's own measures for that product are saved there, and they never change.
+- The earlier measures that are kept for past days are that market's own for that product, and never change.
 
-It's also proved that a stored report is opened only for its author or by the closing. That covers its side, figures and counterparty, but not who filed it, or for which market, product and day.
+It's also proved that the program opens a stored report only for its author or to close its day. That covers its side, figures and counterparty, but not who filed it, or for which market, product and day. **The data isn't encrypted,** so whoever can read the `DATA` folder or a backup can read the reports.
 
 **Only checked on every write:** the quotas, and that markets, products and licenses stay as they are from closing time until the prices are published.
 
 **Only tested:**
-- That pairing makes as many pairs as possible (against a plain version), and which it prefers. So `sales`, over both tiers, is never more than the sales really reported, if the two reports of each fit step 2 (on generated sales).
+- That a sale which both sides report counts once, if its two reports fit step 2. On generated sales, `sales` over both tiers is never more than the sales really reported. Pairing is also compared with a plain version, for making as many pairs as possible, and tested for which it prefers.
 - That filing saves what was sent, that closing gives the proved code all the right reports, measures, splits, licenses, nearby markets and earlier days, and that its answers are what's published. Generated trading at four markets is compared with a plain version of the whole method, in src/plain.tests: 40 days at a time on the stored data, and 6 through the routes.
 - That each day's `per_measure` is in the measures that it closed with, through corrections, crashes and races, and against the plain version.
 - The order of prices, `?tier=` and paging, and that data from before tiers still opens.
