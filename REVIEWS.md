@@ -33,3 +33,45 @@ I saw each of these on the built server, and each follows the method in README.m
 - **Size:** 5,000 split products, each with 20 nearby markets and 30 days of history, closed in 6 s. A lot of 50,000 reports closed in under a second. Both closed with 128 MB. Catching up on 57 years with 20 products took 22 s.
 
 I didn't try a full disk or a change to summer time. Nor did I manage to fill memory with accounts: 10,635 of them fit in 32 MB.
+
+## 2027-01-08, at b666ef6
+
+A second review of the same code, which looked where the first didn't. **I found one bug.**
+
+### Bug: with the 128 MB that README.md asks for, a day within the quotas is never published
+**Input.** Start with `STET_MEMORY=128M`. Town lists `maize`, `beans` and `rice`, each with a `sack` of 90 kg, and licenses 500 traders, numbered in a ring. Hill lists one product, and nobody reports there.
+- For each of town's products, every trader files 50 `sold` and 50 `bought` reports, all of 1 sack for 2,700.
+- Eight of trader i's sales name traders i+1 to i+8, and eight of their purchases name i-1 to i-8. The rest name nobody.
+- Each report has its own UUID as its `Idempotency-Key`, as README.md advises. All 150,000 get 201. Wait for closing time.
+
+**The right answer.** Moments later, each of the three is observed at 30.00 with 25,000 `sales`, and hill's is `unavailable`. README.md says "Give it 128 MB of memory or more", and every quota in NOTES.md is kept.
+
+**What it did.** Ten minutes after closing time, the day was still unpublished, and the log had said 300 times that the job "ran out of memory". Hill's prices got 404 too, and an admin's `PUT /markets/x` got 409, "The day is closing". A restart with 128 MB didn't help. A restart with 144 MB gave town's right prices in under a second, so no data was lost. This was the committed program on the real clock.
+
+With the same 128 MB:
+
+| Town's lots | Also | Published |
+|-|-|-|
+| Three, as above | | Not in 10 minutes, in both runs |
+| One | Hill lists 5,000 products, with 10 measures each | Not in 10 minutes, nor after a restart |
+| One | | After 113 s in one run, and at once in two |
+| One, with no `Idempotency-Key` | | At once |
+| Three, in which no report names anyone | | At once |
+
+It takes a lot near the largest size, with many equal figures. A lot whose amounts nearly all differed closed at once.
+
+### For the owner to decide
+1. **A clock that jumps ahead makes a retry unsafe, even though the server is held.** Ann filed a report with an `Idempotency-Key`. The clock went ten years ahead for two minutes, and was put right. Her retry that same day made a second report, and three sales were published as 4 `sales`. Everyone had also been signed out. README.md says neither, nor that a key lasts only a day and a token 30 days. Should it?
+2. **Replacing a stolen admin can fail while the server starts as usual.** With a new `ADMIN_NAME` and an `ADMIN_PASSWORD` of under 8 characters, the log has a warning, and the earlier admin's token still changes markets. README.md says to check the new admin, but gives only a taken name as the reason. Should the server refuse to start?
+3. **Strangers can stop new traders from joining.** With 128 MB, 112,844 accounts from many addresses took about seven minutes to open, and `POST /join` then got 503 until a restart. Logging in, reporting and closing a small lot still worked.
+
+### What I tried, and found right
+For other dates I ran the committed program, and shifted the clock that it sees.
+- **Pairing:** in 1,500 random lots, split or not, `sales` agreed with an independent maximum matching. That made 5,831 pairs, of which 1,149 had different figures.
+- **Summer time:** a report every 15 minutes for three days, in 12 cases. They had a closing time that's skipped or repeated, a midnight that's skipped or repeated, a half-hour change, a leap day and the year 2040. Eleven agreed with Python. Casablanca was an hour apart, and I couldn't settle that, since the program's zone data (2026f) is newer than Python's (2025b).
+- **The clock:** jumps both ways while running, a start in 1970, and six `POST /catch-up` at once and then a kill.
+- **Upgrades:** data that the builds of 2745f83, 564b7dd and d44ec8b wrote, also when they were killed during a closing and the upgrade was killed too. Each time, all 12,600 prices were as the earlier release gave them, apart from the new fields. Tokens, reports and idempotency keys carried over. After a measure was corrected, each earlier release refused the data.
+- **A full or failing disk,** by injected errors while filing and closing: just the accepted reports were kept, retries made no more, and the day closed once the errors stopped.
+- **Damage and copies:** 80 flipped bits gave no wrong price. The server refused to start, didn't close the day, or gave the same prices. Eight copies of the folder, taken while reports arrived, all opened with at least the reports accepted by then.
+- **Accounts:** logins that raced with two changes of password left the thief no token, in 25 rounds. Each odd name that could join could also be licensed, named as a counterparty and revoked.
+- **Input:** misspelled and repeated fields get 400, and README.md's first example runs as it's written.
