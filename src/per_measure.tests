@@ -2,6 +2,7 @@
 import json
 import tasks
 import server/scenarios { TestClient, anonymous, day, kill, start, wait }
+import ./fixing { Fixing }
 import ./names { Slug }
 import ./scenes {
   add_market, add_three_traders, add_trader, first_day, log_in, open_markets, sell, set_product,
@@ -246,5 +247,89 @@ test "whatever fails while corrections race with readers, a published price stay
 
     wait(2m)
     expect anonymous().get("/prices/maize").body == published
+  })
+}
+
+// Returns the basis and the price of an unsplit product, and then what its fallback rests on.
+fn basis_of(market: Str, product: Str, date: Str) -> Text {
+  match json.try_decode<Fixing>(read_items(market, product, date)[0]) else panic("it's a fixing") {
+    :observed(observation) => "observed {observation.price}"
+    :nearby_markets(estimate) =>
+      "nearby_markets {estimate.price}, {estimate.sources[0].shared_days} days"
+    :earlier_day(carried) => "earlier_day {carried.price}, {carried.observed_on}"
+    :unavailable => "unavailable"
+  }
+}
+
+test "a price isn't carried past the correction of a mistyped sack, and its day keeps it" {
+  with_server(() => {
+    admin = log_in("boss")
+    add_market(admin, "town")
+    set_measures("town", "maize", [("sack", 9)])
+    for name in ["ann", "bo", "cy"] { _ = sell(add_trader(admin, name, ["town"]), "town", 2_700) }
+    wait(day)
+    set_measures("town", "maize", [("sack", 90)])
+    wait(day)
+    expect basis_of("town", "maize", "2027-03-02") == "unavailable"
+    expect describe("town", "maize") == ["observed 300.00: sack 2700.00"]
+    expect read_items("town", "maize")[0].contains(`"sack":{"kilograms":9.000,`)
+  })
+}
+
+test "a day isn't shared if either market has since corrected a measure" {
+  set_time_limit(120s)
+  with_server(() => {
+    admin = log_in("boss")
+    add_market(admin, "town")
+    add_market(admin, "hill", nearby: ["town"])
+    set_measures("town", "maize", [("sack", 90)])
+    set_measures("town", "beans", [("sack", 100)])
+    set_measures("hill", "maize", [("sack", 9)])
+    set_measures("hill", "beans", [("sack", 90)])
+    traders = ["ann", "bo", "cy"].map(name => add_trader(admin, name, ["town", "hill"]))
+    for date in 1..=8 {
+      if date == 4 {
+        set_measures("hill", "maize", [("sack", 90)])
+        set_measures("town", "beans", [("sack", 90)])
+      }
+
+      for product in ["maize", "beans"] {
+        sale = Sale { day: "2027-03-0{date}", product, measure: "sack", amount: 2_700 }
+        all_report(traders, Sale { ..sale, amount: if date == 8 { 2_880 } else { 2_700 } })
+        if date % 4 != 0 {
+          all_report(traders, Sale { ..sale, market: "hill", amount: 2_520 })
+        }
+      }
+
+      wait(day)
+    }
+
+    expect basis_of("hill", "maize", "2027-03-04") == "unavailable"
+    expect basis_of("hill", "beans", "2027-03-04") == "earlier_day 28.00, 2027-03-03"
+    for product in ["maize", "beans"] {
+      expect basis_of("hill", product, "2027-03-08") == "nearby_markets 30.00, 3 days"
+    }
+  })
+}
+
+test "a day still serves once its weights are set back, or a measure is added" {
+  with_server(() => {
+    traders = add_three_traders(open_markets())
+    for product in ["beans", "rice"] {
+      set_measures("town", product, [("sack", 90)])
+      all_report(traders, Sale { product, measure: "sack", amount: 2_700 })
+    }
+
+    wait(day)
+    set_measures("town", "beans", [("sack", 9)])
+    set_measures("town", "beans", [("sack", 90)])
+    set_measures("town", "beans", [("sack", 90), ("tin", 18)])
+    set_measures("town", "rice", [("sack", 9)])
+    all_report(traders, Sale { day: "2027-03-02", product: "rice", measure: "sack", amount: 2_700 })
+    wait(day)
+    set_measures("town", "rice", [("sack", 90)])
+    wait(day)
+    expect basis_of("town", "beans", "2027-03-02") == "earlier_day 30.00, 2027-03-01"
+    expect basis_of("town", "rice", "2027-03-03") == "earlier_day 30.00, 2027-03-01"
   })
 }
