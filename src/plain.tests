@@ -134,10 +134,25 @@ fn median(says: [Say]) -> i128 {
 
 pub type Observed = Map<(Lot, Tier), Price>
 
+// Returns the prices that may serve a fallback on this day, given what each lot closed with.
+pub fn still_weighed_alike(
+  observed: Observed,
+  closed_with: Map<Lot, Measures>,
+  day: Date,
+) -> Observed {
+  var serving = copy observed
+  serving.retain(((lot, _), _) => {
+    later = closed_with[Lot { ..lot, day }]
+    closed_with[lot].all((measure, kilograms) => later[measure] == kilograms)
+  })
+
+  serving
+}
+
 // A nearby market, and whether the product is split there that day.
 pub data Neighbor { market: Text, is_split: Bool }
 
-// Returns the fixing of a tier that wasn't observed, given the price of every one that was.
+// Returns the fixing of a tier that wasn't observed, given every price that may serve it.
 pub fn fallback(lot: Lot, tier: Tier, nearby: [Neighbor], observed: Observed) -> Fixing {
   sources = nearby.filter_map(neighbor => source_at(neighbor, lot, tier, observed))
   if sources.size > 0 {

@@ -64,20 +64,21 @@ pub fn Season.expect_closing(edit self, published: fn(Lot, Tier) -> Published) {
     @closed_with[lot] = @listings[(lot.market, lot.product)].measures
   }
 
-  for lot in @lots() { @expect_fallbacks(lot) }
+  serving = plain.still_weighed_alike(@observed, @closed_with, @day)
+  for lot in @lots() { @expect_fallbacks(lot, serving) }
 
   @reports.clear()
   @day = @day.plus_days(1) else panic("that's a date")
 }
 
-fn Season.expect_fallbacks(self, lot: Lot) {
+fn Season.expect_fallbacks(self, lot: Lot, serving: plain.Observed) {
   nearby = @nearby[lot.market].map(market => {
     plain.Neighbor { market, is_split: @wholesale_from(Lot { ..lot, market }) is not none }
   })
 
   for tier in plain.tiers(@wholesale_from(lot)) {
     if @observed.has((lot, tier)) { continue }
-    expect @prices[(lot, tier.name)].fixing == plain.fallback(lot, tier, nearby, @observed)
+    expect @prices[(lot, tier.name)].fixing == plain.fallback(lot, tier, nearby, serving)
   }
 }
 
@@ -166,7 +167,13 @@ fn Season.draw_nearby(edit self, market: Str) -> Event {
 // Five tins are 90 kg, so with another sack, a pair's reports may fall in different tiers.
 fn Season.draw_listing(edit self, market: Str, product: Str) -> Event {
   sacks: List<Kilograms> = [90, 90, 87.5, 100]
-  measures: Measures = Map.of_pairs([("tin", 18), ("sack", @one_of(sacks))])
+  var measures: Measures = Map.of_pairs([("tin", 18), ("sack", @one_of(sacks))])
+
+  // Nobody reports in crates. They're added in time, and may then be corrected by a gram.
+  crates: List<Kilograms> = [25, 25, 25.001]
+  if @rng.below(3) == 0 or @listings.get((market, product))?.measures.has("crate") == true {
+    measures["crate"] = @one_of(crates)
+  }
 
   // Most changes keep the split, or few markets would have enough shared days.
   splits: List<Kilograms?> = [none, none, 90, 100]
