@@ -1,7 +1,7 @@
 # Notes
 
 ## Open questions
-- Should a past day's `per_measure` follow a measure that's corrected or added later? The ticket asks for every measure that the market "lists", but a sack's published price would then change, against rule 6. So a day keeps the measures that it closed with, even a mistyped one, and a change first shows at the next closing.
+None.
 
 SPEC.md gives no numbers or roles, and the owner has settled these choices:
 - Three traders are enough, even though two of them can then roughly work out the third's price. The buyer and the seller of one sale are two of the three.
@@ -16,6 +16,8 @@ SPEC.md gives no numbers or roles, and the owner has settled these choices:
 - A negative half cent goes away from zero, so two markets' differences from each other are opposites.
 - Anyone may join, even though accounts take memory.
 - Days that a wrong clock closed stay closed.
+- A past day keeps the measures that it closed with, even a mistyped one.
+- A fallback has no limit on influence.
 
 ## Rules that must always hold
 For a split product, rules 1 and 7 are about both tiers together, and 2, 3 and 8 about each one.
@@ -34,6 +36,7 @@ For a split product, rules 1 and 7 are about both tiers together, and 2, 3 and 8
 12. An earlier day's price comes only from the same tier. An unsplit neighbor offers only `all`. A split one offers only `retail` to a retail price, and only `wholesale` to any other. So a market's other tier is never evidence.
 13. A measure's price is always the kilogram's price beside it, times the weight shown, to the cent.
 14. A market's price is never shown in another market's measures.
+15. No fallback rests on a day whose measures have since changed in weight.
 
 ## Other rules
 - All markets share one currency, time zone and closing time, and every day is a trading day.
@@ -41,7 +44,7 @@ For a split product, rules 1 and 7 are about both tiers together, and 2, 3 and 8
 - In a fallback, the median of an even number of amounts is halfway between the middle two, and half a cent goes away from zero. A usual difference is rounded before it's added.
 - Measures, `wholesale_from`, licenses and `nearby` lists count as they stand at closing time. A trader whose license was revoked can read their reports, but not withdraw them.
 - Every item with a `price` has `per_measure`, with all of its market's measures for that product, whatever its tier or basis.
-- Days that were published before there was `per_measure` show the measures as they stood at that upgrade, since no earlier weights were saved.
+- Days that were published before there was `per_measure` show the measures as they stood at that upgrade, since no earlier weights were saved. So a correction from before that upgrade passes no day over.
 - Markets, products and measures can be added and corrected, but not removed. Accounts and closed days' reports are kept.
 - `nearby` goes one way, so list each of two markets in the other.
 - Pairing prefers the same figures, with names before without, and then the closest weight among reports that name each other. Those choices give way only if more pairs can be made, and a report that they paired stays paired, perhaps with another.

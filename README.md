@@ -51,6 +51,8 @@ A fallback is in the measures of the market that it's for, and its `sources` are
 
 **A past day keeps the measures that it closed with,** so its prices never change. A measure that's corrected or added first shows at the next closing. Days that were published before there was `per_measure` keep the measures as they stood at that upgrade. Once an admin changes a product's measures, the earlier release may refuse the data, so take a backup if you may want to go back.
 
+**Correcting a weight leaves fallbacks short of history for a few days.** A day's observed price serves a later day's fallback only if every measure that it closed with has the same weight at that later closing. Otherwise the day is passed over, as if it hadn't been observed, however small the change and whichever measures were reported in. So after a correction, that product has no earlier price to carry at that market, in any tier, and needs three new shared days before it can use, or serve as, a nearby source. Adding a measure passes nothing over, and setting a weight back finds its days again.
+
 ## Wholesale and retail
 
 Where stalls sell tins beside those who sell sacks, an admin can *split* the product at a weight in kilograms:
@@ -139,6 +141,8 @@ The first `basis` that applies is published:
 | `earlier_day` | This market was observed in the last 7 days | The latest such price, with `observed_on` |
 | `unavailable` | Otherwise | None |
 
+A day doesn't count there if that market has since corrected a measure of the product, and a shared day doesn't if either market has.
+
 An earlier day's price is always of the same tier, and a market's other tier is never evidence. Each nearby market offers one tier, by how it's set up that day, and each of `sources` names its `tier`. The shared days are those on which this tier here and that tier there were both observed.
 
 | This price | A split neighbor offers | An unsplit one offers |
@@ -203,6 +207,7 @@ It's also proved that the program opens a stored report only for its author or t
 - That a sale which both sides report counts once, if its two reports fit step 2. On generated sales, `sales` over both tiers is never more than the sales really reported. Pairing is also compared with a plain version, for making as many pairs as possible, and tested for which it prefers.
 - That filing saves what was sent, that closing gives the proved code all the right reports, measures, splits, licenses, nearby markets and earlier days, and that its answers are what's published. Generated trading at four markets is compared with a plain version of the whole method, in src/plain.tests: 40 days at a time on the stored data, and 6 through the routes.
 - That each day's `per_measure` is in the measures that it closed with, through corrections, crashes and races, and against the plain version.
+- That a day whose measures have since changed in weight is left out of the earlier prices that a fallback is given, also against the plain version.
 - The order of prices, `?tier=` and paging, and that data from before tiers still opens.
 - Closing times, when a hold begins and ends, and closing through crashes, downtime and races.
 - Changing a password, and replacing the admin.

@@ -166,7 +166,10 @@ fn history_up_to(state: State, lot: Lot, tier: Tier) -> History {
     panic("a price's history is stored together")
   }
 
-  fixings = Map.of(rows, (((earlier, _), row)) => (earlier.day, row.fixing))
+  // A day is passed over if one of its measures has since been corrected.
+  var fixings = Map.of(rows, (((earlier, _), row)) => (earlier.day, row.fixing))
+  corrected = state.corrected_days(lot.market, lot.product, fixings.keys())
+  fixings.retain((day, _) => not corrected.has(day))
   prove every day, fixing in fixings {
     identical(state.prices.row((Lot { ..lot, day }, tier.name))?.fixing, some(fixing))
   }

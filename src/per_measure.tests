@@ -213,7 +213,8 @@ test "a page's limit counts items, and not their measures" {
 
 test "a published price stays as it is when measures are corrected or added" {
   with_server(() => {
-    for trader in add_three_traders(open_markets()) { _ = sell(trader, "town", 2_700) }
+    traders = add_three_traders(open_markets())
+    for trader in traders { _ = sell(trader, "town", 2_700) }
     wait(10h)
     published = read_items("town", "maize")
     sacks: List<Kilograms> = [95, 100]
@@ -224,10 +225,12 @@ test "a published price stays as it is when measures are corrected or added" {
 
     kill()
     start([])
-    wait(day)
+    wait(14h)
+    for trader in traders { _ = sell(trader, "town", 3_000, "2027-03-02") }
+    wait(10h)
     expect read_items("town", "maize") == published
     expect describe("town", "maize", "2027-03-02")
-      == ["earlier_day 30.00: kg 30.00, tin 540.00, sack 3000.00, crate 750.00"]
+      == ["observed 30.00: kg 30.00, tin 540.00, sack 3000.00, crate 750.00"]
   })
 }
 

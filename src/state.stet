@@ -35,6 +35,10 @@ pub fn Listing.has_measures_of(self, earlier: Listing) -> Bool {
   earlier.measures.all((measure, _) => @measures.has(measure))
 }
 
+fn Listing.has_weights(self, earlier: Measures) -> Bool {
+  earlier.all((measure, kilograms) => @measures.get(measure) == kilograms)
+}
+
 pub data ListingIndexes { product: store.Index<Text> }
 
 pub ListingIndexes is store.Indexes<(Text, Text), Listing> {
@@ -110,6 +114,17 @@ pub fn State.measures_at_closing(self, lot: Lot) -> Measures {
   }
 
   @listings.get((market, product))?.measures else panic("a lot is of a listing")
+}
+
+// Returns those of a listing's days that closed with a measure whose weight is now different.
+pub fn State.corrected_days(self, market: Str, product: Str, days: [Date]) -> List<Date> {
+  first_day = days.min() else return []
+  listing = @listings.get((market, product)) else panic("a price is of a listing")
+
+  // One walk serves all the days, since a closing may ask this of many thousands of listings.
+  since = @former_measures.all().under((market, product)).from((market, product, first_day))
+  periods = since.map(row => (row.key().2, listing.has_weights(row.value())))
+  days.filter(day => periods.first_where(((last_day, _)) => day <= last_day) is some((_, false)))
 }
 
 pub State is saved_state.Stored {

@@ -97,15 +97,16 @@ test "a report's tier goes by its measure as it stands at closing" {
   })
 }
 
-// Begins on March 2, with the town's unsplit maize observed at 33 the day before.
-fn split_for_three_days() {
+// Begins on March 2, with the town's unsplit maize observed at 33 the day before. It ends with that
+// day's tin, or the day would be passed over.
+fn split_for_three_days(first_tin: Kilograms) {
   split_maize("town", 50)
   wait(day)
   sell_sacks_and_tins(log_in("boss"), "2027-03-03")
   wait(day)
   split_maize("town", 100)
   wait(day)
-  split_maize("town", none)
+  set_product(log_in("boss"), "town", "maize", listing(none, first_tin))
   wait(day)
 
   expect_five_days()
@@ -143,12 +144,12 @@ test "each tier keeps its own history, and a past day keeps its tiers" {
     split_maize("town", none)
     for name in ["ann", "bo", "cy"] { _ = sell(add_trader(admin, name, ["town"]), "town", 2_970) }
     wait(day)
-    split_for_three_days()
+    split_for_three_days(first_tin: 2)
   })
 }
 
 test "ending a split finds the prices of the release before tiers" {
-  with_old_data(split_for_three_days)
+  with_old_data(() => split_for_three_days(first_tin: 18))
 }
 
 // Publishes March 1. The lake's maize and the town's maize meal aren't split, and the rest are.

@@ -57,7 +57,8 @@ test "old prices keep the measures that they had at the upgrade" {
 
     wait(day)
     past = anonymous().get("/prices/beans/hill")
-    expect [0, 1, 4].map(i => past.json_at("items.{i}.per_measure.sack.price"))
-      == ["1750.00", "3100.00", "2800.00"]
+    expect past.text_at("items.0.basis") == "unavailable"
+    expect [1, 4].map(i => past.json_at("items.{i}.per_measure.sack.price"))
+      == ["3100.00", "2800.00"]
   })
 }
