@@ -1,6 +1,9 @@
 import json
 import tasks
-import server/scenarios { Reply, TestClient, anonymous, as_user, kill, start }
+import server/scenarios {
+  Reply, TestClient, anonymous, as_user, checkpoint, kill, program_is_running, start,
+}
+import ./main
 import ./scenes { add_trader, open_markets, sell, sign_up, with_server }
 
 with scenarios
@@ -129,10 +132,32 @@ test "an admin is replaced however many accounts came before theirs" {
   })
 }
 
-test "a new ADMIN_NAME whose password is refused leaves the admin in place" {
+test "the server refuses to start if a new admin can't be added, and says which setting is wrong" {
+  (name, password, wrong) = each(
+    ("chief", some("short"), "ADMIN_PASSWORD"),
+    ("chief", none, "ADMIN_PASSWORD"),
+    ("a".repeat(300), some("chief password"), "ADMIN_NAME"),
+  )
+  scenarios.run(main.main, autostart: false, () => {
+    is_first_start = each(true, false)
+    if not is_first_start { start(["ADMIN_NAME=boss", "ADMIN_PASSWORD=boss password"]) }
+    since = checkpoint()
+    start(["ADMIN_NAME={name}", "ADMIN_PASSWORD={password else ""}"])
+    expect not program_is_running() and since.exit_codes().last() == 2
+    expect since.was_logged("error: {wrong}")
+
+    start(["ADMIN_NAME=boss", "ADMIN_PASSWORD=boss password"])
+    expect set_up_town(scenes.log_in("boss")) == 200 and try_login("chief", "short").status() == 401
+  })
+}
+
+test "a name that's taken starts the server whatever the password, and a trader's gets a warning" {
   with_server(() => {
-    start(["ADMIN_NAME=chief", "ADMIN_PASSWORD=abc"])
-    expect set_up_town(scenes.log_in("boss")) == 200 and try_login("chief", "abc").status() == 401
+    (boss, bo) = (scenes.log_in("boss"), sign_up("bo"))
+    (name, since) = (each("boss", "bo"), checkpoint())
+    start(["ADMIN_NAME={name}", "ADMIN_PASSWORD={each("short", "", "a good password")}"])
+    expect since.was_logged("WARNING") == (name == "bo")
+    expect [boss, scenes.log_in("boss"), bo].map(set_up_town) == [200, 200, 403]
   })
 }
 
