@@ -1,7 +1,8 @@
 import json
 import tasks
 import server/scenarios {
-  Reply, TestClient, anonymous, as_user, checkpoint, kill, program_is_running, start,
+  Reply, TestClient, anonymous, as_user, checkpoint, kill, program_is_running, set_disk_fault,
+  start,
 }
 import ./main
 import ./scenes { add_trader, open_markets, sell, sign_up, with_server }
@@ -168,5 +169,40 @@ test "whatever fails as the admin is replaced, there's just one afterward" {
     simulate(() => start(["ADMIN_NAME=chief", "ADMIN_PASSWORD=chief password"]))
     start([])
     expect set_up_town(scenes.log_in("chief")) == 200 and set_up_town(boss) == 403
+  })
+}
+
+test "whatever its settings and its disk, a server starts with the new admin alone, or not at all" {
+  set_time_limit(120s)
+  name =
+    each("chief", "Émile", "chief@example.com", " chief ", " ", "key:1", "a\tb", "a".repeat(300))
+  (password, is_disk_full) = each(
+    ("chief password", false),
+    ("chief password", true),
+    ("password", false),
+    (" ".repeat(8), false),
+    ("chief\tpassword", false),
+    ("a".repeat(4_097), false),
+  )
+  with_server(() => {
+    (boss, bo, since) = (scenes.log_in("boss"), sign_up("bo"), checkpoint())
+    kill()
+    if is_disk_full { set_disk_fault(:full, optional: true) }
+    start(["ADMIN_NAME={name}", "ADMIN_PASSWORD={password}"])
+    set_disk_fault(:ok)
+
+    has_started = program_is_running()
+    if not has_started {
+      expect since.exit_codes().last() is some(code) and code != 0
+      start(["ADMIN_NAME="])
+    }
+
+    login = try_login(name, password)
+    expect (login.status() == 200) == has_started
+    if has_started {
+      expect [as_user("new").with_login(login), boss, bo].map(set_up_town) == [200, 403, 403]
+    } else {
+      expect [boss, bo].map(set_up_town) == [200, 403]
+    }
   })
 }
