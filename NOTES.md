@@ -37,6 +37,7 @@ For a split product, rules 1 and 7 are about both tiers together, and 2, 3 and 8
 13. A measure's price is always the kilogram's price beside it, times the weight shown, to the cent.
 14. A market's price is never shown in another market's measures.
 15. No fallback rests on a day whose measures have since changed in weight.
+16. A server that starts with a new `ADMIN_NAME` has that account as its only admin.
 
 ## Other rules
 - All markets share one currency, time zone and closing time, and every day is a trading day.
@@ -56,7 +57,7 @@ For a split product, rules 1 and 7 are about both tiers together, and 2, 3 and 8
 - Paging through the latest day's prices stays on that day, even if another is published meanwhile.
 - While the server is held, a day that had begun to close is finished. Reports can't be withdrawn, and an admin's changes to markets get 409, since the missed days need them as they stood. The log says that it's held, and for a minute after the clock is put right, closing may be late.
 - A new closing time applies to the open day. Nothing reopens a closed one, even if a wrong clock closed it.
-- Data from an earlier release may have several admins. They all stay until the server starts with a new `ADMIN_NAME`.
+- Data from an earlier release may have several admins. They all stay until the server starts with a new `ADMIN_NAME`. An empty one counts as not set.
 - The server's log shows which account filed a report and when, but not what it says.
 - Ids of markets, products and measures are up to 40 lower-case letters, digits and hyphens. An account's name can't have an @.
 - A market has at most 500 traders and 20 nearby markets, and a product there 100 measures. A trader may file 100 reports a day for each product at each market, both tiers together.

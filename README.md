@@ -119,7 +119,7 @@ Its owner changes it with `POST /password`, which shuts out the old password and
 
 Nobody can reset a trader's password, since that would open their reports. If it's forgotten, or the thief changed it first, the admin revokes that account's licenses and grants them to a new one.
 
-To replace the admin, start the server with a new `ADMIN_NAME` and `ADMIN_PASSWORD`. Every earlier admin becomes an ordinary account. A name that's already taken, even by a trader, changes nothing, so check that the new admin can log in and list a market's traders. What the earlier admin set up stays, so look over the licenses and measures too.
+To replace the admin, start the server with a new `ADMIN_NAME` and `ADMIN_PASSWORD`. Every earlier admin becomes an ordinary account. If the new one can't be added, as with too short a password, the server refuses to start, says which setting is wrong, and changes no account. But a name that's already taken, even by a trader, changes nothing, so check that the new admin can log in and list a market's traders. What the earlier admin set up stays, so look over the licenses and measures too.
 
 ## How a price is reached
 
@@ -210,6 +210,6 @@ It's also proved that the program opens a stored report only for its author or t
 - That a day whose measures have since changed in weight is left out of the earlier prices that a fallback is given, also against the plain version.
 - The order of prices, `?tier=` and paging, and that data from before tiers still opens.
 - Closing times, when a hold begins and ends, and closing through crashes, downtime and races.
-- Changing a password, and replacing the admin.
+- Changing a password, and that a new `ADMIN_NAME` becomes the only admin or else stops the server from starting.
 - That replies give away nothing of a report, even that it exists, until its product has an observed price at that market that day. Even then, a report in a tier that wasn't observed stays secret if it fits no other in step 2.
 - That the built server closes three of the largest lots, of 50,000 reports each and one of them split, within 10 seconds, and serves a page of 200 prices with 100 measures each.

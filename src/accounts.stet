@@ -1,5 +1,6 @@
 // Signing up, logging in and out, changing a password, and appointing the admin.
 import error
+import settings
 import server/account
 import server/http { Anyone, NoLimit, Request, Response, SignedIn }
 import server/members { Members }
@@ -53,8 +54,23 @@ fn log_out(caller: SignedIn<Text>, request: Request) -> Response {
 }
 
 // Call this at each start. If ADMIN_NAME is new, its account replaces every earlier admin, in the
-// change that adds it.
+// change that adds it. If that can't be done, this fails, so that the server doesn't start.
 pub fn appoint_admin() {
+  name = settings.text("ADMIN_NAME") else return
+  if has_account(name) { return add_admin() }
+
+  // Once there are accounts, server/members only logs why it can't add an admin. So the password is
+  // tried here first, and then only the name or the store can be at fault.
+  _ = account.hash_env_password("ADMIN_PASSWORD", account.PasswordRules {})
+  add_admin() catch e { Log.line("{e}") }
+  if not has_account(name) {
+    fail settings.invalid("ADMIN_NAME", "no account may have that name, or it couldn't be saved")
+  }
+}
+
+fn has_account(name: Str) -> Bool { database.members().any_by_name(name) is not none }
+
+fn add_admin() {
   members.add_admin_from_env_with(
     "ADMIN_NAME",
     "ADMIN_PASSWORD",
