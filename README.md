@@ -97,7 +97,9 @@ Prices that were saved before there were tiers read as `all`. The first start up
 
 The three price routes list wholesale before retail, and each counts toward `limit`. `?tier=wholesale` or `?tier=retail` leaves out the other, and keeps `all`. Any other value, even an empty one, gets 400.
 
-Lists take `?limit=` (up to 200) and `?from=`, which is the `next` of the page before. Send an `Idempotency-Key` header with a report to make a retry safe.
+Lists take `?limit=` (up to 200) and `?from=`, which is the `next` of the page before.
+
+Send an `Idempotency-Key` header with a report, and a retry with the same key makes no second report while that key lasts. **A key lasts a day, and a token 30 days from its login,** both by the server's clock. So a clock that jumps ahead can end them early, and putting it right doesn't bring them back, even if the server was held. Earlier tokens then get 401, and a retry makes a second report. After such a jump, log in again and look in `GET /reports` before you retry.
 
 From closing time until the day's prices are published, which takes moments, an admin's changes get 409. So do changes to markets, products and licenses while the server is held. Send them again afterward.
 
@@ -112,6 +114,8 @@ If the clock is wrong, put it right, and the hold ends by itself. After real dow
 That's remembered across restarts, and can't be undone, so take the date from a calendar and not from the server. It gets 409 if the server isn't held, or if that isn't the server's date.
 
 **A clock that's up to 7 days ahead, or wrong at the very first start, still loses days.** They take no reports once the clock is put right.
+
+**A wrong `TIME_ZONE` or `CLOSES_AT` can lose a day too.** One start with them, however short, publishes any day whose closing time they put in the past, even tomorrow, and that day never reopens. So check both before you start the server on real data.
 
 ## A stolen password
 
