@@ -1,6 +1,8 @@
 // The same reports from the same names give the same prices, through the routes.
-import server/scenarios { TestClient, anonymous, wait }
-import ./scenes { Form, add_trader, open_markets, sack, with_server }
+import random
+import server/scenarios { TestClient, anonymous, day, start, wait }
+import ./scenes { Form, add_trader, open_markets, sack, set_product, with_server }
+import ./state { Listing }
 import ./units { Money }
 
 with scenarios
@@ -61,5 +63,58 @@ test "of two sales that fit a purchase, the earlier name's is paired, in any ord
         + [("bo", sale(90, 3_400)), ("cy", purchase(90, 3_400)), ("di", sale(90, 2_500))],
     )
     expect price_and_sales() == "32.42 of 4 sales"
+  })
+}
+
+const authors: List<Text> = ["ann", "Bo", "cy", "di"]
+const products: List<Text> = ["beans", "millet", "peas", "rice"]
+
+// The figures are so few that most reports could be paired in several ways, and every price is
+// close enough to count.
+fn draw_report(edit rng: random.Rng) -> (Text, Form) {
+  (author, other) = (authors[rng.below(authors.size)], authors[rng.below(authors.size)])
+  kilograms = [40, 50, 60][rng.below(3)]
+  amount = Money.units(100 * kilograms * [30, 36][rng.below(2)])
+  counterparty: Text? = if other != author and rng.below(4) > 0 { other } else { none }
+  (
+    author,
+    Form {
+      ..sale(kilograms, amount, counterparty),
+      product: products[rng.below(products.size)],
+      side: ["sold", "bought"][rng.below(2)],
+    },
+  )
+}
+
+// Starts a server with no data, and returns the prices that it publishes, without their date.
+fn publish_shuffled(date: Str, take reports: List<(Text, Form)>, edit rng: random.Rng) -> Text {
+  start(["DATA=data-{date}"])
+  admin = open_markets()
+  for i, product in products {
+    listing = Listing {
+      measures: Map.of_pairs([("kg", 1)]),
+      wholesale_from: if i < 2 { 50 } else { none },
+    }
+
+    set_product(admin, "town", product, listing)
+  }
+
+  var joining = copy authors
+  rng.shuffle(edit joining)
+  rng.shuffle(edit reports)
+  for edit report in reports { report.1.day = date }
+  file_in_order(join_in_order(admin, joining), reports)
+  wait(day)
+  anonymous().get("/markets/town/prices").body.replace(date, "")
+}
+
+test "two servers publish the same items, whatever the order of joining and of filing" {
+  set_time_limit(5m)
+  with_server(() => {
+    var rng = random.new(u64(each(0..12)))
+    reports = List.filled_by(120, _ => draw_report(edit rng))
+    first = publish_shuffled("2027-03-01", reports, edit rng)
+    expect first.count(`"observed"`) >= products.size
+    expect publish_shuffled("2027-03-02", reports, edit rng) == first
   })
 }
