@@ -38,6 +38,7 @@ For a split product, rules 1 and 7 are about both tiers together, and 2, 3 and 8
 14. A market's price is never shown in another market's measures.
 15. No fallback rests on a day whose measures have since changed in weight.
 16. A server that starts with a new `ADMIN_NAME` has that account as its only admin.
+17. The same reports from the same names give the same published item, in whatever order they were filed and the traders joined.
 
 ## Other rules
 - All markets share one currency, time zone and closing time, and every day is a trading day.

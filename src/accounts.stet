@@ -53,6 +53,10 @@ fn log_out(caller: SignedIn<Text>, request: Request) -> Response {
   members.log_out(request, caller, database)
 }
 
+pub fn name_of(accounts: Members, id: Str) -> Text {
+  accounts.get(id)?.name else panic("accounts are never removed")
+}
+
 // Call this at each start. If ADMIN_NAME is new, its account replaces every earlier admin, in the
 // change that adds it. If that can't be done, this fails, so that the server doesn't start.
 pub fn appoint_admin() {

@@ -7,7 +7,7 @@ import ./calendar { Progress }
 import ./fallback { History, fall_back, history_days }
 import ./fixing { Fixing, Published }
 import ./observation { observe_tier }
-import ./pairing { Pairing, Weighed }
+import ./pairing { Pairing, Weighed, in_order_of_names }
 import ./report { Lot, Report }
 import ./schedule { Schedule }
 import ./state { State }
@@ -42,8 +42,14 @@ pub fn catch_up(edit state: State, today: Date) {
   state.calendar.days.put(day, Progress { ..progress, due: progress.due.map(due => due + 1ms) })
 }
 
-// Does the next piece of work for a day that's due.
-pub fn step(edit state: State, schedule: Schedule, day: Date, now: Moment) {
+// Does the next piece of work for a day that's due. `name_of` takes a trader's member id.
+pub fn step(
+  edit state: State,
+  schedule: Schedule,
+  day: Date,
+  now: Moment,
+  name_of: fn(Str) -> Text,
+) {
   var progress = state.calendar.days.get(day) else panic("a day that's due is there")
   match progress.stage {
     :open => {
@@ -57,7 +63,7 @@ pub fn step(edit state: State, schedule: Schedule, day: Date, now: Moment) {
       progress.stage = :observing
     }
     :observing => {
-      progress.last_done = observe_some(edit state, day, progress.last_done)
+      progress.last_done = observe_some(edit state, day, progress.last_done, name_of)
       if progress.last_done is none { progress.stage = :falling_back }
     }
     :falling_back => {
@@ -83,7 +89,12 @@ fn next_lots(state: State, day: Date, last_done: (Text, Text)?) -> List<Lot> {
 }
 
 // Returns the last listing that it dealt with, or none if there were none left.
-fn observe_some(edit state: State, day: Date, last_done: (Text, Text)?) -> (Text, Text)? {
+fn observe_some(
+  edit state: State,
+  day: Date,
+  last_done: (Text, Text)?,
+  name_of: fn(Str) -> Text,
+) -> (Text, Text)? {
   claim only_adds_fixings(old state, state, day)
 
   var reached: (Text, Text)? = none, reports_read = 0
@@ -91,7 +102,7 @@ fn observe_some(edit state: State, day: Date, last_done: (Text, Text)?) -> (Text
     invariant only_adds_fixings(old state, state, day)
 
     reports = access.unseal(state, lot)
-    pairing = Pairing(weigh_licensed(state, lot, reports))
+    pairing = Pairing(in_order_of_names(weigh_licensed(state, lot, reports), name_of))
     wholesale_from = state.wholesale_from(lot)
     for tier in tiers(wholesale_from) {
       observation = observe_tier(pairing, wholesale_from, tier) else continue

@@ -10,6 +10,9 @@ with settings.Given = settings.give(Schedule.usual())
 
 const traders: List<Text> = ["ann", "bo", "cy"]
 
+// In these tests, a trader's member id is their name.
+fn name_of(id: Str) -> Text { id }
+
 fn march(day: Int) -> Date { Date.of(2027, 3, day) else panic("that's a date") }
 
 fn maize(market: Str, day: Int) -> Lot { Lot { market, product: "maize", day: march(day) } }
@@ -43,7 +46,7 @@ fn close_through(edit state: State, last_day: Int) {
 fn close(edit state: State, day: Date) {
   while not state.calendar.is_published(day) {
     before = copy state
-    step(edit state, Schedule.usual(), day, Schedule.usual().closing_of(day))
+    step(edit state, Schedule.usual(), day, Schedule.usual().closing_of(day), name_of)
     expect passes_rules(before, state, role: 0, now: Schedule.usual().closing_of(day))
   }
 }
@@ -81,7 +84,7 @@ test "a day doesn't close early if the clock is put right just before its step" 
   var state = State {}
   morning = march(1).start_of_day()
   plan(edit state, Schedule.usual(), morning)
-  step(edit state, Schedule.usual(), march(1), morning)
+  step(edit state, Schedule.usual(), march(1), morning, name_of)
   expect not state.calendar.is_closed(march(1))
 }
 
@@ -90,14 +93,18 @@ test "a day that had begun to close is published while the server is held, and t
   add_market(edit state, "town")
   (schedule, closing_time) = (Schedule.usual(), Schedule.usual().closing_of(march(1)))
   plan(edit state, schedule, closing_time)
-  step(edit state, schedule, march(1), closing_time)
+  step(edit state, schedule, march(1), closing_time, name_of)
 
   far_ahead = march(31).start_of_day()
   while not state.calendar.is_published(march(1)) {
-    step(edit state, schedule, march(1), far_ahead)
+    step(edit state, schedule, march(1), far_ahead, name_of)
   }
 
-  expect step(edit state, schedule, march(2), far_ahead) fails error.Error { status: 409, .. }
+  expect step(edit state, schedule, march(2), far_ahead, name_of) fails error.Error {
+    status: 409,
+    ..,
+  }
+
   expect not state.calendar.is_closed(march(2))
 }
 
@@ -328,7 +335,7 @@ test "nothing that an admin tries between the steps of closing changes a price" 
       attempt_as_admin(edit state, trading.draw_late_change(), closing_time)
     }
 
-    step(edit state, Schedule.usual(), trading.day, closing_time)
+    step(edit state, Schedule.usual(), trading.day, closing_time, name_of)
   }
 
   trading.expect_closing((lot, tier) => published(state, lot, tier))

@@ -39,7 +39,10 @@ fn add_routes(edit router: http.Router<Text>) {
     () => jobs.when_due(
       database,
       state => state.calendar.days.times(it => it.due),
-      (state, tx, day) => closing.step(edit state, settings.Given<Schedule>.get(), day, tx.now),
+      (state, tx, day) => {
+        schedule = settings.Given<Schedule>.get()
+        closing.step(edit state, schedule, day, tx.now, id => accounts.name_of(tx.members, id))
+      },
     )
   )
 }

@@ -38,6 +38,25 @@ spec fn is_sale_to(sale: Weighed, purchase: Weighed) -> Bool {
 
 fn Weighed.allows(self, trader: Str) -> Bool { @counterparty is none or @counterparty == trader }
 
+// Puts reports in the order that settles ties, as README.md gives it. A member id would bring in
+// when its trader joined.
+pub fn in_order_of_names(take reports: List<Weighed>, name_of: fn(Str) -> Text) -> List<Weighed> {
+  var names = Map<Text, Text>()
+  for report in reports {
+    _ = names.get_or_insert_by(report.trader, () => name_of(report.trader))
+    if report.counterparty is some(other) {
+      _ = names.get_or_insert_by(other, () => name_of(other))
+    }
+  }
+
+  reports.sort_by(report => {
+    named = if report.counterparty is some(other) { names[other][..] } else { "" }
+    (names[report.trader][..], Int(report.side), report.weight, report.amount, named)
+  })
+
+  reports
+}
+
 // For each report, `partners` has the position of the other report of its sale, if there is one.
 pub type Pairing { pub readonly reports: List<Weighed>, pub readonly partners: List<Size?> }
   claim @partners.size == @reports.size
@@ -48,7 +67,7 @@ pub type Pairing { pub readonly reports: List<Weighed>, pub readonly partners: L
   }
 
 // Makes as many pairs as possible. The real sales are one way to pair the reports, so any fewer
-// could count a sale twice.
+// could count a sale twice. Ties go by the order of `reports`.
 pub fn Pairing.new(take reports: List<Weighed>) -> Pairing {
   claim result.reports == old reports
 
@@ -164,25 +183,20 @@ fn Pairing.groups(self, round: Round) -> Map<Description, Group> {
   groups
 }
 
-// Proposes a partner for each report on the group's smaller side.
+// Proposes pairs of the group's reports, with the best first.
 fn line_up(reports: [Weighed], take group: Group, round: Round) -> List<(Size, Size)> {
+  if round is :figures_differ { return closest_first(reports, group) }
   var fewer = group.sold, more = group.bought
   if fewer.size > more.size { swap(edit fewer, edit more) }
-  if round is :figures_differ {
-    face_closest_weights(reports, fewer, edit more)
-  } else {
-    face_other_traders(reports, fewer, edit more)
-  }
-
+  face_other_traders(reports, fewer, edit more)
   List.filled_by(fewer.size, place => (fewer[place], more[place]))
 }
 
-fn face_closest_weights(reports: [Weighed], fewer: [Size], edit more: List<Size>) {
-  for place, at in fewer {
-    closest = more[place..].find_min_by(other => (reports[other].weight - reports[at].weight).abs())
-      else panic("the larger side has a report left")
-    more.swap(place, place + closest)
-  }
+// The group has the reports of just two traders, so their quota keeps this list short.
+fn closest_first(reports: [Weighed], group: Group) -> List<(Size, Size)> {
+  var pairs = group.sold.flat_map(sale => group.bought.map(purchase => (sale, purchase)))
+  pairs.sort_by_int(((sale, purchase)) => (reports[sale].weight - reports[purchase].weight).abs())
+  pairs
 }
 
 // A middleman may have bought and sold on the same terms, and mustn't face their own report.
