@@ -4,71 +4,18 @@
 // folder, with the program's path in PROGRAM and its address in URL.
 import client
 import exec
-import json { Json }
+import json
 import settings
-import system { Setting }
 import tasks
 import time { Date }
 import web { Http }
+import ./driver {
+  Product, Report, add_trader, await_prices, daytime_zone, name_at, put, read_today, reports_each,
+  sign_in, start, trader_count,
+}
 
-const trader_count = 500
-const reports_each = 100
 const page_size = 200
 const measures_each = 100
-
-data Login is Json { name: Text, password: Text = "a long password" }
-data Joined is Json { token: Text }
-data Status is Json { today: Date, latest_published: Date? }
-
-data Report is Json {
-  day: Date,
-  market: Text,
-  product: Text = "maize",
-  side: Text,
-  quantity: Int,
-  measure: Text,
-  amount: Int,
-  counterparty: Text? = none,
-}
-
-// Starts the server, and waits until it says that it's ready.
-fn start(time_zone: Setting, closes_at: Setting) -> exec.Child {
-  program = settings.program("PROGRAM") else panic("PROGRAM isn't set")
-  options = exec.Start {
-    output: :pipe,
-    overrides: exec.any_environment(),
-    settings: [
-      exec.EnvVar { name: "ADMIN_NAME", value: "boss" },
-      exec.EnvVar { name: "ADMIN_PASSWORD", value: "a long password" },
-      exec.EnvVar { name: "TIME_ZONE", value: time_zone },
-      exec.EnvVar { name: "CLOSES_AT", value: closes_at },
-    ],
-  }
-
-  :started(server) = exec.start(program, options) else panic("the server didn't start")
-  if Exec.stream(server, :output)?.next() is none { panic("the server didn't start") }
-  server
-}
-
-fn sign_in(url: Url, path: Url, name: Str) -> web.Client {
-  var api = web.Client { site: web.site(url) }
-  token = api.post_json<Joined>(path, json.encode(Login { name })).token
-  api.auth = web.bearer_from_secret(copy token, url)
-  api
-}
-
-fn put(admin: web.Client, path: Url, body: json.Whole) {
-  _ = admin.request(path, web.Request { method: "PUT", body: :json(body) })
-}
-
-// The traders stand in a ring.
-fn name_at(place: Int) -> Text { "trader-{place.floor_mod(trader_count)}" }
-
-fn add_trader(url: Url, admin: web.Client, name: Str) -> web.Client {
-  trader = sign_in(url, "/join", name)
-  for market in ["town", "village", "port"] { put(admin, "/markets/{market}/traders/{name}", `{}`) }
-  trader
-}
 
 fn file(trader: web.Client, report: Report) {
   _ = trader.post("/reports", :json(json.encode(report)))
@@ -121,8 +68,6 @@ fn trade_at_port(trader: web.Client, place: Int, day: Date) {
 // It's as long as an id may be.
 fn measure_at(place: Int) -> Text { place.zero_pad(40) }
 
-data Product is Json { measures: Map<Text, Int> }
-
 fn stock_bazaar(admin: web.Client, kilograms: Int) {
   measures = Map.of_pairs(List.filled_by(measures_each, i => (measure_at(i), kilograms)))
   product = Product { measures }
@@ -158,9 +103,7 @@ fn check_largest_page(admin: web.Client) {
 }
 
 fn fix_largest_lots(url: Url) {
-  // In this zone, it's at least three hours from midnight.
-  hour = (Clock.now() - Moment.epoch()).seconds() / 3_600 % 24
-  time_zone: Setting = if 3 <= hour < 21 { "UTC" } else { "Etc/GMT-12" }
+  time_zone = daytime_zone()
   var server = start(time_zone, closes_at: "23:59")
 
   admin = sign_in(url, "/login", "boss")
@@ -170,8 +113,10 @@ fn fix_largest_lots(url: Url) {
   put(admin, "/markets/village/products/maize", `{"measures":{"sack":90}}`)
   put(admin, "/markets/port", `{"name":"Port"}`)
   put(admin, "/markets/port/products/maize", `{"measures":{"kg":1},"wholesale_from":50}`)
-  traders = tasks.map_index(trader_count, max_tasks: 16, i => add_trader(url, admin, name_at(i)))
-  today = admin.get_json<Status>("/status").today
+  traders = tasks.map_index(trader_count, max_tasks: 16, i => add_trader(url, admin, name_at(i), [
+    "town", "village", "port",
+  ]))
+  today = read_today(admin)
   _ = tasks.map_index(trader_count, max_tasks: 16, i => {
     trade_in_town(traders[i], today)
     trade_in_village(traders[i], i, today)
@@ -183,13 +128,8 @@ fn fix_largest_lots(url: Url) {
   // The reports outlast a kill, and the new closing time has already passed.
   _ = exec.stop(server, :kill, 0s)
   server = start(time_zone, closes_at: "00:01")
-  began = Clock.monotonic()
-  while admin.get_json<Status>("/status").latest_published != today {
-    if Clock.monotonic() - began > 10s { panic("the day wasn't published in time") }
-    _ = tasks.sleep(50ms)
-  }
+  await_prices(admin, today)
 
-  Console.print("Closing took {Clock.monotonic() - began}.")
   counts = `"trimmed_reports":0,"traders":500,"capped_traders":0`
   split = `"wholesale_from":50.000,"per_measure":{"kg":{"kilograms":1.000,`
   for (market, price) in [
