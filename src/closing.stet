@@ -6,7 +6,7 @@ import ./access
 import ./calendar { Progress }
 import ./fallback { History, fall_back, history_days }
 import ./fixing { Fixing, Published }
-import ./observation { observe_tier }
+import ./observation { Observation, observe_tier }
 import ./pairing { Pairing, Weighed, in_order_of_names }
 import ./report { Lot, Report }
 import ./schedule { Schedule }
@@ -101,20 +101,25 @@ fn observe_some(
   for lot in next_lots(state, day, last_done) {
     invariant only_adds_fixings(old state, state, day)
 
-    reports = access.unseal(state, lot)
-    pairing = Pairing(in_order_of_names(weigh_licensed(state, lot, reports), name_of))
-    wholesale_from = state.wholesale_from(lot)
-    for tier in tiers(wholesale_from) {
-      observation = observe_tier(pairing, wholesale_from, tier) else continue
+    for (tier, observation) in observe_lot(state, lot, name_of) {
       fix(edit state, lot, tier, :observed(observation))
     }
 
     reached = (lot.market, lot.product)
-    reports_read += reports.size
+    reports_read += state.reports.count_under(lot)
     if reports_read >= reports_per_step { break }
   }
 
   reached
+}
+
+// Returns the tiers that have an observed price.
+fn observe_lot(state: State, lot: Lot, name_of: fn(Str) -> Text) -> List<(Tier, Observation)> {
+  reports = access.unseal(state, lot)
+  pairing = Pairing(in_order_of_names(weigh_licensed(state, lot, reports), name_of))
+  wholesale_from = state.wholesale_from(lot)
+  tiers(wholesale_from)
+    .filter_map(tier => some((tier, try observe_tier(pairing, wholesale_from, tier))))
 }
 
 // Licenses and measures are taken as they stand at closing, so that an admin has until then to shut

@@ -1,7 +1,10 @@
+import random
 import settings
+import tasks
 import server/private_rows { Private }
 import server/saved_state
 import ./fixing { Fixing }
+import ./report { Side }
 import ./season { Event, Season }
 import ./state { admin_role, License, Listing, Market, Nearby }
 import ./units { Amount, Kilograms }
@@ -340,4 +343,42 @@ test "nothing that an admin tries between the steps of closing changes a price" 
 
   trading.expect_closing((lot, tier) => published(state, lot, tier))
   expect state.prices.all().to_map() == trading.prices
+}
+
+// Returns a lot of the largest size, whose 500 traders stand in a ring. A report has one of so many
+// amounts, and may name one of the `reach` nearest traders.
+fn largest_lot(amounts: Int, naming_percent: Int, reach: Int) -> State {
+  var state = State {}, rng = random.new(1)
+  add_market(edit state, "town")
+  ids = List.filled_by(500, i => i.zero_pad(33))  // A real member id is as long.
+  for place, id in ids {
+    state.licenses.put(("town", id), License { since: Moment.epoch() })
+    for i in 0..100 {
+      (side, direction) = if i % 2 == 0 { (Side.sold, 1) } else { (Side.bought, -1) }
+      other = ids[(place + direction * (1 + rng.below(reach))).floor_mod(ids.size)]
+      state.reports.insert((maize("town", 1), id, "{i}"), Private(id, Report {
+        side,
+        quantity: 1,
+        measure: "sack",
+        amount: Amount.units(300_000 + rng.below(amounts)),
+        counterparty: if rng.below(100) < naming_percent { other } else { none },
+      }))
+    }
+  }
+
+  state
+}
+
+test "a lot of the largest size is observed in 40 MB, whatever its figures and names" {
+  set_time_limit(5m)
+  (naming_percent, reach) = each((0, 1), (16, 8), (1, 1), (50, 20), (100, 1), (100, 499))
+  var state = largest_lot(each(1, 50, 500, 50_000), naming_percent, reach)
+  closing_time = Schedule.usual().closing_of(march(1))
+  plan(edit state, Schedule.usual(), closing_time)
+  step(edit state, Schedule.usual(), march(1), closing_time, name_of)
+  observed = tasks.isolated(limits: tasks.Limits { memory: 40 << 20 }, () => {
+    observe_lot(state, maize("town", 1), name_of)
+  })
+
+  expect observed is [(:all, observation)] and observation.reports == 50_000
 }
