@@ -115,8 +115,7 @@ fn observe_some(
 
 // Returns the tiers that have an observed price.
 fn observe_lot(state: State, lot: Lot, name_of: fn(Str) -> Text) -> List<(Tier, Observation)> {
-  reports = access.unseal(state, lot)
-  pairing = Pairing(in_order_of_names(weigh_licensed(state, lot, reports), name_of))
+  pairing = Pairing(in_order_of_names(weigh_licensed(state, lot), name_of))
   wholesale_from = state.wholesale_from(lot)
   tiers(wholesale_from)
     .filter_map(tier => some((tier, try observe_tier(pairing, wholesale_from, tier))))
@@ -124,9 +123,9 @@ fn observe_lot(state: State, lot: Lot, name_of: fn(Str) -> Text) -> List<(Tier, 
 
 // Licenses and measures are taken as they stand at closing, so that an admin has until then to shut
 // out a cheat or correct a weight.
-fn weigh_licensed(state: State, lot: Lot, reports: [(Text, Report)]) -> List<Weighed> {
+fn weigh_licensed(state: State, lot: Lot) -> List<Weighed> {
   listing = state.listings.get((lot.market, lot.product)) else panic("a lot is of a listing")
-  reports.filter_map(((trader, report)) => {
+  access.unseal(state, lot).filter_map(((trader, report)) => {
     if not state.is_licensed(lot.market, trader) { return none }
     Report { side, quantity, measure, amount, counterparty } = report
     kilograms = listing.measures.get(measure) else panic("a measure is never removed")

@@ -1,5 +1,5 @@
 // Finds the sales that both their buyer and their seller reported, so that each counts once.
-import graph
+import ./named_pairs
 import ./report { Side }
 import ./units { Amount, Milligrams }
 
@@ -76,29 +76,12 @@ pub fn Pairing.new(take reports: List<Weighed>) -> Pairing {
     every j in 0..i { not result.can_link(i, j) }
   }
 
-  draft = Pairing.surest_first(reports)
-  var pairing = Pairing.all_single(reports)
-  for (i, j) in draft.improvements(pairing.fitting_groups()) { pairing.link_if_possible(i, j) }
+  var pairing = Pairing { partners: List.filled(reports.size, none), reports }
+  for (i, j) in named_pairs.choose(pairing.reports) { pairing.link_if_possible(i, j) }
 
-  // The draft's pairs stand wherever their reports didn't get new partners.
-  for i, partner in draft.partners {
-    if partner is some(j) { pairing.link_if_possible(i, j) }
-  }
-
-  pairing
-}
-
-fn Pairing.all_single(take reports: List<Weighed>) -> Pairing {
-  Pairing { partners: List.filled(reports.size, none), reports }
-}
-
-// This may not make the most pairs, since a report can take the only partner that another has.
-fn Pairing.surest_first(take reports: List<Weighed>) -> Pairing {
-  var pairing = Pairing.all_single(reports)
-  for round in Round.all {
-    for _, group in pairing.groups(round) {
-      for (i, j) in line_up(pairing.reports, group, round) { pairing.link_if_possible(i, j) }
-    }
+  // Each report that's left fits just one group, so no group can cost another a pair.
+  for group in pairing.groups() {
+    for (i, j) in line_up(pairing.reports, group) { pairing.link_if_possible(i, j) }
   }
 
   pairing
@@ -137,59 +120,44 @@ fn Pairing.link_if_possible(edit self, i: Size, j: Size) {
   @partners[j] = i
 }
 
-// Comparing every two reports would be too slow for a busy market. So each round groups the reports
-// that are still single by what they say about their sale, and the surest matches come first.
-type Round = both_named | buyer_named | seller_named | neither_named | figures_differ
+// What two reports have to agree on, once the named pairs are chosen.
+type Description = traders(seller: Str, buyer: Str) | figures(Milligrams, Amount)
 
-// What the reports in a group agree on.
-data Description {
-  seller: Text? = none,
-  buyer: Text? = none,
-  figures: (Milligrams, Amount)? = none,
+fn Weighed.describe(self) -> Description {
+  other = @counterparty else return :figures(@weight, @amount)
+  match @side {
+    :sold => :traders(@trader, other)
+    :bought => :traders(other, @trader)
+  }
 }
 
-// The positions of a group's reports.
+// The positions of the single reports that have one description.
 data Group { sold: List<Size> = [], bought: List<Size> = [] }
 
-// Returns none if the report takes no part in this round.
-fn Weighed.describe(self, round: Round) -> Description? {
-  (seller, buyer) = match @side {
-    :sold => (some(@trader), @counterparty)
-    :bought => (@counterparty, some(@trader))
-  }
-
-  (is_naming, figures) = (@counterparty is not none, some((@weight, @amount)))
-  match round {
-    :both_named if is_naming => Description { seller, buyer, figures }
-    :buyer_named if is_naming == (@side is :sold) => Description { buyer, figures }
-    :seller_named if is_naming == (@side is :bought) => Description { seller, figures }
-    :neither_named if not is_naming => Description { figures }
-    :figures_differ if is_naming => Description { seller, buyer }
-    else => none
-  }
-}
-
-fn Pairing.groups(self, round: Round) -> Map<Description, Group> {
+// Returns the groups that have both sides.
+fn Pairing.groups(self) -> List<Group> {
   var groups = Map<Description, Group>()
   for at, report in @reports {
     if @partners[at] is not none { continue }
-    edit group = groups.get_or_insert(report.describe(round) else continue, Group {})
+    edit group = groups.get_or_insert(report.describe(), Group {})
     match report.side {
       :sold => group.sold.push(at)
       :bought => group.bought.push(at)
     }
   }
 
-  groups
+  groups.filter_map((_, group) => {
+    if group.sold.is_empty() or group.bought.is_empty() { none } else { some(copy group) }
+  })
 }
 
 // Proposes pairs of the group's reports, with the best first.
-fn line_up(reports: [Weighed], take group: Group, round: Round) -> List<(Size, Size)> {
-  if round is :figures_differ { return closest_first(reports, group) }
-  var fewer = group.sold, more = group.bought
-  if fewer.size > more.size { swap(edit fewer, edit more) }
-  face_other_traders(reports, fewer, edit more)
-  List.filled_by(fewer.size, place => (fewer[place], more[place]))
+fn line_up(reports: [Weighed], group: Group) -> List<(Size, Size)> {
+  if reports[group.sold[0]].counterparty is none {
+    face_other_traders(reports, group)
+  } else {
+    closest_first(reports, group)
+  }
 }
 
 // The group has the reports of just two traders, so their quota keeps this list short.
@@ -199,86 +167,31 @@ fn closest_first(reports: [Weighed], group: Group) -> List<(Size, Size)> {
   pairs
 }
 
-// A middleman may have bought and sold on the same terms, and mustn't face their own report.
-fn face_other_traders(reports: [Weighed], fewer: [Size], edit more: List<Size>) {
-  for place, at in fewer {
-    trader = reports[at].trader
-    if reports[more[place]].trader != trader { continue }
-    for other in 0..more.size {
-      faces_trader = fewer.get(other) is some(facing) and reports[facing].trader == trader
-      if faces_trader or reports[more[other]].trader == trader { continue }
-      more.swap(place, other)
-      break
-    }
-  }
-}
+// Gives each sale the first purchase that's left. But a middleman may have bought and sold on the
+// same terms, and mustn't face their own report, or be left with no others to face.
+fn face_other_traders(reports: [Weighed], group: Group) -> List<(Size, Size)> {
+  var left = Map<Str, Int>(), purchases = group.bought.reversed(), pairs = List<(Size, Size)>()
+  for at in group.sold + group.bought { left.increment(reports[at].trader) }
+  for place, sale in group.sold {
+    seller = reports[sale].trader
 
-// Two single reports may be one sale just if one of these groups has them on opposite sides.
-fn Pairing.fitting_groups(self) -> List<Group> {
-  var fitting = List<Group>()
-  for round in Round.all {
-    for _, group in @groups(round) {
-      if group.has_both_sides() { fitting += separate_own_reports(@reports, group) }
-    }
-  }
+    // A trader with as many reports left as the larger side has must be in every pair.
+    larger_side = max(group.sold.size - place, purchases.size)
+    needed = left.filter_map((trader, count) => if count >= larger_side and trader != seller {
+      some(trader)
+    } else {
+      none
+    })
 
-  fitting
-}
+    left[seller] -= 1
+    found = purchases.find_last_where(at => {
+      reports[at].trader != seller and (needed.is_empty() or needed.has(reports[at].trader))
+    }) else continue
 
-fn Group.has_both_sides(self) -> Bool { not @sold.is_empty() and not @bought.is_empty() }
-
-// Splits a group into overlapping parts, in which each trader faces all the others but never
-// themself. Any two traders' numbers differ in some bit, so two parts for each bit are enough.
-fn separate_own_reports(reports: [Weighed], group: Group) -> List<Group> {
-  var numbers = Map<Text, Size>()
-  sold = group.sold.map(at => (at, numbers.get_or_insert(reports[at].trader, numbers.size)))
-  bought = group.bought.map(at => (at, numbers.get_or_insert(reports[at].trader, numbers.size)))
-
-  var parts = List<Group>()
-  for bit in 0..(numbers.size - 1).bit_width() {
-    for value in [0, 1] {
-      part = Group { sold: with_bit(sold, bit, value), bought: with_bit(bought, bit, 1 - value) }
-      if part.has_both_sides() { parts.push(part) }
-    }
+    purchase = purchases.remove(found)
+    left[reports[purchase].trader] -= 1
+    pairs.push((sale, purchase))
   }
 
-  parts
-}
-
-fn with_bit(numbered: [(Size, Size)], bit: Size, value: Int) -> List<Size> {
-  numbered.filter(((_, number)) => ((number >> bit) & 1) == value).map(((at, _)) => at)
-}
-
-// Returns the new pairs that it takes to reach the most possible, if it's short of that. They come
-// in chains: a single sale takes a paired purchase, whose partner takes another, and so on, up
-// to a single purchase. Each chain is one unit of a maximum flow, which goes from a sale to a
-// purchase through a node for their group, since an edge for every two reports would be too many.
-fn Pairing.improvements(self, groups: [Group]) -> List<(Size, Size)> {
-  (source, sink, first_group) = (@reports.size, @reports.size + 1, @reports.size + 2)
-  var edges = List<(Int, Int)>()
-  for at, report in @reports {
-    match report.side {
-      :sold => if @partners[at] is none { edges.push((source, at)) }
-      :bought => edges.push((at, @partners[at] else sink))
-    }
-  }
-
-  for number, group in groups {
-    for at in group.sold { edges.push((at, first_group + number)) }
-    for at in group.bought { edges.push((first_group + number, at)) }
-  }
-
-  network = graph.Network.from_edges(first_group + groups.size, edges)
-    else panic("a lot's reports and groups fit in a network")
-  flow = network.max_flow(source, sink, List.filled(edges.size, u32(1)))
-
-  // As many chains leave a group as enter it, and any of its sales fits any of its purchases.
-  var chosen = List.filled(groups.size, Group {})
-  for edge, (from, to) in edges {
-    if flow.edge_flows[edge] == 0 { continue }
-    if to >= first_group { chosen[to - first_group].sold.push(from) }
-    if from >= first_group { chosen[from - first_group].bought.push(to) }
-  }
-
-  chosen.flat_map(group => List.filled_by(group.sold.size, i => (group.sold[i], group.bought[i])))
+  pairs
 }

@@ -1,4 +1,3 @@
-import graph
 import random
 import ./plain
 import ./units { Money }
@@ -134,17 +133,8 @@ test "there are never more sales than were really made, in any order" (
   expect sales(reports) <= deals.size
 }
 
-// A plain version of step 2 of README.md, which compares every two reports.
 fn plain_sales(reports: [Weighed]) -> Int {
-  var fits = List<(Int, Int)>()
-  for i, sale in reports {
-    for j, purchase in reports {
-      if plain.fits(sale, purchase) { fits.push((i, j)) }
-    }
-  }
-
-  network = graph.Network.undirected(reports.size, fits) else panic("each report is a node")
-  reports.size - network.maximum_matching().count(partner => partner is not none) / 2
+  reports.size - plain.most_pairs(reports.size, plain.possible_pairs(reports))
 }
 
 // Unrelated reports with so few traders and figures that they compete for partners.
@@ -170,11 +160,55 @@ test "it makes as many pairs as the plain version, and only ones that fit" (seed
   }
 }
 
+// Says which reports are paired, and with which. It leaves out what no price can show: which of two
+// identical reports it is, and who faces whom where nobody is named.
+fn outline(reports: [Weighed], partners: [Size?]) -> List<Text> {
+  var lines = List<Text>()
+  for at, report in reports {
+    other = reports[partners[at] else continue]
+    is_unnamed = report.counterparty is none and other.counterparty is none
+    lines.push(if is_unnamed { "{report}" } else { "{report} with {other}" })
+  }
+
+  lines.sorted()
+}
+
+fn sorted_crowded_day(seed: u64) -> List<Weighed> {
+  in_order_of_names(crowded_day(seed), name => name)
+}
+
+test "it takes the very pairs that the plain version does" (seed: u64) {
+  reports = sorted_crowded_day(seed)
+  expect outline(reports, Pairing(reports).partners) == outline(reports, plain.partners(reports))
+}
+
 test "the surest pairs stand unless more can be made, and no paired report ends up single" (
   seed: u64,
 ) {
-  reports = crowded_day(seed)
-  (draft, pairing) = (Pairing.surest_first(reports), Pairing(reports))
-  expect (pairing.partners == draft.partners) == (draft.sale_count() == plain_sales(reports))
-  for i, partner in draft.partners { expect partner is none or pairing.partners[i] is not none }
+  reports = sorted_crowded_day(seed)
+  var draft = Pairing { reports, partners: List.filled(reports.size, none) }
+  for (i, j) in plain.possible_pairs(reports) { draft.link_if_possible(i, j) }
+
+  pairing = Pairing(reports)
+  expect (outline(reports, pairing.partners) == outline(reports, draft.partners))
+    == (draft.sale_count() == plain_sales(reports))
+  for report in reports {
+    expect pairing.paired_like(report) >= draft.paired_like(report)
+  }
+}
+
+fn Pairing.paired_like(self, report: Weighed) -> Int {
+  @partners.count(partner => partner is some(at) and @reports[at] == report)
+}
+
+test "a report that gives up its partner still takes the closest weight" {
+  pairing = Pairing([
+    sold("ann", 100, 3_600),
+    sold("ann", 100, 3_600, to: "bo"),
+    bought("bo", 100, 3_600, from: "ann"),
+    bought("bo", 10, 360, from: "ann"),
+    bought("bo", 101, 3_600, from: "ann"),
+    bought("bo", 150, 5_400, from: "ann"),
+  ])
+  expect pairing.partners == [some(2), some(4), some(0), none, some(1), none]
 }

@@ -1,5 +1,6 @@
 // A slow, plain version of "How a price is reached" in README.md, for the tests to compare with. It
 // shares the program's types, but must never call its code.
+import graph
 import time { Date }
 import ./fixing { Carried, Estimate, Fixing, Source }
 import ./observation { Observation }
@@ -55,6 +56,47 @@ fn best_pairings(reports: [Weighed], wholesale_from: Kilograms?) -> List<List<Ro
 }
 
 fn pairs_in(way: [Role]) -> Int { way.count(role => role is not :single) / 2 }
+
+// Every two reports that fit, in order of preference. Ties go by the order of `reports`.
+pub fn possible_pairs(reports: [Weighed]) -> List<(Int, Int)> {
+  var pairs = List<(Int, Int)>()
+  for i, sale in reports {
+    for j, purchase in reports {
+      if fits(sale, purchase) { pairs.push((i, j)) }
+    }
+  }
+
+  pairs.sorted_by(((i, j)) => {
+    (sale, purchase) = (reports[i], reports[j])
+    if sale.weight == purchase.weight and sale.amount == purchase.amount {
+      (0, [sale.counterparty, purchase.counterparty].count(name => name is none), i, j)
+    } else {
+      (1, (sale.weight - purchase.weight).abs(), i, j)
+    }
+  })
+}
+
+pub fn most_pairs(report_count: Size, possible: [(Int, Int)]) -> Int {
+  network = graph.Network.undirected(report_count, possible) else panic("each report is a node")
+  network.maximum_matching().count(partner => partner is not none) / 2
+}
+
+// Takes each possible pair in its turn, unless that leaves fewer pairs in all.
+pub fn partners(reports: [Weighed]) -> List<Size?> {
+  var found: List<Size?> = List.filled(reports.size, none), possible = possible_pairs(reports)
+  while possible.first() is some((i, j)) {
+    others = possible.filter(pair => pair.0 != i and pair.1 != j)
+    if most_pairs(reports.size, others) + 1 == most_pairs(reports.size, possible) {
+      found[i] = j
+      found[j] = i
+      possible = others
+    } else {
+      _ = possible.remove(0)
+    }
+  }
+
+  found
+}
 
 pub fn fits(sale: Weighed, purchase: Weighed) -> Bool {
   if sale.side != :sold or purchase.side != :bought or sale.trader == purchase.trader {
