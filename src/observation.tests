@@ -1,10 +1,13 @@
 import random
+import ./pairing { in_order_of_names }
 import ./plain
 import ./report { Side }
 import ./units { Amount, Milligrams, Money }
 
+fn pair_by_name(reports: [Weighed]) -> Pairing { Pairing(in_order_of_names(reports, name => name)) }
+
 // Observes a product that isn't split.
-fn observe(reports: [Weighed]) -> Observation? { observe_tier(Pairing(reports), none, :all) }
+fn observe(reports: [Weighed]) -> Observation? { observe_tier(pair_by_name(reports), none, :all) }
 
 fn sold(trader: Str, kilograms: Int, price: Money) -> Weighed {
   Weighed {
@@ -279,7 +282,7 @@ test "it agrees with the plain version on sales that only their sellers report" 
   sales: List<(Seller, Kilos, Shillings)>,
 ) {
   reports = sales.map(sale => sold("{sale.0}", sale.1, Money.units(sale.2 * 100)))
-  expect plain.observations(reports) == [observe(reports)]
+  expect plain.observe(reports) == observe(reports)
 }
 
 // A few sales among a few traders, which are told by one side, by both alike, or with a dispute.
@@ -316,7 +319,7 @@ fn draw_sale(edit rng: random.Rng, trader: Str) -> Weighed {
 
 test "it agrees with the plain version when sales are paired, trimmed and capped" (seed: u64) {
   reports = mixed_day(seed)
-  expect plain.observations(reports).has(observe(reports))
+  expect plain.observe(reports) == observe(reports)
 }
 
 test "many of the mixed days have a pair, an extreme and a cap all at once" {
@@ -332,7 +335,7 @@ test "many of the mixed days have a pair, an extreme and a cap all at once" {
 test "it agrees with the plain version on either side of ten traders" (seed: u64) {
   var rng = random.new(seed)
   reports = List.filled_by(9 + rng.below(10), i => draw_sale(edit rng, "{i % 14}"))
-  expect plain.observations(reports) == [observe(reports)]
+  expect plain.observe(reports) == observe(reports)
 }
 
 type FewSales = List<(Seller, Seller, Milligrams, Amount)> where it.size <= 6
@@ -344,12 +347,12 @@ test "it agrees with the plain version at any weight and amount" (sales: FewSale
     both
   })
 
-  expect plain.observations(reports).has(observe(reports))
+  expect plain.observe(reports) == observe(reports)
 }
 
 // Returns the wholesale observation, and then the retail one.
 fn observe_split(reports: [Weighed], wholesale_from: Kilograms) -> List<Observation?> {
-  pairing = Pairing(reports)
+  pairing = pair_by_name(reports)
   [Tier.wholesale, :retail].map(tier => observe_tier(pairing, wholesale_from, tier))
 }
 
@@ -409,7 +412,7 @@ test "both tiers agree with the plain version, on one pairing" (seed: u64) {
   reports = mixed_day(seed)
   limits: List<Kilograms> = [2, 50, 90, 90.001, 900]
   for limit in limits {
-    expect plain.outcomes(reports, limit).has(observe_split(reports, limit))
+    expect plain.outcome(reports, limit) == observe_split(reports, limit)
   }
 }
 

@@ -20,42 +20,32 @@ fn tier_of(report: Weighed, wholesale_from: Kilograms?) -> Tier {
   if report.weight / 1_000 < grams { :retail } else { :wholesale }
 }
 
-// Returns what may be observed of the reports, in each of the `tiers`. That can depend on which of
-// the best pairings is taken, so there's an answer for each.
-pub fn outcomes(reports: [Weighed], wholesale_from: Kilograms?) -> List<List<Observation?>> {
-  best_pairings(reports, wholesale_from).map(way => tiers(wholesale_from).map(tier => {
-    with_roles = List.filled_by(reports.size, at => (copy reports[at], way[at]))
+// Returns what's observed of the reports, in each of the `tiers`. Their traders go by name.
+pub fn outcome(filed: [Weighed], wholesale_from: Kilograms?) -> List<Observation?> {
+  reports = filed.sorted_by(report => {
+    (copy report.trader, report.weight, report.amount, (copy report.counterparty) else "")
+  })
+
+  var with_roles = List<(Weighed, Role)>()
+  for at, partner in partners(reports) {
+    var role = Role.single
+    if partner is some(other) {
+      is_across = tier_of(reports[at], wholesale_from) != tier_of(reports[other], wholesale_from)
+      role = if is_across { :paired_across_tiers } else { :paired_in_tier }
+    }
+
+    with_roles.push((reports[at], role))
+  }
+
+  tiers(wholesale_from).map(tier => {
     observation(with_roles.filter(((report, _)) => tier_of(report, wholesale_from) == tier), tier)
-  }))
+  })
 }
 
 // The same for a product that isn't split.
-pub fn observations(reports: [Weighed]) -> List<Observation?> {
-  outcomes(reports, none).map(outcome => outcome[0])
-}
+pub fn observe(reports: [Weighed]) -> Observation? { outcome(reports, none)[0] }
 
 type Role = single | paired_in_tier | paired_across_tiers
-
-// Tries every way to pair the reports. A way gives each of them a role.
-fn best_pairings(reports: [Weighed], wholesale_from: Kilograms?) -> List<List<Role>> {
-  var ways = Set.of([List.filled(reports.size, Role.single)])
-  for i, sale in reports {
-    for j, purchase in reports {
-      if not fits(sale, purchase) { continue }
-      is_across = tier_of(sale, wholesale_from) != tier_of(purchase, wholesale_from)
-      role: Role = if is_across { :paired_across_tiers } else { :paired_in_tier }
-      for way in ways.keys() {
-        if way[i] is not :single or way[j] is not :single { continue }
-        ways.add(List.filled_by(way.size, at => if at == i or at == j { role } else { way[at] }))
-      }
-    }
-  }
-
-  most = ways.map(way => pairs_in(way)).max() else panic("one way is to pair nothing")
-  ways.keys().filter(way => pairs_in(way) == most)
-}
-
-fn pairs_in(way: [Role]) -> Int { way.count(role => role is not :single) / 2 }
 
 // Every two reports that fit, in order of preference. Ties go by the order of `reports`.
 pub fn possible_pairs(reports: [Weighed]) -> List<(Int, Int)> {

@@ -60,7 +60,7 @@ pub fn Season.expect_closing(edit self, published: fn(Lot, Tier) -> Published) {
       @prices[(lot, tier.name)] = row
     }
 
-    expect plain.outcomes(@weighed(lot), @wholesale_from(lot)).has(outcome)
+    expect plain.outcome(@weighed(lot), @wholesale_from(lot)) == outcome
     @closed_with[lot] = @listings[(lot.market, lot.product)].measures
   }
 
