@@ -49,7 +49,7 @@ For a split product, rules 1 and 7 are about both tiers together, and 2, 3 and 8
 - Days that were published before there was `per_measure` show the measures as they stood at that upgrade, since no earlier weights were saved. So a correction from before that upgrade passes no day over.
 - Markets, products and measures can be added and corrected, but not removed. Accounts and closed days' reports are kept.
 - `nearby` goes one way, so list each of two markets in the other.
-- Pairing prefers the same figures, with names before without, and then the closest weight among reports that name each other. Those choices give way only if more pairs can be made, and a report that they paired stays paired, perhaps with another.
+- A report whose preferred pair gives way, so that more pairs can be made, is still paired, with another.
 - Each report of a pair keeps its own price.
 - A sale whose reports fall in both tiers is left out of retail's `sales` even if wholesale isn't observed, so an observed retail price may have 0 `sales`.
 - When the weight splits evenly, a trader's weighted median is the lower price.

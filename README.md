@@ -15,7 +15,7 @@ An HTTP service that turns traders' sealed reports of produce sales into daily r
 | `HOST`, `PORT`, `HOSTS` | `127.0.0.1`, `8080` | Where it listens, and the names that it answers to |
 | `DATA` | `data` | The folder for its data |
 
-Give it 128 MB of memory or more. With 64 MB, a lot of 50,000 reports can't close, and that holds up every market's prices.
+Give it 128 MB of memory or more. `STET_MEMORY=128M` sets its limit, which is otherwise the container's or the machine's. "When a closing is stuck", below, says what may need more.
 
 **Accounts take memory.** Anyone may open 600 an hour from each address, and they're all kept. Once memory is full, reports are refused.
 
@@ -117,6 +117,22 @@ That's remembered across restarts, and can't be undone, so take the date from a 
 
 **A wrong `TIME_ZONE` or `CLOSES_AT` can lose a day too.** One start with them, however short, publishes any day whose closing time they put in the past, even tomorrow, and that day never reopens. So check both before you start the server on real data.
 
+## When a closing is stuck
+
+A closing needs room for one lot at a time, which is one product at one market. That's about 600 bytes a report, and under 40 MB for the largest, of 50,000. The number of lots hardly matters, since reports are kept on disk: a million of them have closed in 128 MB.
+
+What takes that room away is the data that stays in memory:
+
+| Each | Takes about |
+|-|-|
+| Product at a market, with 10 measures | 1 KB |
+| The same with 100 | 7 KB |
+| Account | 1 KB |
+
+With 128 MB, keep those under 30 MB together, and add 2 MB of memory for each further MB of them, since the store's caches grow with the limit. The log warns once half of memory is used.
+
+If there's too little, no market gets prices, an admin's changes get 409, and the log keeps saying that a job "is stuck" and "ran out of memory". **Restart the server with more memory,** such as `STET_MEMORY=256M`. No report is lost, and the closing goes on from where it was. A restart with the same memory may not help.
+
 ## A stolen password
 
 Its owner changes it with `POST /password`, which shuts out the old password and every earlier token. The account keeps its role, licenses and reports.
@@ -128,13 +144,22 @@ To replace the admin, start the server with a new `ADMIN_NAME` and `ADMIN_PASSWO
 ## How a price is reached
 
 1. **Convert** each report to a weight and a price per kilogram, by that market's measures.
-2. **Pair** a seller's report with a buyer's if they name each other, or if they give the same weight and amount and name nobody else. Where there are several ways to pair the reports, one that makes the most pairs is taken. Each report of a pair then carries half of its weight.
+2. **Pair** a seller's report with a buyer's if they name each other, or if they give the same weight and amount and name nobody else. Where there are several ways to pair the reports, the rule below picks one that makes the most pairs. Each report of a pair then carries half of its weight.
 3. **Trim** reports that are over 30% from the middle price. Each trader's own price is the weighted median of their reports, and the middle is the plain median of those prices, so each trader counts once. With an even number it's halfway between the middle two, rounded to the cent, half up.
 4. **Cap** each trader at 40% of the remaining weight, or at 20% if ten or more traders are left, and take the weighted mean.
 
 For a split product, all of the day's reports are paired together. Each then goes to a tier by its own weight before halving, and a trader's reports aren't added up for that. Steps 3 and 4, the counts and the fallbacks are for each tier alone, and a trader may count in both. If a pair's reports fall in different tiers, each carries its half in its own, and only wholesale's `sales` counts the sale.
 
 Reports can't always show whether two sales were really one, so separate sales may be taken for one. Two reports with different figures are paired only if each names the other's author, and otherwise count as two sales.
+
+**Which reports are paired** never depends on the order in which they were filed or their traders joined. List every two that fit step 2, in this order:
+
+1. The same figures, with both naming the other. Then those with one name, and then those with none.
+2. Different figures, with the two closest in weight first.
+
+Go down the list, and pair any two that are both still single, unless fewer pairs could then be made in all.
+
+**A tie goes to the sale that sorts first, and then to the purchase that does.** Reports sort by their author's name, then by weight, by amount, and by the name that they give, with none first. Names sort by Unicode code point, so `Zoe` comes before `ann`. If ann's and bo's sales fit cy's purchase equally well, ann's is paired.
 
 The first `basis` that applies is published:
 
@@ -208,7 +233,8 @@ It's also proved that the program opens a stored report only for its author or t
 **Only checked on every write:** the quotas, and that markets, products and licenses stay as they are from closing time until the prices are published.
 
 **Only tested:**
-- That a sale which both sides report counts once, if its two reports fit step 2. On generated sales, `sales` over both tiers is never more than the sales really reported. Pairing is also compared with a plain version, for making as many pairs as possible, and tested for which it prefers.
+- That a sale which both sides report counts once, if its two reports fit step 2. On generated sales, `sales` over both tiers is never more than the sales really reported. Pairing is also compared with a plain version, for making as many pairs as possible, and for which they are.
+- That the same reports from the same names give the same items, in any order of filing and joining.
 - That filing saves what was sent, that closing gives the proved code all the right reports, measures, splits, licenses, nearby markets and earlier days, and that its answers are what's published. Generated trading at four markets is compared with a plain version of the whole method, in src/plain.tests: 40 days at a time on the stored data, and 6 through the routes.
 - That each day's `per_measure` is in the measures that it closed with, through corrections, crashes and races, and against the plain version.
 - That a day whose measures have since changed in weight is left out of the earlier prices that a fallback is given, also against the plain version.
@@ -216,4 +242,8 @@ It's also proved that the program opens a stored report only for its author or t
 - Closing times, when a hold begins and ends, and closing through crashes, downtime and races.
 - Changing a password, and that a new `ADMIN_NAME` becomes the only admin or else stops the server from starting.
 - That replies give away nothing of a report, even that it exists, until its product has an observed price at that market that day. Even then, a report in a tier that wasn't observed stays secret if it fits no other in step 2.
-- That the built server closes three of the largest lots, of 50,000 reports each and one of them split, within 10 seconds, and serves a page of 200 prices with 100 measures each.
+- That lots of 50,000 reports, with few or many figures and names, each take under 40 MB to observe.
+- That the built server closes three of the largest lots, one of them split, within 10 seconds and 128 MB, and serves a page of 200 prices with 100 measures each.
+- That it does so with no restart since the first report, or closes one such lot beside 5,000 other products. That takes two minutes, so it's run by hand, after `stet build`:
+
+      PROGRAM=$PWD/tmp/main PORT=8099 URL=http://127.0.0.1:8099 stet run slow/busy_day.stet
