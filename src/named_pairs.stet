@@ -125,6 +125,9 @@ fn join_those_who_name_nobody(edit network: Network, numbers: Map<Kind, Size>) {
 // Lets each trader's sales reach everyone else's purchases. One node for them all would pair a
 // middleman with themself.
 fn join_halves(edit network: Network, traders: [Ends]) -> Ends {
+  require not traders.is_empty()
+  decreases traders.size
+
   if traders is [only] { return only }
   left = join_halves(edit network, traders[..traders.size / 2])
   right = join_halves(edit network, traders[traders.size / 2..])
