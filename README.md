@@ -126,10 +126,10 @@ What takes that room away is the data that stays in memory:
 | Each | Takes about |
 |-|-|
 | Product at a market, with 10 measures | 1 KB |
-| The same with 100 | 7 KB |
+| The same with 100 | 8 KB |
 | Account | 1 KB |
 
-With 128 MB, keep those under 30 MB together, and add 2 MB of memory for each further MB of them, since the store's caches grow with the limit. The log warns once half of memory is used.
+With 128 MB, keep those under 20 MB together, and add 2 MB of memory for each further MB of them, since the store's caches grow with the limit. The log warns once half of memory is used.
 
 If there's too little, no market gets prices, an admin's changes get 409, and the log keeps saying that a job "is stuck" and "ran out of memory". **Restart the server with more memory,** such as `STET_MEMORY=256M`. No report is lost, and the closing goes on from where it was. A restart with the same memory may not help.
 
@@ -211,7 +211,7 @@ The proofs cover calls that return, so they don't rule out a panic. Those about 
 - Whatever one trader reports, the price is at most 12% below the lowest of the others' prices or above the highest, plus half a cent.
 - Two who act together can't move it further than the table above says.
 
-**Proved of a fallback:**
+**Proved of a fallback,** counting only the days that aren't passed over for a corrected measure:
 - A nearby market is a source if, and only if, it was observed that day, both were observed on 3 or more of the 28 days before, and it suggests a price above zero and within the limit on prices. Its usual difference is the median over those shared days, and the estimate is the median of what the sources suggest.
 - With no source, the latest observed price that's 1 to 7 days old is carried. Only if there's none is the price `unavailable`. A fallback is never labeled as observed.
 - Each price that a fallback uses was saved as observed, for that market, product, tier and day. This rests on a check at every read that the rows are that market's and product's.
