@@ -72,6 +72,7 @@ pub fn appoint_admin() {
   }
 }
 
+// A name is taken even by an address that was never confirmed. Its account gains nothing by this.
 fn has_account(name: Str) -> Bool { database.members().any_by_name(name) is not none }
 
 fn add_admin() {
