@@ -1,6 +1,7 @@
 // The same reports from the same names give the same prices, through the routes.
 import random
 import server/scenarios { TestClient, anonymous, day, start, wait }
+import ./samples { each_order }
 import ./scenes { Form, add_trader, open_markets, sack, set_product, with_server }
 import ./state { Listing }
 import ./units { Money }
@@ -13,12 +14,6 @@ fn sale(kilograms: Int, amount: Money, to: Text? = none) -> Form {
 
 fn purchase(kilograms: Int, amount: Money, from: Text? = none) -> Form {
   Form { ..sale(kilograms, amount, from), side: "bought" }
-}
-
-fn each_order<T: Copy + Owned>(items: [T]) -> List<T> {
-  var ordered = List<T>()
-  for item in items { ordered.insert(each(0..=ordered.size), item) }
-  ordered
 }
 
 fn join_in_order(admin: TestClient, names: [Text]) -> Map<Text, TestClient> {

@@ -4,6 +4,7 @@ import tasks
 import time { Date }
 import server/scenarios { TestClient, anonymous, day, kill, move_clock, start, wait }
 import ./main
+import ./samples { march }
 import ./scenes {
   add_three_traders, add_trader, log_in, open_markets, per_maize_measure, sack, sell, with_server,
 }
@@ -151,9 +152,7 @@ test "whatever fails, a confirmation that was acknowledged gets the missed days 
   })
 }
 
-fn date_after(days: Int) -> Date {
-  Date.of(2027, 3, 1)?.plus_days(days) else panic("it's a date")
-}
+fn date_after(days: Int) -> Date { march(1).plus_days(days) else panic("it's a date") }
 
 test "the hold follows README.md through any jumps, restarts and confirmations" {
   set_time_limit(5m)

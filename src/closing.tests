@@ -5,6 +5,7 @@ import server/private_rows { Private }
 import server/saved_state
 import ./fixing { Fixing }
 import ./report { Side }
+import ./samples { basis_of, march, name_of }
 import ./season { Event, Season }
 import ./state { admin_role, License, Listing, Market, Nearby }
 import ./units { Amount, Kilograms }
@@ -13,18 +14,13 @@ with settings.Given = settings.give(Schedule.usual())
 
 const traders: List<Text> = ["ann", "bo", "cy"]
 
-// In these tests, a trader's member id is their name.
-fn name_of(id: Str) -> Text { id }
-
-fn march(day: Int) -> Date { Date.of(2027, 3, day) else panic("that's a date") }
-
 fn maize(market: Str, day: Int) -> Lot { Lot { market, product: "maize", day: march(day) } }
 
 fn set_sack(edit state: State, market: Str, weight: Kilograms) {
   state.listings.put((market, "maize"), Listing { measures: Map.of_pairs([("sack", weight)]) })
 }
 
-fn add_market(edit state: State, market: Str, take nearby: Nearby = []) {
+fn set_up_market(edit state: State, market: Str, take nearby: Nearby = []) {
   state.markets.put(market, Market { name: "A market", nearby })
   set_sack(edit state, market, 100)
   for trader in traders {
@@ -71,7 +67,7 @@ fn published(state: State, lot: Lot, tier: Tier) -> Published {
 test "every listing is fixed, however many steps that takes" {
   var state = State {}
   for i in 0..45 {
-    add_market(edit state, "{i}")
+    set_up_market(edit state, "{i}")
     if i % 2 == 0 { all_sell(edit state, "{i}", 1, 3_000) }
   }
 
@@ -93,7 +89,7 @@ test "a day doesn't close early if the clock is put right just before its step" 
 
 test "a day that had begun to close is published while the server is held, and the next isn't" {
   var state = State {}
-  add_market(edit state, "town")
+  set_up_market(edit state, "town")
   (schedule, closing_time) = (Schedule.usual(), Schedule.usual().closing_of(march(1)))
   plan(edit state, schedule, closing_time)
   step(edit state, schedule, march(1), closing_time, name_of)
@@ -114,7 +110,7 @@ test "a day that had begun to close is published while the server is held, and t
 test "each market's measures are taken as they stand at closing" {
   var state = State {}
   for market in ["town", "village"] {
-    add_market(edit state, market)
+    set_up_market(edit state, market)
     all_sell(edit state, market, 1, 3_000)
   }
 
@@ -126,7 +122,7 @@ test "each market's measures are taken as they stand at closing" {
 
 test "a trader who lost their license before closing doesn't count" {
   var state = State {}
-  add_market(edit state, "town")
+  set_up_market(edit state, "town")
   all_sell(edit state, "town", 1, 3_000)
   state.licenses.remove(("town", "cy"))
   close_through(edit state, 1)
@@ -136,9 +132,9 @@ test "a trader who lost their license before closing doesn't count" {
 test "an estimate doesn't travel along a chain of markets, in either order of closing" {
   (busy, far) = each(("a", "c"), ("c", "a"))
   var state = State {}
-  add_market(edit state, busy)
-  add_market(edit state, "b", nearby: [busy])
-  add_market(edit state, far, nearby: ["b"])
+  set_up_market(edit state, busy)
+  set_up_market(edit state, "b", nearby: [busy])
+  set_up_market(edit state, far, nearby: ["b"])
   for day in 1..=3 {
     all_sell(edit state, busy, day, 3_000)
     all_sell(edit state, "b", day, 2_800)
@@ -173,26 +169,11 @@ fn all_retail(edit state: State, market: Str, day: Int, amount: Amount) {
   }
 }
 
-fn describe(fixing: Fixing) -> Text {
-  match fixing {
-    :observed(observation) => "{observation.price}"
-    :nearby_markets(estimate) => {
-      sources = estimate.sources.map(source => {
-        "{source.market} {source.tier.name}, {source.usual_difference}, {source.shared_days} days"
-      })
-
-      "{estimate.price} ({sources.join("; ")})"
-    }
-    :earlier_day(carried) => "{carried.price} from {carried.observed_on}"
-    :unavailable => "unavailable"
-  }
-}
-
 test "each tier falls back on the one that its neighbor offers, and then on its own past" {
   var state = State {}
-  add_market(edit state, "town")
-  add_market(edit state, "lake", nearby: ["town"])
-  add_market(edit state, "hill", nearby: ["town", "lake"])
+  set_up_market(edit state, "town")
+  set_up_market(edit state, "lake", nearby: ["town"])
+  set_up_market(edit state, "hill", nearby: ["town", "lake"])
   for market in ["town", "hill"] { split(edit state, market, 50) }
   for day in 1..=3 {
     all_sell(edit state, "town", day, 3_000)
@@ -208,40 +189,40 @@ test "each tier falls back on the one that its neighbor offers, and then on its 
   close_through(edit state, 6)
 
   cases: List<(Int, Text, Tier, Text)> = [
-    (4, "hill", :wholesale, "30.00 (town wholesale, -2.00, 3 days)"),
-    (4, "hill", :retail, "40.00 from 2027-03-03"),
-    (4, "lake", :all, "35.00 (town wholesale, 3.00, 3 days)"),
-    (4, "town", :retail, "45.00 from 2027-03-03"),
-    (5, "hill", :wholesale, "28.00 from 2027-03-03"),
-    (5, "hill", :retail, "45.00 (town retail, -5.00, 3 days)"),
-    (5, "lake", :all, "33.00 from 2027-03-03"),
-    (6, "hill", :wholesale, "31.00 (lake all, -5.00, 3 days)"),
-    (6, "hill", :retail, "43.00 (lake all, 7.00, 3 days)"),
-    (6, "lake", :all, "36.00"),
+    (4, "hill", :wholesale, "nearby_markets 30.00 (town wholesale, -2.00, 3 days)"),
+    (4, "hill", :retail, "earlier_day 40.00 (2027-03-03)"),
+    (4, "lake", :all, "nearby_markets 35.00 (town wholesale, 3.00, 3 days)"),
+    (4, "town", :retail, "earlier_day 45.00 (2027-03-03)"),
+    (5, "hill", :wholesale, "earlier_day 28.00 (2027-03-03)"),
+    (5, "hill", :retail, "nearby_markets 45.00 (town retail, -5.00, 3 days)"),
+    (5, "lake", :all, "earlier_day 33.00 (2027-03-03)"),
+    (6, "hill", :wholesale, "nearby_markets 31.00 (lake all, -5.00, 3 days)"),
+    (6, "hill", :retail, "nearby_markets 43.00 (lake all, 7.00, 3 days)"),
+    (6, "lake", :all, "observed 36.00"),
   ]
   for (day, market, tier, expected) in cases {
-    expect describe(fixing_at(state, market, day, tier)) == expected
+    expect basis_of(fixing_at(state, market, day, tier)) == expected
   }
 }
 
 test "a newly split product can't use a nearby source, or serve as one" {
   (newly_split, tier, expected) =
-    each(("town", Tier.all, "28.00 from 2027-03-03"), ("hill", :wholesale, "unavailable"))
+    each(("town", Tier.all, "earlier_day 28.00 (2027-03-03)"), ("hill", :wholesale, "unavailable"))
   var state = State {}
-  add_market(edit state, "town")
-  add_market(edit state, "hill", nearby: ["town"])
+  set_up_market(edit state, "town")
+  set_up_market(edit state, "hill", nearby: ["town"])
   for day in 1..=5 { all_sell(edit state, "town", day, 3_000) }
   for day in 1..=3 { all_sell(edit state, "hill", day, 2_800) }
   close_through(edit state, 3)
 
   split(edit state, newly_split, 50)
   close(edit state, march(4))
-  expect describe(fixing_at(state, "hill", 4, tier)) == expected
+  expect basis_of(fixing_at(state, "hill", 4, tier)) == expected
 
   // Ending the split finds the shared days again.
   split(edit state, newly_split, none)
   close(edit state, march(5))
-  expect describe(fixing_at(state, "hill", 5)) == "28.00 (town all, -2.00, 3 days)"
+  expect basis_of(fixing_at(state, "hill", 5)) == "nearby_markets 28.00 (town all, -2.00, 3 days)"
 }
 
 fn apply(edit state: State, event: Event) {
@@ -349,7 +330,7 @@ test "nothing that an admin tries between the steps of closing changes a price" 
 // amounts, and may name one of the `reach` nearest traders.
 fn largest_lot(amounts: Int, naming_percent: Int, reach: Int) -> State {
   var state = State {}, rng = random.new(1)
-  add_market(edit state, "town")
+  set_up_market(edit state, "town")
   ids = List.filled_by(500, i => i.zero_pad(33))  // A real member id is as long.
   for place, id in ids {
     state.licenses.put(("town", id), License { since: Moment.epoch() })

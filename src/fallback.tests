@@ -1,23 +1,10 @@
-import ./observation { Observation }
+import ./samples { march, observed_at }
 
-fn days_ago(days: Int) -> Date {
-  Date.of(2027, 3, 1)?.plus_days(-days) else panic("that's a date")
-}
-
-fn observed(price: Price) -> Fixing {
-  :observed(Observation {
-    price,
-    reports: 3,
-    sales: 3,
-    trimmed_reports: 0,
-    traders: 3,
-    capped_traders: 0,
-  })
-}
+fn days_ago(days: Int) -> Date { march(1).plus_days(-days) else panic("that's a date") }
 
 // Each pair says how many days ago a price was observed.
 fn history(market: Str, prices: [(Int, Price)]) -> History {
-  History(market, :all, Map.of(prices, ((age, price)) => (days_ago(age), observed(price))))
+  History(market, :all, Map.of(prices, ((age, price)) => (days_ago(age), observed_at(price))))
 }
 
 fn village_price(own: [(Int, Price)], nearby: [History]) -> Fixing {
@@ -101,7 +88,7 @@ test "the latest observed price is carried for seven days" {
 }
 
 test "a fallback is neither today's evidence nor a shared day" {
-  var fixings = Map.of([0, 1, 2, 3], age => (days_ago(age), observed(35)))
+  var fixings = Map.of([0, 1, 2, 3], age => (days_ago(age), observed_at(35)))
   expect village_price(steady, [History("town", :all, fixings)]) is :nearby_markets(_)
 
   estimate = Fixing.nearby_markets(Estimate { price: 35, sources: [] })

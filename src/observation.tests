@@ -1,69 +1,65 @@
 import random
 import ./pairing { in_order_of_names }
 import ./plain
-import ./report { Side }
+import ./samples { bought, each_insertion, each_order, name_of, sold }
 import ./units { Amount, Milligrams, Money }
 
-fn pair_by_name(reports: [Weighed]) -> Pairing { Pairing(in_order_of_names(reports, name => name)) }
+fn pair_by_name(reports: [Weighed]) -> Pairing { Pairing(in_order_of_names(reports, name_of)) }
 
 // Observes a product that isn't split.
 fn observe(reports: [Weighed]) -> Observation? { observe_tier(pair_by_name(reports), none, :all) }
 
-fn sold(trader: Str, kilograms: Int, price: Money) -> Weighed {
-  Weighed {
-    trader,
-    side: :sold,
-    counterparty: none,
-    weight: kilograms * 1_000_000,
-    amount: price * kilograms,
-  }
+// `price` is for a kilogram.
+fn sold_at(trader: Str, kilograms: Int, price: Money, to: Text? = none) -> Weighed {
+  sold(trader, kilograms, price * kilograms, to)
 }
 
-fn bought(trader: Str, kilograms: Int, price: Money) -> Weighed {
-  Weighed { ..sold(trader, kilograms, price), side: :bought }
+fn bought_at(trader: Str, kilograms: Int, price: Money, from: Text? = none) -> Weighed {
+  bought(trader, kilograms, price * kilograms, from)
 }
 
 fn three_traders() -> List<Weighed> {
-  [sold("ann", 100, 30), sold("bo", 100, 32), sold("cy", 100, 34)]
+  [sold_at("ann", 100, 30), sold_at("bo", 100, 32), sold_at("cy", 100, 34)]
 }
 
 expect observe([]) is none
 expect observe(three_traders())?.price == 32
 
 test "a larger sale counts for more" {
-  expect observe(three_traders() + [sold("di", 200, 37)])?.price == 34
+  expect observe(three_traders() + [sold_at("di", 200, 37)])?.price == 34
 }
 
 test "a sale that both sides report moves the price no further than one report of it" {
-  expect observe(three_traders() + [sold("di", 200, 37), bought("ed", 200, 37)]) == Observation {
-    price: 34,
-    reports: 5,
-    sales: 4,
-    trimmed_reports: 0,
-    traders: 5,
-    capped_traders: 0,
-  }
+  expect observe(three_traders() + [sold_at("di", 200, 37), bought_at("ed", 200, 37)])
+    == Observation {
+      price: 34,
+      reports: 5,
+      sales: 4,
+      trimmed_reports: 0,
+      traders: 5,
+      capped_traders: 0,
+    }
 }
 
 test "two traders aren't enough, however many sales they report" {
-  expect observe(List.filled(50, sold("ann", 100, 30)) + List.filled(50, sold("bo", 100, 30)))
+  expect observe(List.filled(50, sold_at("ann", 100, 30)) + List.filled(50, sold_at("bo", 100, 30)))
     is none
 }
 
 test "a trader whose reports were all trimmed doesn't support the price" {
-  expect observe([sold("ann", 100, 30), sold("bo", 100, 32), sold("cy", 100, 340)]) is none
+  expect observe([sold_at("ann", 100, 30), sold_at("bo", 100, 32), sold_at("cy", 100, 340)]) is none
 }
 
 test "a price is trimmed once it's over 30% from the middle" {
-  steady = ["ann", "bo", "cy"].map(trader => sold(trader, 100, 100))
+  steady = ["ann", "bo", "cy"].map(trader => sold_at(trader, 100, 100))
   cases: List<(Money, Int)> = [(69.99, 1), (70, 0), (130, 0), (130.01, 1)]
   for (price, trimmed) in cases {
-    expect observe(steady + [sold("di", 100, price)])?.trimmed_reports == trimmed
+    expect observe(steady + [sold_at("di", 100, price)])?.trimmed_reports == trimmed
   }
 }
 
 test "a huge sale at a wild price is trimmed, and the honest ones aren't" {
-  expect observe(three_traders() + [sold("di", 1_000_000, 90)]) == Observation {
+  expect observe(three_traders() + [sold_at("di", 1_000_000, 90)]) == Observation {
     price: 32,
     reports: 4,
     sales: 4,
@@ -75,13 +71,13 @@ test "a huge sale at a wild price is trimmed, and the honest ones aren't" {
 
 test "a trader has 40% of the say, whether they report one huge sale or many" {
   count = each(1, 100)
-  observed = observe(three_traders() + List.filled(count, sold("di", 10_000 / count, 42)))
+  observed = observe(three_traders() + List.filled(count, sold_at("di", 10_000 / count, 42)))
   expect observed?.price == 36 and observed?.capped_traders == 1
 }
 
 test "a buyer's wild figure doesn't take the seller's report down with it" {
-  seller = Weighed { ..sold("di", 200, 36), counterparty: "ed" }
-  buyer = Weighed { ..bought("ed", 200, 900), counterparty: "di" }
+  seller = sold_at("di", 200, 36, to: "ed")
+  buyer = bought_at("ed", 200, 900, from: "di")
   expect observe(three_traders() + [seller, buyer]) == Observation {
     price: 33,
     reports: 5,
@@ -92,30 +88,29 @@ test "a buyer's wild figure doesn't take the seller's report down with it" {
   }
 }
 
-fn steady_traders(count: Size) -> List<Weighed> { List.filled_by(count, i => sold("{i}", 100, 30)) }
+fn steady_traders(count: Size) -> List<Weighed> {
+  List.filled_by(count, i => sold_at("{i}", 100, 30))
+}
 
 fn told_by_both(kilograms: Int, price: Money) -> List<Weighed> {
-  [
-    Weighed { ..sold("ann", kilograms, price), counterparty: "bo" },
-    Weighed { ..bought("bo", kilograms, price), counterparty: "ann" },
-  ]
+  [sold_at("ann", kilograms, price, to: "bo"), bought_at("bo", kilograms, price, from: "ann")]
 }
 
 // Returns the price, and then the counts in the order that they're published.
-fn describe(observed: Observation?) -> Text? {
+fn price_and_counts(observed: Observation?) -> Text? {
   Observation { price, reports: count, sales, trimmed_reports, traders, capped_traders } =
     try observed
   "{price}: {count}, {sales}, {trimmed_reports}, {traders}, {capped_traders}"
 }
 
-fn figures(reports: [Weighed]) -> Text? { describe(observe(reports)) }
+fn figures(reports: [Weighed]) -> Text? { price_and_counts(observe(reports)) }
 
 test "one large sale that both sides report doesn't get twenty traders trimmed" {
   expect figures(steady_traders(20) + told_by_both(2_100, 20)) == "30.00: 22, 21, 2, 20, 0"
 }
 
 test "three heavy traders don't get their own price published against twenty" {
-  ring = ["ann", "bo", "cy"].map(trader => sold(trader, 2_100, 300))
+  ring = ["ann", "bo", "cy"].map(trader => sold_at(trader, 2_100, 300))
   expect figures(steady_traders(20) + ring) == "30.00: 23, 23, 3, 20, 0"
 }
 
@@ -142,44 +137,38 @@ test "two who act together can get close to the limits in README.md" {
 
 test "neither a trimmed trader nor a second report counts toward the ten" {
   nine = steady_traders(7) + told_by_both(9_000, 24)
-  expect figures(nine + [sold("cy", 100, 300)]) == "25.20: 10, 9, 1, 9, 2"
-  expect figures(nine + [sold("0", 100, 30)]) == "25.20: 10, 9, 0, 9, 2"
+  expect figures(nine + [sold_at("cy", 100, 300)]) == "25.20: 10, 9, 1, 9, 2"
+  expect figures(nine + [sold_at("0", 100, 30)]) == "25.20: 10, 9, 0, 9, 2"
 }
 
 test "a large sale far below a thin market's prices is trimmed alone" {
-  honest = [sold("ann", 100, 25), sold("bo", 100, 30), sold("cy", 100, 35)]
-  expect figures(honest + [sold("di", 1_000, 1)]) == "30.00: 4, 4, 1, 3, 0"
+  honest = [sold_at("ann", 100, 25), sold_at("bo", 100, 30), sold_at("cy", 100, 35)]
+  expect figures(honest + [sold_at("di", 1_000, 1)]) == "30.00: 4, 4, 1, 3, 0"
 }
 
 test "an even number's middle is halfway between two traders, and half a cent goes up" {
-  three = [sold("ann", 100, 20), sold("bo", 100, 30), sold("cy", 100, 30.01)]
-  expect figures(three + [sold("di", 1_000, 39.01)]) == "33.61: 4, 4, 1, 3, 1"
+  three = [sold_at("ann", 100, 20), sold_at("bo", 100, 30), sold_at("cy", 100, 30.01)]
+  expect figures(three + [sold_at("di", 1_000, 39.01)]) == "33.61: 4, 4, 1, 3, 1"
 }
 
 test "traders who split evenly, and far apart, are all trimmed" {
-  dear = ["ann", "bo", "cy"].map(trader => sold(trader, 100, 60))
+  dear = ["ann", "bo", "cy"].map(trader => sold_at(trader, 100, 60))
   expect observe(steady_traders(3) + dear) is none
 }
 
 test "a trader who is trimmed can still cost a thin market its observed price" {
-  honest = [sold("ann", 100, 22), sold("bo", 100, 30), sold("cy", 100, 38)]
+  honest = [sold_at("ann", 100, 22), sold_at("bo", 100, 30), sold_at("cy", 100, 38)]
   expect observe(honest)?.price == 30
-  expect observe(honest + [sold("di", 1, 1)]) is none
+  expect observe(honest + [sold_at("di", 1, 1)]) is none
 }
 
 test "a price of under half a cent is observed as zero" {
-  cheap = ["ann", "bo", "cy"].map(trader => Weighed { ..sold(trader, 1_000, 1), amount: 4 })
+  cheap = ["ann", "bo", "cy"].map(trader => sold(trader, 1_000, 4))
   expect observe(cheap)?.price == 0
 }
 
-fn sack(trader: Str, side: Side, amount: Amount, naming: Text? = none) -> Weighed {
-  Weighed { trader, side, counterparty: naming, weight: 90_000_000, amount }
-}
-
 fn expect_in_any_order(reports: [Weighed], price: Price, sales: Int, traders: EnoughTraders) {
-  var filed = List<Weighed>()
-  for report in reports { filed.insert(each(0..=filed.size), report) }
-  expect observe(filed) == Observation {
+  expect observe(each_order(reports)) == Observation {
     price,
     reports: reports.size,
     sales,
@@ -191,55 +180,55 @@ fn expect_in_any_order(reports: [Weighed], price: Price, sales: Int, traders: En
 
 test "a disputed sale counts once, though its seller made another on the buyer's figures" {
   reports = [
-    sack("ann", :sold, 2_800, naming: "bo"),
-    sack("bo", :bought, 2_700, naming: "ann"),
-    sack("ann", :sold, 2_700),
-    sack("cy", :bought, 2_700),
-    sack("di", :sold, 3_300),
+    sold("ann", 90, 2_800, to: "bo"),
+    bought("bo", 90, 2_700, from: "ann"),
+    sold("ann", 90, 2_700),
+    bought("cy", 90, 2_700),
+    sold("di", 90, 3_300),
   ]
   expect_in_any_order(reports, price: 32.41, sales: 3, traders: 4)
 }
 
 test "a disputed sale counts once, though its buyer made another on the seller's figures" {
   reports = [
-    sack("ann", :sold, 2_700, naming: "bo"),
-    sack("bo", :bought, 2_750, naming: "ann"),
-    sack("cy", :sold, 2_700),
-    sack("bo", :bought, 2_700),
-    sack("di", :sold, 3_300),
+    sold("ann", 90, 2_700, to: "bo"),
+    bought("bo", 90, 2_750, from: "ann"),
+    sold("cy", 90, 2_700),
+    bought("bo", 90, 2_700),
+    sold("di", 90, 3_300),
   ]
   expect_in_any_order(reports, price: 32.32, sales: 3, traders: 4)
 }
 
 test "two pairs come before one that agrees on both names and figures" {
   reports = [
-    sack("ann", :sold, 2_700, naming: "bo"),
-    sack("bo", :bought, 2_600, naming: "ann"),
-    sack("ann", :sold, 2_700),
-    sack("bo", :bought, 2_700, naming: "ann"),
-    sack("di", :sold, 3_300),
+    sold("ann", 90, 2_700, to: "bo"),
+    bought("bo", 90, 2_600, from: "ann"),
+    sold("ann", 90, 2_700),
+    bought("bo", 90, 2_700, from: "ann"),
+    sold("di", 90, 3_300),
   ]
   expect_in_any_order(reports, price: 32.04, sales: 3, traders: 3)
 }
 
 test "two pairs come before one whose traders name each other" {
   reports = [
-    sack("ann", :sold, 2_700, naming: "bo"),
-    sack("bo", :bought, 2_700),
-    Weighed { ..sack("ann", :sold, 5_400), weight: 180_000_000 },
-    Weighed { ..sack("bo", :bought, 5_400, naming: "ann"), weight: 180_000_000 },
-    sack("di", :sold, 3_300),
+    sold("ann", 90, 2_700, to: "bo"),
+    bought("bo", 90, 2_700),
+    sold("ann", 180, 5_400),
+    bought("bo", 180, 5_400, from: "ann"),
+    sold("di", 90, 3_300),
   ]
   expect_in_any_order(reports, price: 31.67, sales: 3, traders: 3)
 }
 
 test "reports that can't be one sale stay single" {
   reports = [
-    sack("ann", :sold, 2_700, naming: "bo"),
-    sack("cy", :bought, 2_700),
-    sack("cy", :sold, 2_700),
-    sack("bo", :bought, 2_750),
-    sack("di", :sold, 3_300),
+    sold("ann", 90, 2_700, to: "bo"),
+    bought("cy", 90, 2_700),
+    sold("cy", 90, 2_700),
+    bought("bo", 90, 2_750),
+    sold("di", 90, 3_300),
   ]
   expect_in_any_order(reports, price: 31.45, sales: 5, traders: 4)
 }
@@ -251,9 +240,9 @@ test "nothing that one trader reports moves an agreed price by over 12%" (
   honest: [Kilos; 3],
   lies: List<(Kilos, Shillings, Bool)>,
 ) {
-  var reports = List.filled_by(3, i => sold("{i}", honest[i], 100))
+  var reports = List.filled_by(3, i => sold_at("{i}", honest[i], 100))
   for (kilograms, shillings, is_buying) in lies {
-    lie = sold("rogue", kilograms, Money.units(shillings * 100))
+    lie = sold_at("rogue", kilograms, Money.units(shillings * 100))
     reports.push(Weighed { ..lie, side: if is_buying { :bought } else { :sold } })
   }
 
@@ -281,7 +270,7 @@ type Seller = ann | bo | cy | di | ed
 test "it agrees with the plain version on sales that only their sellers report" (
   sales: List<(Seller, Kilos, Shillings)>,
 ) {
-  reports = sales.map(sale => sold("{sale.0}", sale.1, Money.units(sale.2 * 100)))
+  reports = sales.map(sale => sold_at("{sale.0}", sale.1, Money.units(sale.2 * 100)))
   expect plain.observe(reports) == observe(reports)
 }
 
@@ -311,7 +300,7 @@ fn mixed_day(seed: u64) -> List<Weighed> {
 
 fn draw_sale(edit rng: random.Rng, trader: Str) -> Weighed {
   prices: List<Money> = [20, 21, 29.99, 30, 30, 32.5, 39, 45]
-  sale = sold(trader, [2, 90, 90, 900][rng.below(4)], prices[rng.below(prices.size)])
+  sale = sold_at(trader, [2, 90, 90, 900][rng.below(4)], prices[rng.below(prices.size)])
 
   // On 2 kg or 90 kg, this leaves half a cent to round.
   if rng.below(4) == 0 { Weighed { ..sale, amount: sale.amount + 0.45 } } else { sale }
@@ -357,11 +346,11 @@ fn observe_split(reports: [Weighed], wholesale_from: Kilograms) -> List<Observat
 }
 
 fn split_at_50(reports: [Weighed]) -> List<Text> {
-  observe_split(reports, 50).map(observed => describe(observed) else "too few")
+  observe_split(reports, 50).map(observed => price_and_counts(observed) else "too few")
 }
 
 fn several(name: Str, count: Size, kilograms: Int, price: Money) -> List<Weighed> {
-  List.filled_by(count, i => sold("{name} {i}", kilograms, price))
+  List.filled_by(count, i => sold_at("{name} {i}", kilograms, price))
 }
 
 test "stalls that sell tins don't outvote the wholesalers of a split product" {
@@ -371,18 +360,15 @@ test "stalls that sell tins don't outvote the wholesalers of a split product" {
 }
 
 test "a report is wholesale from just that weight, and a trader's aren't added up" {
-  (two, at_limit) = (several("store", 2, 9_000, 30), sold("cy", 50, 39))
+  (two, at_limit) = (several("store", 2, 9_000, 30), sold_at("cy", 50, 39))
   expect split_at_50(two + [at_limit]) == ["31.80: 3, 3, 0, 3, 2", "too few"]
   expect split_at_50(two + [Weighed { ..at_limit, weight: each(49_990_000, 49_999_990) }])
     == ["too few", "too few"]
-  expect split_at_50(two + List.filled(2, sold("cy", 25, 39))) == ["too few", "too few"]
+  expect split_at_50(two + List.filled(2, sold_at("cy", 25, 39))) == ["too few", "too few"]
 }
 
 test "a pair across the tiers carries a half in each, and is a wholesale sale" {
-  pair: List<Weighed> = [
-    Weighed { ..sold("ann", 60, 36), counterparty: "bo" },
-    Weighed { ..bought("bo", 48, 45), counterparty: "ann" },
-  ]
+  pair: List<Weighed> = [sold_at("ann", 60, 36, to: "bo"), bought_at("bo", 48, 45, from: "ann")]
   reports = several("stall", 3, 20, 40) + each(pair, pair.reversed())
   expect split_at_50(reports + several("store", 3, 100, 30))
     == ["30.55: 4, 4, 0, 4, 0", "41.43: 4, 3, 0, 4, 0"]
@@ -391,20 +377,19 @@ test "a pair across the tiers carries a half in each, and is a wholesale sale" {
 
 test "reports are paired before they're put in tiers, in any order of filing" {
   reports = several("both", 2, 90, 30) + several("both", 2, 2, 45) + [
-    Weighed { ..sold("ann", 2, 39), counterparty: "bo" },
-    sack("ann", :sold, 3_240, naming: "bo"),
-    sack("bo", :bought, 3_150, naming: "ann"),
+    sold_at("ann", 2, 39, to: "bo"),
+    sold("ann", 90, 3_240, to: "bo"),
+    bought("bo", 90, 3_150, from: "ann"),
   ]
 
-  var filed = copy reports[..4]
-  for report in reports[4..] { filed.insert(each(0..=filed.size), report) }
+  filed = each_insertion(reports[..4], reports[4..])
   expect split_at_50(filed) == ["31.83: 4, 3, 0, 4, 0", "43.00: 3, 3, 0, 3, 0"]
 }
 
 test "each tier has its own middle and cap, and a trader may count in both" {
   reports = several("trader", 9, 2, 45)
     + several("trader", 8, 100, 30)
-    + [sold("ann", 9_000, 24), sold("ann", 40, 40), sold("bo", 2, 30)]
+    + [sold_at("ann", 9_000, 24), sold_at("ann", 40, 40), sold_at("bo", 2, 30)]
   expect split_at_50(reports) == ["27.60: 9, 9, 0, 9, 1", "44.00: 11, 11, 1, 10, 1"]
 }
 

@@ -1,14 +1,7 @@
 import random
 import ./plain
+import ./samples { bought, name_of, sold }
 import ./units { Money }
-
-fn sold(trader: Str, kilograms: Int, amount: Amount, to: Text? = none) -> Weighed {
-  Weighed { trader, side: :sold, counterparty: to, weight: kilograms * 1_000_000, amount }
-}
-
-fn bought(trader: Str, kilograms: Int, amount: Amount, from: Text? = none) -> Weighed {
-  Weighed { ..sold(trader, kilograms, amount, from), side: :bought }
-}
 
 fn Pairing.sale_count(self) -> Int { @sale_weights().size }
 
@@ -173,9 +166,7 @@ fn outline(reports: [Weighed], partners: [Size?]) -> List<Text> {
   lines.sorted()
 }
 
-fn sorted_crowded_day(seed: u64) -> List<Weighed> {
-  in_order_of_names(crowded_day(seed), name => name)
-}
+fn sorted_crowded_day(seed: u64) -> List<Weighed> { in_order_of_names(crowded_day(seed), name_of) }
 
 test "it takes the very pairs that the plain version does" (seed: u64) {
   reports = sorted_crowded_day(seed)

@@ -4,6 +4,7 @@ import tasks
 import server/scenarios { TestClient, anonymous, day, kill, start, wait }
 import ./fixing { Fixing }
 import ./names { Slug }
+import ./samples { basis_of }
 import ./scenes {
   add_market, add_three_traders, add_trader, first_day, log_in, open_markets, sell, set_product,
   with_server,
@@ -62,7 +63,7 @@ fn read_items(market: Str, product: Str, date: Str = first_day) -> List<Text> {
 
 data Item is Json { basis: Text, price: Money, per_measure: PerMeasure }
 
-fn describe(market: Str, product: Str, date: Str = first_day) -> List<Text> {
+fn measure_prices(market: Str, product: Str, date: Str = first_day) -> List<Text> {
   read_items(market, product, date).map(text => {
     item = json.try_decode<Item>(text) else panic("it has a price")
     entries = item.per_measure.map((id, entry) => "{id} {entry.price}")
@@ -95,7 +96,7 @@ test "a measure's price comes from the price as shown, and is rounded half up" {
     set_measures("town", "beans", [("sack", 90), ("tin", 2.125), ("cup", 0.5), ("pinch", 0.01)])
     all_report(traders, Sale { product: "beans", measure: "sack", amount: 3_000 })
     wait(10h)
-    expect describe("town", "beans")
+    expect measure_prices("town", "beans")
       == ["observed 33.33: sack 2999.70, tin 70.83, cup 16.67, pinch 0.33"]
   })
 }
@@ -114,7 +115,7 @@ test "both prices of a split product list all of its measures" {
 
     all_report(traders[3..], Sale { product: "millet", measure: "tin", amount: 90 })
     wait(10h)
-    expect describe("town", "millet")
+    expect measure_prices("town", "millet")
       == ["observed 30.00: tin 60.00, sack 2700.00", "observed 45.00: tin 90.00, sack 4050.00"]
   })
 }
@@ -137,10 +138,11 @@ test "a fallback is in the measures of its own market, and its sources are by th
 
     all_report(traders, Sale { ..in_town, day: "2027-03-04", amount: 2_880 })
     wait(day * 2)
-    expect describe("town", "rice", "2027-03-04") == ["observed 32.00: sack 2880.00, tin 576.00"]
-    expect describe("hill", "rice", "2027-03-04")
+    expect measure_prices("town", "rice", "2027-03-04")
+      == ["observed 32.00: sack 2880.00, tin 576.00"]
+    expect measure_prices("hill", "rice", "2027-03-04")
       == ["nearby_markets 30.00: sack 3000.00, crate 750.00"]
-    expect describe("hill", "rice", "2027-03-05")
+    expect measure_prices("hill", "rice", "2027-03-05")
       == ["earlier_day 28.00: sack 2800.00, crate 700.00"]
     expect anonymous().get("/markets/hill/prices?day=2027-03-04").json_at("items.0.sources")
       == `[{"market":"town","tier":"all","observed_price":32.00,"usual_difference":-2.00,`
@@ -179,9 +181,10 @@ test "the highest and lowest prices are shown in the lightest and heaviest measu
     })
 
     wait(day)
-    expect describe("town", "saffron")
+    expect measure_prices("town", "saffron")
       == ["observed 10000000000000.00: pinch 100000000000.00, tonne 10000000000000000.00"]
-    expect describe("town", "saffron", "2027-03-02") == ["observed 0.00: pinch 0.00, tonne 0.00"]
+    expect measure_prices("town", "saffron", "2027-03-02")
+      == ["observed 0.00: pinch 0.00, tonne 0.00"]
   })
 }
 
@@ -229,7 +232,7 @@ test "a published price stays as it is when measures are corrected or added" {
     for trader in traders { _ = sell(trader, "town", 3_000, "2027-03-02") }
     wait(10h)
     expect read_items("town", "maize") == published
-    expect describe("town", "maize", "2027-03-02")
+    expect measure_prices("town", "maize", "2027-03-02")
       == ["observed 30.00: kg 30.00, tin 540.00, sack 3000.00, crate 750.00"]
   })
 }
@@ -253,15 +256,10 @@ test "whatever fails while corrections race with readers, a published price stay
   })
 }
 
-// Returns the basis and the price of an unsplit product, and then what its fallback rests on.
-fn basis_of(market: Str, product: Str, date: Str) -> Text {
-  match json.try_decode<Fixing>(read_items(market, product, date)[0]) else panic("it's a fixing") {
-    :observed(observation) => "observed {observation.price}"
-    :nearby_markets(estimate) =>
-      "nearby_markets {estimate.price}, {estimate.sources[0].shared_days} days"
-    :earlier_day(carried) => "earlier_day {carried.price}, {carried.observed_on}"
-    :unavailable => "unavailable"
-  }
+// Reads the one item of an unsplit product.
+fn read_basis(market: Str, product: Str, date: Str) -> Text {
+  item = read_items(market, product, date)[0]
+  basis_of(json.try_decode<Fixing>(item) else panic("it's a fixing"))
 }
 
 test "a price isn't carried past the correction of a mistyped sack, and its day keeps it" {
@@ -273,8 +271,8 @@ test "a price isn't carried past the correction of a mistyped sack, and its day 
     wait(day)
     set_measures("town", "maize", [("sack", 90)])
     wait(day)
-    expect basis_of("town", "maize", "2027-03-02") == "unavailable"
-    expect describe("town", "maize") == ["observed 300.00: sack 2700.00"]
+    expect read_basis("town", "maize", "2027-03-02") == "unavailable"
+    expect measure_prices("town", "maize") == ["observed 300.00: sack 2700.00"]
     expect read_items("town", "maize")[0].contains(`"sack":{"kilograms":9.000,`)
   })
 }
@@ -307,10 +305,11 @@ test "a day isn't shared if either market has since corrected a measure" {
       wait(day)
     }
 
-    expect basis_of("hill", "maize", "2027-03-04") == "unavailable"
-    expect basis_of("hill", "beans", "2027-03-04") == "earlier_day 28.00, 2027-03-03"
+    expect read_basis("hill", "maize", "2027-03-04") == "unavailable"
+    expect read_basis("hill", "beans", "2027-03-04") == "earlier_day 28.00 (2027-03-03)"
     for product in ["maize", "beans"] {
-      expect basis_of("hill", product, "2027-03-08") == "nearby_markets 30.00, 3 days"
+      expect read_basis("hill", product, "2027-03-08")
+        == "nearby_markets 30.00 (town all, -2.00, 3 days)"
     }
   })
 }
@@ -332,7 +331,7 @@ test "a day still serves once its weights are set back, or a measure is added" {
     wait(day)
     set_measures("town", "rice", [("sack", 90)])
     wait(day)
-    expect basis_of("town", "beans", "2027-03-02") == "earlier_day 30.00, 2027-03-01"
-    expect basis_of("town", "rice", "2027-03-03") == "earlier_day 30.00, 2027-03-01"
+    expect read_basis("town", "beans", "2027-03-02") == "earlier_day 30.00 (2027-03-01)"
+    expect read_basis("town", "rice", "2027-03-03") == "earlier_day 30.00 (2027-03-01)"
   })
 }

@@ -1,9 +1,8 @@
 // These tests break each rule in `State.rules` on purpose. The routes never do, so nothing else
 // would notice if a rule were weakened or removed.
-import time
 import ./calendar { Progress, Stage }
 import ./fixing { Carried, Estimate, Fixing, Source }
-import ./observation { Observation }
+import ./samples { march, observed_at }
 
 with settings.Given = settings.give(Schedule.usual())
 
@@ -20,26 +19,26 @@ fn broken_rule_at(now: Moment, before: State, user_id: Str, make_edit: fn(edit S
   tx.broken_rule.map(failure => "{failure.text()}")
 }
 
-fn add_market(edit state: State) {
+fn put_town(edit state: State) {
   state.markets.put("town", Market { name: "Town", nearby: [] })
 }
 
 test "only an admin sets up markets" {
-  expect broken_rule(State {}, "admin", add_market) is none
-  expect broken_rule(State {}, "ann", add_market) == "only an admin sets up markets"
+  expect broken_rule(State {}, "admin", put_town) is none
+  expect broken_rule(State {}, "ann", put_town) == "only an admin sets up markets"
 }
 
-fn list_maize(edit state: State, measure: Slug, weight: Kilograms) {
+fn put_only_measure(edit state: State, measure: Slug, weight: Kilograms) {
   state.listings.put(("town", "maize"), Listing { measures: Map.of_pairs([(measure, weight)]) })
 }
 
 test "only an admin corrects a measure, and nobody removes one" {
   var before = State {}
-  list_maize(edit before, "sack", 90)
-  expect broken_rule(before, "admin", state => list_maize(edit state, "sack", 100)) is none
-  expect broken_rule(before, "ann", state => list_maize(edit state, "sack", 100))
+  put_only_measure(edit before, "sack", 90)
+  expect broken_rule(before, "admin", state => put_only_measure(edit state, "sack", 100)) is none
+  expect broken_rule(before, "ann", state => put_only_measure(edit state, "sack", 100))
     == "only an admin sets up markets"
-  expect broken_rule(before, "admin", state => list_maize(edit state, "tin", 18))
+  expect broken_rule(before, "admin", state => put_only_measure(edit state, "tin", 18))
     == "a measure is never removed"
   expect broken_rule(before, "admin", state => state.listings.remove(("town", "maize")))
     == "a measure is never removed"
@@ -58,8 +57,6 @@ test "an admin may license 500 traders at a market, and a trader none" {
   expect broken_rule(State {}, "ann", state => license_traders(edit state, 1))
     == "only an admin sets up markets"
 }
-
-fn march(day: Int) -> time.Date { time.Date.of(2027, 3, day) else panic("that's a date") }
 
 fn add_report(edit state: State, trader: Str, owner: Str, day: Int = 1) {
   lot = Lot { market: "town", product: "maize", day: march(day) }
@@ -118,7 +115,7 @@ test "markets stay as they are from closing time on, even if the clock is then s
   for (stage, due, expected) in cases {
     var before = State {}
     before.calendar.days.put(march(1), Progress { stage, due })
-    expect broken_rule(before, "admin", add_market) == expected
+    expect broken_rule(before, "admin", put_town) == expected
   }
 }
 
@@ -176,17 +173,6 @@ test "no price is fixed for a day before the first" {
   set_stage(edit before, 2, each(Stage.all))
   expect broken_rule(before, "", state => fix(edit state, "town", 1, observed_at(30)))
     == "prices are fixed only while their day is closing"
-}
-
-fn observed_at(price: Price) -> Fixing {
-  :observed(Observation {
-    price,
-    reports: 3,
-    sales: 3,
-    trimmed_reports: 0,
-    traders: 3,
-    capped_traders: 0,
-  })
 }
 
 fn estimate_from(market: Str, observed_price: Price, tier: Tier = :all) -> Fixing {
@@ -276,7 +262,7 @@ test "a published day keeps its measures" {
   before.put_listing("hill", "maize", Listing { measures: sack_of(100) })
   publish_through(edit before, 2)
   expect broken_rule(before, "admin", state => correct_sack(edit state, 100)) is none
-  expect broken_rule(before, "admin", state => list_maize(edit state, "sack", 100)) == rule
+  expect broken_rule(before, "admin", state => put_only_measure(edit state, "sack", 100)) == rule
 
   forged: List<(Text, Int, Kilograms)> = [
     ("town", 2, 100),
