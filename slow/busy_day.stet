@@ -21,7 +21,7 @@ import ../test/driver {
 const time_to_file = 60s
 const named_each_way = 8
 
-fn file(trader: web.Client, report: Report) {
+fn file_with_key(trader: web.Client, report: Report) {
   key = "{uuid.v4(Random.bytes(16))}"
   _ = trader.request("/reports", web.Request {
     method: "POST",
@@ -45,7 +45,7 @@ fn trade(trader: web.Client, place: Int, product: Str, day: Date) {
   for i in 1..=reports_each / 2 {
     for (side, other) in [("sold", place + i), ("bought", place - i)] {
       counterparty: Text? = if i <= named_each_way { name_at(other) } else { none }
-      file(trader, Report { ..sale, side, counterparty })
+      file_with_key(trader, Report { ..sale, side, counterparty })
     }
   }
 }

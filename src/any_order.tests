@@ -2,19 +2,11 @@
 import random
 import server/scenarios { TestClient, anonymous, day, start, wait }
 import ./samples { each_order }
-import ./scenes { Form, add_trader, open_markets, sack, set_product, with_server }
+import ./scenes { Form, add_trader, open_markets, purchase, sale, set_product, with_server }
 import ./state { Listing }
 import ./units { Money }
 
 with scenarios
-
-fn sale(kilograms: Int, amount: Money, to: Text? = none) -> Form {
-  Form { ..sack("town", amount), quantity: kilograms, measure: "kg", counterparty: to }
-}
-
-fn purchase(kilograms: Int, amount: Money, from: Text? = none) -> Form {
-  Form { ..sale(kilograms, amount, from), side: "bought" }
-}
 
 fn join_in_order(admin: TestClient, names: [Text]) -> Map<Text, TestClient> {
   Map.of(names, name => (name, add_trader(admin, name, ["town"])))

@@ -1,16 +1,16 @@
 // The prices of measures, through the routes.
 import json
 import tasks
-import server/scenarios { TestClient, anonymous, day, kill, start, wait }
-import ./fixing { Fixing }
+import server/scenarios { anonymous, day, kill, start, wait }
 import ./names { Slug }
+import ./reading { fixing_of, read_items }
 import ./samples { basis_of }
 import ./scenes {
-  add_market, add_three_traders, add_trader, first_day, log_in, open_markets, sell, set_product,
-  with_server,
+  Form, add_market, add_three_traders, add_trader, all_report, first_day, log_in, open_markets,
+  sell, set_product, with_server,
 }
 import ./state { Listing }
-import ./units { Amount, Money, Quantity }
+import ./units { Money }
 
 with scenarios
 
@@ -26,41 +26,6 @@ fn set_measures(
   })
 }
 
-data Sale is Json {
-  day: Text = "2027-03-01",
-  market: Text = "town",
-  product: Text,
-  side: Text = "sold",
-  quantity: Quantity = 1,
-  measure: Text,
-  amount: Amount,
-}
-
-fn all_report(traders: [TestClient], sale: Sale) {
-  for trader in traders {
-    expect trader.post("/reports", json.encode(sale)).status() == 201
-  }
-}
-
-// Returns the JSON of a day's prices of a product, on which all three routes have to agree.
-fn read_items(market: Str, product: Str, date: Str = first_day) -> List<Text> {
-  paths = [
-    "/prices/{product}?day={date}",
-    "/markets/{market}/prices?day={date}",
-    "/prices/{product}/{market}",
-  ]
-  lot = `"market":"` + market + `","product":"` + product + `","day":"` + date
-  by_route = paths.map(path => {
-    page = anonymous().get(path)
-    List
-      .filled_by(page.int_at("items.size"), i => page.json_at("items.{i}"))
-      .filter(item => item.contains(lot))
-  })
-
-  expect by_route.all(items => items == by_route[0])
-  by_route[0]
-}
-
 data Item is Json { basis: Text, price: Money, per_measure: PerMeasure }
 
 fn measure_prices(market: Str, product: Str, date: Str = first_day) -> List<Text> {
@@ -74,7 +39,7 @@ fn measure_prices(market: Str, product: Str, date: Str = first_day) -> List<Text
 test "a price lists every measure on all three routes, also after a restart" {
   with_server(() => {
     traders = add_three_traders(open_markets())
-    all_report(traders, Sale { product: "maize", quantity: 2, measure: "sack", amount: 5_400 })
+    all_report(traders, Form { product: "maize", quantity: 2, measure: "sack", amount: 5_400 })
     wait(10h)
     if each(false, true) {
       kill()
@@ -94,7 +59,7 @@ test "a measure's price comes from the price as shown, and is rounded half up" {
   with_server(() => {
     traders = add_three_traders(open_markets())
     set_measures("town", "beans", [("sack", 90), ("tin", 2.125), ("cup", 0.5), ("pinch", 0.01)])
-    all_report(traders, Sale { product: "beans", measure: "sack", amount: 3_000 })
+    all_report(traders, Form { product: "beans", measure: "sack", amount: 3_000 })
     wait(10h)
     expect measure_prices("town", "beans")
       == ["observed 33.33: sack 2999.70, tin 70.83, cup 16.67, pinch 0.33"]
@@ -106,14 +71,14 @@ test "both prices of a split product list all of its measures" {
     admin = open_markets()
     set_measures("town", "millet", [("tin", 2), ("sack", 90)], wholesale_from: 50)
     traders = List.filled_by(7, i => add_trader(admin, "trader-{i}", ["town"]))
-    all_report(traders[..3], Sale {
+    all_report(traders[..3], Form {
       product: "millet",
       quantity: 10,
       measure: "sack",
       amount: 27_000,
     })
 
-    all_report(traders[3..], Sale { product: "millet", measure: "tin", amount: 90 })
+    all_report(traders[3..], Form { product: "millet", measure: "tin", amount: 90 })
     wait(10h)
     expect measure_prices("town", "millet")
       == ["observed 30.00: tin 60.00, sack 2700.00", "observed 45.00: tin 90.00, sack 4050.00"]
@@ -129,14 +94,14 @@ test "a fallback is in the measures of its own market, and its sources are by th
     set_measures("town", "rice", [("sack", 90), ("tin", 18)])
     set_measures("hill", "rice", [("sack", 100), ("crate", 25)])
     traders = ["ann", "bo", "cy"].map(name => add_trader(admin, name, ["town", "hill"]))
-    in_town = Sale { product: "rice", measure: "sack", amount: 2_700 }
+    in_town = Form { product: "rice", measure: "sack", amount: 2_700 }
     for date in ["2027-03-01", "2027-03-02", "2027-03-03"] {
-      all_report(traders, Sale { ..in_town, day: date })
-      all_report(traders, Sale { ..in_town, day: date, market: "hill", amount: 2_800 })
+      all_report(traders, Form { ..in_town, day: date })
+      all_report(traders, Form { ..in_town, day: date, market: "hill", amount: 2_800 })
       wait(day)
     }
 
-    all_report(traders, Sale { ..in_town, day: "2027-03-04", amount: 2_880 })
+    all_report(traders, Form { ..in_town, day: "2027-03-04", amount: 2_880 })
     wait(day * 2)
     expect measure_prices("town", "rice", "2027-03-04")
       == ["observed 32.00: sack 2880.00, tin 576.00"]
@@ -165,7 +130,7 @@ test "the highest and lowest prices are shown in the lightest and heaviest measu
   with_server(() => {
     traders = add_three_traders(open_markets())
     set_measures("town", "saffron", [("pinch", 0.01), ("tonne", 1_000)])
-    all_report(traders, Sale {
+    all_report(traders, Form {
       product: "saffron",
       quantity: 0.01,
       measure: "pinch",
@@ -173,7 +138,7 @@ test "the highest and lowest prices are shown in the lightest and heaviest measu
     })
 
     wait(day)
-    all_report(traders, Sale {
+    all_report(traders, Form {
       day: "2027-03-02",
       product: "saffron",
       measure: "tonne",
@@ -196,7 +161,7 @@ test "a page's limit counts items, and not their measures" {
       "salt",
       List.filled_by(100, i => ("m{i + 1}", Kilograms.units(1_000 * (i + 1)))),
     )
-    all_report(traders, Sale { product: "salt", measure: "m1", amount: 30 })
+    all_report(traders, Form { product: "salt", measure: "m1", amount: 30 })
     wait(10h)
     page = anonymous().get("/prices/salt?limit=1")
     expect page.int_at("items.size") == 1 and page.json_at("next") == "null"
@@ -258,8 +223,7 @@ test "whatever fails while corrections race with readers, a published price stay
 
 // Reads the one item of an unsplit product.
 fn read_basis(market: Str, product: Str, date: Str) -> Text {
-  item = read_items(market, product, date)[0]
-  basis_of(json.try_decode<Fixing>(item) else panic("it's a fixing"))
+  basis_of(fixing_of(read_items(market, product, date)[0]))
 }
 
 test "a price isn't carried past the correction of a mistyped sack, and its day keeps it" {
@@ -295,10 +259,10 @@ test "a day isn't shared if either market has since corrected a measure" {
       }
 
       for product in ["maize", "beans"] {
-        sale = Sale { day: "2027-03-0{date}", product, measure: "sack", amount: 2_700 }
-        all_report(traders, Sale { ..sale, amount: if date == 8 { 2_880 } else { 2_700 } })
+        sale = Form { day: "2027-03-0{date}", product, measure: "sack", amount: 2_700 }
+        all_report(traders, Form { ..sale, amount: if date == 8 { 2_880 } else { 2_700 } })
         if date % 4 != 0 {
-          all_report(traders, Sale { ..sale, market: "hill", amount: 2_520 })
+          all_report(traders, Form { ..sale, market: "hill", amount: 2_520 })
         }
       }
 
@@ -319,7 +283,7 @@ test "a day still serves once its weights are set back, or a measure is added" {
     traders = add_three_traders(open_markets())
     for product in ["beans", "rice"] {
       set_measures("town", product, [("sack", 90)])
-      all_report(traders, Sale { product, measure: "sack", amount: 2_700 })
+      all_report(traders, Form { product, measure: "sack", amount: 2_700 })
     }
 
     wait(day)
@@ -327,7 +291,7 @@ test "a day still serves once its weights are set back, or a measure is added" {
     set_measures("town", "beans", [("sack", 90)])
     set_measures("town", "beans", [("sack", 90), ("tin", 18)])
     set_measures("town", "rice", [("sack", 9)])
-    all_report(traders, Sale { day: "2027-03-02", product: "rice", measure: "sack", amount: 2_700 })
+    all_report(traders, Form { day: "2027-03-02", product: "rice", measure: "sack", amount: 2_700 })
     wait(day)
     set_measures("town", "rice", [("sack", 90)])
     wait(day)

@@ -3,13 +3,14 @@ import sim
 import tasks
 import time { Date }
 import server/scenarios { TestClient, anonymous, day, kill, move_clock, start, wait }
-import ./fixing { Fixing, Published }
+import ./fixing { Published }
 import ./per_measure { PerMeasure }
 import ./plain
+import ./reading { fixing_of, read_items, read_pages }
 import ./report { Lot, Report, ReportKey }
 import ./scenes {
-  Form, add_three_traders, log_in, open_markets, per_maize_measure, sack, sell, sign_up,
-  with_server,
+  AnyQuantity, Form, add_three_traders, log_in, open_markets, per_maize_measure, sack, sell,
+  sign_up, with_server,
 }
 import ./season { Event, Season }
 import ./tier { Tier }
@@ -203,34 +204,34 @@ fn Callers.send(edit self, event: Event) {
       expect @admin.put("/markets/{market}/traders/{name}", "").status() == 204
     :revoke(market, name) =>
       expect @admin.delete("/markets/{market}/traders/{name}").status() == 204
-    :file(key, report) =>
-      @ids[key] = @traders[key.1].post("/reports", form_of(key.0, report)).text_at("id")
+    :file(key, report) => @ids[key] = form_of(key.0, report).file(@traders[key.1]).text_at("id")
     :withdraw(key) => expect @traders[key.1].delete("/reports/{@ids[key]}").status() == 204
   }
 }
 
-data Filing is json.Json { lot: format.Flat<Lot>, report: format.Flat<Report> }
-
-fn form_of(lot: Lot, report: Report) -> Text {
-  json.encode(Filing { lot: format.Flat(lot), report: format.Flat(report) })
+fn form_of(lot: Lot, report: Report) -> Form {
+  Lot { market, product, .. } = lot
+  Report { side, quantity, measure, amount, counterparty } = report
+  Form {
+    day: "{lot.day}",
+    market,
+    product,
+    side: side.name,
+    quantity: AnyQuantity.units(quantity.units),
+    measure,
+    amount,
+    counterparty,
+  }
 }
 
-data Split is json.Json { wholesale_from: Kilograms? }
+data Split is json.Json { tier: Tier, wholesale_from: Kilograms? }
 
-// Reads a price of the latest day, on which all three routes have to agree.
-fn read_price(lot: Lot, tier: Tier) -> Published {
-  Lot { market, product, .. } = lot
-  past = anonymous().get("/prices/{product}/{market}")
-  item = if tier is :retail { "items.1" } else { "items.0" }
-  expect past.text_at("{item}.day") == "{lot.day}" and past.text_at("{item}.tier") == tier.name
-  newest = past.json_at(item)
-  for path in ["/prices/{product}", "/markets/{market}/prices"] {
-    expect anonymous().get(path).body.contains(newest)
-  }
-
-  fixing = json.try_decode<Fixing>(newest) else panic("a reply holds a fixing")
-  split = json.try_decode<Split>(newest) else panic("a reply's `wholesale_from` is a weight")
-  Published { fixing, wholesale_from: split.wholesale_from }
+fn read_latest(lot: Lot, tier: Tier) -> Published {
+  items = read_items(lot.market, lot.product, "{lot.day}", is_latest: true)
+  item = items[if tier is :retail { 1 } else { 0 }]
+  split = json.try_decode<Split>(item) else panic("an item has a tier")
+  expect split.tier == tier
+  Published { fixing: fixing_of(item), wholesale_from: split.wholesale_from }
 }
 
 data Priced is json.Json { day: Date, tier: Tier, per_measure: PerMeasure? }
@@ -239,8 +240,8 @@ data Priced is json.Json { day: Date, tier: Tier, per_measure: PerMeasure? }
 fn expect_measures(trading: Season) {
   var seen = 0
   for (market, product) in Set.of(trading.closed_with.map((lot, _) => (lot.market, lot.product))) {
-    past = anonymous().get("/prices/{product}/{market}").json_at("items")
-    for item in json.try_decode<List<Priced>>(past) else panic("a reply lists prices") {
+    for text in read_pages("/prices/{product}/{market}?") {
+      item = json.try_decode<Priced>(text) else panic("a reply lists prices")
       lot = Lot { market, product, day: item.day }
       fixing = trading.prices[(lot, item.tier.name)].fixing
       expect item.per_measure == plain.per_measure(fixing, trading.closed_with[lot])
@@ -259,7 +260,7 @@ test "the server publishes what the plain version does, day after day" {
     for _ in 0..6 {
       for event in trading.draw_day() { callers.send(event) }
       wait(day)
-      trading.expect_closing(read_price)
+      trading.expect_closing(read_latest)
     }
 
     expect_measures(trading)

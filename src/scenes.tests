@@ -73,13 +73,15 @@ pub fn add_three_traders(admin: TestClient) -> [TestClient; 3] {
   [traders[0], traders[1], traders[2]]
 }
 
+pub type AnyQuantity = Decimal(2)
+
 // The body of a report, with none of the limits on its fields.
 pub data Form {
-  day: Text,
-  market: Text,
+  day: Text = first_day,
+  market: Text = "town",
   product: Text = "maize",
   side: Text = "sold",
-  quantity: Int = 1,
+  quantity: AnyQuantity = 1,
   measure: Text = "sack",
   amount: Money,
   counterparty: Text? = none,
@@ -91,6 +93,14 @@ pub fn sack(market: Str, amount: Money, day: Str = first_day) -> Form {
   Form { day, market, amount }
 }
 
+pub fn sale(kilograms: Int, amount: Money, to: Text? = none) -> Form {
+  Form { quantity: AnyQuantity.units(100 * kilograms), measure: "kg", amount, counterparty: to }
+}
+
+pub fn purchase(kilograms: Int, amount: Money, from: Text? = none) -> Form {
+  Form { ..sale(kilograms, amount, from), side: "bought" }
+}
+
 pub fn Form.naming(self, counterparty: Str) -> Form { Form { ..self, counterparty } }
 
 pub fn Form.file(self, trader: TestClient) -> Reply { trader.post("/reports", json.encode(self)) }
@@ -100,4 +110,8 @@ pub fn sell(trader: TestClient, market: Str, amount: Money, day: Str = first_day
   reply = sack(market, amount, day).file(trader)
   expect reply.status() == 201
   reply
+}
+
+pub fn all_report(traders: [TestClient], form: Form) {
+  for trader in traders { expect form.file(trader).status() == 201 }
 }

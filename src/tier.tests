@@ -1,6 +1,6 @@
 // Split products, through the routes.
-import json
 import server/scenarios { TestClient, anonymous, day, kill, start, wait }
+import ./reading { listed, read_pages }
 import ./scenes {
   Form, add_market, add_three_traders, add_trader, first_day, log_in, open_markets,
   per_maize_measure, sack, sell, set_product, with_server,
@@ -32,30 +32,6 @@ fn sell_sacks_and_tins(admin: TestClient, date: Str = first_day) {
   }
 }
 
-// Returns the JSON of each item on every page. `path` has to end in ? or &.
-fn read_pages(path: Str, limit: Int) -> List<Text> {
-  var items = List<Text>(), from = ""
-  loop {
-    page = anonymous().get("{path}limit={limit}&from={from}")
-    size = page.int_at("items.size")
-    for i in 0..size { items.push(page.json_at("items.{i}")) }
-    expect 1 <= size <= limit
-    if page.json_at("next") == "null" { return items }
-    expect size == limit
-    from = page.text_at("next")
-  }
-}
-
-// Returns these fields of each price that has them, which mustn't depend on the size of a page.
-fn listed(path: Str, fields: [Str]) -> List<Text> {
-  items = read_pages(path, 200)
-  for limit in 1..=3 { expect read_pages(path, limit) == items }
-  items.map(item => {
-    price = json.try_decode<Map<Text, json.RawJson>>(item) else panic("a price is an object")
-    fields.filter_map(field => price.get(field)?.text().replace(`"`, "")).join(" ")
-  })
-}
-
 test "a split product has two prices, even if it's split after the reports were filed" {
   with_server(() => {
     admin = log_in("boss")
@@ -66,7 +42,7 @@ test "a split product has two prices, even if it's split after the reports were 
     wait(10h)
 
     both = `{"basis":"observed","market":"town","product":"maize","day":"2027-03-01",`
-    expect read_pages("/prices/maize?", 50) == [
+    expect read_pages("/prices/maize?") == [
       both
         + `"tier":"wholesale","wholesale_from":50.000,`
         + per_maize_measure(30, tin: 2)
@@ -232,7 +208,7 @@ test "a farmer sees what a sack fetches at every market, and which tier an estim
 test "no price is skipped if a split ends and a day is published between two pages" {
   with_server(() => {
     publish_mixed_markets()
-    prices = read_pages("/prices/maize?", 50)
+    prices = read_pages("/prices/maize?")
     next = anonymous().get("/prices/maize?limit=1").text_at("next")
     split_maize("hill", none)
     wait(day)
