@@ -1,5 +1,5 @@
 import server/scenarios { anonymous, day, kill, move_clock, start }
-import ./scenes { add_market, list_maize, log_in, sign_up, with_server }
+import ./scenes { add_market, log_in, sign_up, with_server }
 
 with scenarios
 

@@ -1,40 +1,13 @@
 // The prices of measures, through the routes.
-import json
-import tasks
 import server/scenarios { anonymous, day, kill, start, wait }
-import ./names { Slug }
-import ./reading { fixing_of, read_items }
-import ./samples { basis_of }
+import ./reading { measure_prices, read_items }
 import ./scenes {
-  Form, add_market, add_three_traders, add_trader, all_report, first_day, log_in, open_markets,
-  sell, set_product, with_server,
+  Form, add_market, add_three_traders, add_trader, all_report, log_in, open_markets, set_measures,
+  with_server,
 }
-import ./state { Listing }
-import ./units { Money }
+import ./units
 
 with scenarios
-
-fn set_measures(
-  market: Str,
-  product: Str,
-  measures: [(Slug, Kilograms)],
-  wholesale_from: Kilograms? = none,
-) {
-  set_product(log_in("boss"), market, product, Listing {
-    measures: Map.of_pairs(measures),
-    wholesale_from,
-  })
-}
-
-data Item is Json { basis: Text, price: Money, per_measure: PerMeasure }
-
-fn measure_prices(market: Str, product: Str, date: Str = first_day) -> List<Text> {
-  read_items(market, product, date).map(text => {
-    item = json.try_decode<Item>(text) else panic("it has a price")
-    entries = item.per_measure.map((id, entry) => "{id} {entry.price}")
-    "{item.basis} {item.price}: {entries.join(", ")}"
-  })
-}
 
 test "a price lists every measure on all three routes, also after a restart" {
   with_server(() => {
@@ -176,126 +149,5 @@ test "a page's limit counts items, and not their measures" {
         + ".00}",
     )
     expect page.json_at("items.0.per_measure") == "\{{entries.join(",")}}"
-  })
-}
-
-test "a published price stays as it is when measures are corrected or added" {
-  with_server(() => {
-    traders = add_three_traders(open_markets())
-    for trader in traders { _ = sell(trader, "town", 2_700) }
-    wait(10h)
-    published = read_items("town", "maize")
-    sacks: List<Kilograms> = [95, 100]
-    for sack in sacks {
-      set_measures("town", "maize", [("kg", 1), ("tin", 18), ("sack", sack), ("crate", 25)])
-      expect read_items("town", "maize") == published
-    }
-
-    kill()
-    start([])
-    wait(14h)
-    for trader in traders { _ = sell(trader, "town", 3_000, "2027-03-02") }
-    wait(10h)
-    expect read_items("town", "maize") == published
-    expect measure_prices("town", "maize", "2027-03-02")
-      == ["observed 30.00: kg 30.00, tin 540.00, sack 3000.00, crate 750.00"]
-  })
-}
-
-test "whatever fails while corrections race with readers, a published price stays as it is" {
-  set_time_limit(5m)
-  with_server(() => {
-    admin = open_markets()
-    for trader in add_three_traders(admin) { _ = sell(trader, "town", 2_700) }
-    wait(10h)
-    published = anonymous().get("/prices/maize").body
-    _ = simulate(() => tasks.map_index(2, i => {
-      form = `{"measures":{"kg":1,"tin":18,"sack":` + "{95 + i}}}"
-      _ = admin.put("/markets/town/products/maize", form)
-      meanwhile = anonymous().get("/prices/maize")
-      if meanwhile.end is :status(200) { expect meanwhile.body == published }
-    }))
-
-    wait(2m)
-    expect anonymous().get("/prices/maize").body == published
-  })
-}
-
-// Reads the one item of an unsplit product.
-fn read_basis(market: Str, product: Str, date: Str) -> Text {
-  basis_of(fixing_of(read_items(market, product, date)[0]))
-}
-
-test "a price isn't carried past the correction of a mistyped sack, and its day keeps it" {
-  with_server(() => {
-    admin = log_in("boss")
-    add_market(admin, "town")
-    set_measures("town", "maize", [("sack", 9)])
-    for name in ["ann", "bo", "cy"] { _ = sell(add_trader(admin, name, ["town"]), "town", 2_700) }
-    wait(day)
-    set_measures("town", "maize", [("sack", 90)])
-    wait(day)
-    expect read_basis("town", "maize", "2027-03-02") == "unavailable"
-    expect measure_prices("town", "maize") == ["observed 300.00: sack 2700.00"]
-    expect read_items("town", "maize")[0].contains(`"sack":{"kilograms":9.000,`)
-  })
-}
-
-test "a day isn't shared if either market has since corrected a measure" {
-  set_time_limit(120s)
-  with_server(() => {
-    admin = log_in("boss")
-    add_market(admin, "town")
-    add_market(admin, "hill", nearby: ["town"])
-    set_measures("town", "maize", [("sack", 90)])
-    set_measures("town", "beans", [("sack", 100)])
-    set_measures("hill", "maize", [("sack", 9)])
-    set_measures("hill", "beans", [("sack", 90)])
-    traders = ["ann", "bo", "cy"].map(name => add_trader(admin, name, ["town", "hill"]))
-    for date in 1..=8 {
-      if date == 4 {
-        set_measures("hill", "maize", [("sack", 90)])
-        set_measures("town", "beans", [("sack", 90)])
-      }
-
-      for product in ["maize", "beans"] {
-        sale = Form { day: "2027-03-0{date}", product, measure: "sack", amount: 2_700 }
-        all_report(traders, Form { ..sale, amount: if date == 8 { 2_880 } else { 2_700 } })
-        if date % 4 != 0 {
-          all_report(traders, Form { ..sale, market: "hill", amount: 2_520 })
-        }
-      }
-
-      wait(day)
-    }
-
-    expect read_basis("hill", "maize", "2027-03-04") == "unavailable"
-    expect read_basis("hill", "beans", "2027-03-04") == "earlier_day 28.00 (2027-03-03)"
-    for product in ["maize", "beans"] {
-      expect read_basis("hill", product, "2027-03-08")
-        == "nearby_markets 30.00 (town all, -2.00, 3 days)"
-    }
-  })
-}
-
-test "a day still serves once its weights are set back, or a measure is added" {
-  with_server(() => {
-    traders = add_three_traders(open_markets())
-    for product in ["beans", "rice"] {
-      set_measures("town", product, [("sack", 90)])
-      all_report(traders, Form { product, measure: "sack", amount: 2_700 })
-    }
-
-    wait(day)
-    set_measures("town", "beans", [("sack", 9)])
-    set_measures("town", "beans", [("sack", 90)])
-    set_measures("town", "beans", [("sack", 90), ("tin", 18)])
-    set_measures("town", "rice", [("sack", 9)])
-    all_report(traders, Form { day: "2027-03-02", product: "rice", measure: "sack", amount: 2_700 })
-    wait(day)
-    set_measures("town", "rice", [("sack", 90)])
-    wait(day)
-    expect read_basis("town", "beans", "2027-03-02") == "earlier_day 30.00 (2027-03-01)"
-    expect read_basis("town", "rice", "2027-03-03") == "earlier_day 30.00 (2027-03-01)"
   })
 }

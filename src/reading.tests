@@ -2,7 +2,9 @@
 import json
 import server/scenarios { anonymous }
 import ./fixing { Fixing }
+import ./per_measure { PerMeasure }
 import ./scenes { first_day }
+import ./units { Money }
 
 // Returns the JSON of each item on every page. `path` has to end in ? or &.
 pub fn read_pages(path: Str, limit: Int = 50) -> List<Text> {
@@ -51,4 +53,15 @@ pub fn read_items(
 
 pub fn fixing_of(item: Str) -> Fixing {
   json.try_decode<Fixing>(item) else panic("an item holds a fixing")
+}
+
+data Item is json.Json { basis: Text, price: Money, per_measure: PerMeasure }
+
+// Returns each item's basis and price, and then what each measure fetches.
+pub fn measure_prices(market: Str, product: Str, date: Str = first_day) -> List<Text> {
+  read_items(market, product, date).map(text => {
+    item = json.try_decode<Item>(text) else panic("it has a price")
+    entries = item.per_measure.map((id, entry) => "{id} {entry.price}")
+    "{item.basis} {item.price}: {entries.join(", ")}"
+  })
 }

@@ -3,6 +3,7 @@
 import json
 import server/scenarios { Reply, TestClient, anonymous, as_user }
 import ./main
+import ./names { Slug }
 import ./state { Listing, Measures }
 import ./units { Kilograms, Money }
 
@@ -47,6 +48,26 @@ pub fn set_product(admin: TestClient, market: Str, product: Str, listing: Listin
   Listing { measures, wholesale_from } = listing
   form = json.encode(ProductForm { measures, wholesale_from })
   expect admin.put("/markets/{market}/products/{product}", form).status() == 200
+}
+
+pub fn set_measures(
+  market: Str,
+  product: Str,
+  measures: [(Slug, Kilograms)],
+  wholesale_from: Kilograms? = none,
+) {
+  set_product(log_in("boss"), market, product, Listing {
+    measures: Map.of_pairs(measures),
+    wholesale_from,
+  })
+}
+
+pub fn maize_listing(wholesale_from: Kilograms?, tin: Kilograms = 2) -> Listing {
+  Listing { measures: Map.of_pairs([("kg", 1), ("tin", tin), ("sack", 90)]), wholesale_from }
+}
+
+pub fn split_maize(market: Str, wholesale_from: Kilograms?) {
+  set_product(log_in("boss"), market, "maize", maize_listing(wholesale_from))
 }
 
 pub fn add_trader(admin: TestClient, name: Str, markets: [Str]) -> TestClient {

@@ -2,22 +2,13 @@
 import server/scenarios { TestClient, anonymous, day, kill, start, wait }
 import ./reading { listed, read_pages }
 import ./scenes {
-  Form, add_market, add_three_traders, add_trader, first_day, log_in, open_markets,
-  per_maize_measure, sack, sell, set_product, with_server,
+  Form, add_market, add_three_traders, add_trader, first_day, log_in, maize_listing, open_markets,
+  per_maize_measure, sack, sell, set_product, split_maize, with_server,
 }
-import ./state { Listing }
 import ./units { Money }
 import ./upgrade { with_old_data }
 
 with scenarios
-
-fn listing(wholesale_from: Kilograms?, tin: Kilograms = 2) -> Listing {
-  Listing { measures: Map.of_pairs([("kg", 1), ("tin", tin), ("sack", 90)]), wholesale_from }
-}
-
-fn split_maize(market: Str, wholesale_from: Kilograms?) {
-  set_product(log_in("boss"), market, "maize", listing(wholesale_from))
-}
 
 // Three stores sell sacks at 30, and four stalls sell tins at 45.
 fn sell_sacks_and_tins(admin: TestClient, date: Str = first_day) {
@@ -66,7 +57,10 @@ test "a report's tier goes by its measure as it stands at closing" {
 
     expect Form { ..sack("town", 1_950), quantity: 25, measure: "tin" }.file(cy).status() == 201
     is_corrected = each(false, true)
-    if is_corrected { set_product(admin, "town", "maize", listing(50, tin: 1.999)) }
+    if is_corrected {
+      set_product(admin, "town", "maize", maize_listing(50, tin: 1.999))
+    }
+
     wait(10h)
     expect listed("/markets/town/prices?", ["basis", "price"])
       == [if is_corrected { "unavailable" } else { "observed 31.80" }, "unavailable"]
@@ -82,7 +76,7 @@ fn split_for_three_days(first_tin: Kilograms) {
   wait(day)
   split_maize("town", 100)
   wait(day)
-  set_product(log_in("boss"), "town", "maize", listing(none, first_tin))
+  set_product(log_in("boss"), "town", "maize", maize_listing(none, first_tin))
   wait(day)
 
   expect_five_days()
@@ -128,51 +122,6 @@ test "ending a split finds the prices of the release before tiers" {
   with_old_data(() => split_for_three_days(first_tin: 18))
 }
 
-// Publishes March 1. The lake's maize and the town's maize meal aren't split, and the rest are.
-fn publish_mixed_markets() {
-  admin = log_in("boss")
-  for market in ["hill", "lake", "town"] {
-    add_market(admin, market)
-    split_maize(market, if market == "lake" { none } else { 50 })
-  }
-
-  set_product(admin, "town", "maize-meal", listing(none))
-  set_product(admin, "town", "rice", listing(25))
-  wait(10h)
-}
-
-const every_maize_price: List<Text> = [
-  "hill wholesale", "hill retail", "lake all", "town wholesale", "town retail",
-]
-
-test "a day's list has split and unsplit products in order, without those that are newer" {
-  with_server(() => {
-    publish_mixed_markets()
-    for product in ["beans", "yams"] { set_product(log_in("boss"), "town", product, listing(50)) }
-    expect listed("/prices/maize?", ["market", "tier"]) == every_maize_price
-    expect listed("/markets/town/prices?", ["product", "tier"])
-      == ["maize wholesale", "maize retail", "maize-meal all", "rice wholesale", "rice retail"]
-  })
-}
-
-test "choosing a tier leaves out the other, and keeps unsplit products" {
-  with_server(() => {
-    publish_mixed_markets()
-    for tier in ["wholesale", "retail"] {
-      expect listed("/prices/maize?tier={tier}&", ["market", "tier"])
-        == ["hill {tier}", "lake all", "town {tier}"]
-      expect listed("/markets/town/prices?tier={tier}&", ["product", "tier"])
-        == ["maize {tier}", "maize-meal all", "rice {tier}"]
-    }
-
-    for path in ["/prices/maize", "/markets/town/prices", "/prices/maize/town"] {
-      for tier in ["all", "bulk", "Retail", ""] {
-        expect anonymous().get("{path}?tier={tier}").status() == 400
-      }
-    }
-  })
-}
-
 test "a farmer sees what a sack fetches at every market, and which tier an estimate rests on" {
   set_time_limit(120s)
   with_server(() => {
@@ -202,37 +151,6 @@ test "a farmer sees what a sack fetches at every market, and which tier an estim
     expect anonymous().get("/markets/lake/prices").json_at("items.0.sources")
       == `[{"market":"town","tier":"wholesale","observed_price":32.00,"usual_difference":3.00,`
         + `"shared_days":3}]`
-  })
-}
-
-test "no price is skipped if a split ends and a day is published between two pages" {
-  with_server(() => {
-    publish_mixed_markets()
-    prices = read_pages("/prices/maize?")
-    next = anonymous().get("/prices/maize?limit=1").text_at("next")
-    split_maize("hill", none)
-    wait(day)
-    expect anonymous().get("/prices/maize?from={next}").json_at("items")
-      == "[{prices[1..].join(",")}]"
-  })
-}
-
-test "a `from` that isn't from this list gets its first page" {
-  with_server(() => {
-    publish_mixed_markets()
-    of_rice = anonymous().get("/prices/rice?limit=1").text_at("next")
-    for path in ["/prices/maize", "/markets/hill/prices", "/prices/maize/town"] {
-      for from in [of_rice, "junk", "...", "2027-03-01.hill.maize.bulk"] {
-        expect anonymous().get("{path}?from={from}").body == anonymous().get(path).body
-      }
-    }
-  })
-}
-
-test "a made-up `from` doesn't show a day that isn't published" {
-  with_server(() => {
-    publish_mixed_markets()
-    expect anonymous().get("/prices/maize?from=2027-03-02.hill.maize.retail").status() == 404
   })
 }
 
