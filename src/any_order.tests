@@ -2,7 +2,9 @@
 import random
 import server/scenarios { TestClient, anonymous, day, start, wait }
 import ./samples { each_order }
-import ./scenes { Form, add_trader, open_markets, purchase, sale, set_product, with_server }
+import ./scenes {
+  Form, add_trader, open_markets, purchase, sale, set_measures, set_product, with_server,
+}
 import ./state { Listing }
 import ./units { Money }
 
@@ -16,9 +18,9 @@ fn file_in_order(traders: Map<Text, TestClient>, reports: [(Text, Form)]) {
   for (name, form) in reports { expect form.file(traders[name]).status() == 201 }
 }
 
-fn price_and_sales() -> Text {
+fn price_and_sales(product: Str = "maize") -> Text {
   wait(10h)
-  prices = anonymous().get("/prices/maize/town")
+  prices = anonymous().get("/prices/{product}/town")
   "{prices.json_at("items.0.price")} of {prices.int_at("items.0.sales")} sales"
 }
 
@@ -50,6 +52,25 @@ test "of two sales that fit a purchase, the earlier name's is paired, in any ord
         + [("bo", sale(90, 3_400)), ("cy", purchase(90, 3_400)), ("di", sale(90, 2_500))],
     )
     expect price_and_sales() == "32.42 of 4 sales"
+  })
+}
+
+test "a capital sorts first, among sales and among purchases" {
+  sales: List<(Text, Form)> = [
+    ("ann", sale(900, 27_000)),
+    ("ann", sale(90, 3_400)),
+    ("Zoe", sale(90, 3_400)),
+    ("di", sale(90, 2_500)),
+  ]
+  with_server(() => {
+    traders = join_in_order(open_markets(), ["ann", "Zoe", "cy", "di"])
+    set_measures("town", "rice", [("kg", 1)])
+    for (product, side, other_side) in [("maize", "sold", "bought"), ("rice", "bought", "sold")] {
+      file_in_order(traders, sales.map(((name, form)) => (name, Form { ..form, product, side })))
+      file_in_order(traders, [("cy", Form { ..sale(90, 3_400), product, side: other_side })])
+    }
+
+    for product in ["maize", "rice"] { expect price_and_sales(product) == "31.95 of 4 sales" }
   })
 }
 

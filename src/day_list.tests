@@ -83,3 +83,19 @@ test "a made-up `from` doesn't show a day that isn't published" {
     expect anonymous().get("/prices/maize?from=2027-03-02.hill.maize.retail").status() == 404
   })
 }
+
+test "a `from` keeps its place on another day, and with another choice of tier" {
+  with_server(() => {
+    add_market(log_in("boss"), "town")
+    split_maize("town", 50)
+    wait(day * 2)
+    next = anonymous().get("/prices/maize?day=2027-03-01&limit=1").text_at("next")
+    for (query, date) in [("", "2027-03-01"), ("&day=2027-03-02", "2027-03-02")] {
+      page = anonymous().get("/prices/maize?from={next}{query}")
+      expect page.int_at("items.size") == 1
+      expect page.text_at("items.0.day") == date and page.text_at("items.0.tier") == "retail"
+    }
+
+    expect anonymous().get("/prices/maize?from={next}&tier=wholesale").json_at("items") == "[]"
+  })
+}

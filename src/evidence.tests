@@ -1,9 +1,9 @@
 // Which days serve a fallback after a measure is corrected, through the routes.
 import server/scenarios { day, wait }
-import ./reading { fixing_of, measure_prices, read_items }
+import ./reading { fixing_of, listed, measure_prices, read_items }
 import ./samples { basis_of }
 import ./scenes {
-  Form, add_market, add_three_traders, add_trader, all_report, log_in, open_markets, sell,
+  Form, add_market, add_three_traders, add_trader, all_report, log_in, open_markets, sale, sell,
   set_measures, with_server,
 }
 
@@ -85,5 +85,28 @@ test "a day still serves once its weights are set back, or a measure is added" {
     wait(day)
     expect read_basis("town", "beans", "2027-03-02") == "earlier_day 30.00 (2027-03-01)"
     expect read_basis("town", "rice", "2027-03-03") == "earlier_day 30.00 (2027-03-01)"
+  })
+}
+
+test "a gram's change to an unused measure passes over both tiers, but a new order doesn't" {
+  with_server(() => {
+    admin = log_in("boss")
+    add_market(admin, "town")
+    set_measures("town", "maize", [("kg", 1), ("crate", 25)], wholesale_from: 50)
+    traders = ["ann", "bo", "cy"].map(name => add_trader(admin, name, ["town"]))
+    for form in [sale(100, 3_000), sale(2, 90)] { all_report(traders, form) }
+    wait(day)
+    set_measures("town", "maize", [("kg", 1), ("crate", 25.001)], wholesale_from: 50)
+    wait(day)
+    set_measures("town", "maize", [("crate", 25), ("kg", 1)], wholesale_from: 50)
+    wait(day)
+    expect listed("/prices/maize/town?", ["day", "tier", "basis", "price", "observed_on"]) == [
+      "2027-03-03 wholesale earlier_day 30.00 2027-03-01",
+      "2027-03-03 retail earlier_day 45.00 2027-03-01",
+      "2027-03-02 wholesale unavailable",
+      "2027-03-02 retail unavailable",
+      "2027-03-01 wholesale observed 30.00",
+      "2027-03-01 retail observed 45.00",
+    ]
   })
 }

@@ -1,5 +1,8 @@
-import server/scenarios { anonymous }
-import ./scenes { add_market, add_trader, log_in, sign_up, with_server }
+import server/scenarios { anonymous, wait }
+import ./reading { listed }
+import ./scenes {
+  add_market, add_trader, log_in, open_markets, purchase, sale, sign_up, with_server,
+}
 
 with scenarios
 
@@ -41,5 +44,29 @@ test "nobody can join by an email address, which could never be licensed" {
   with_server(() => {
     form = `{"name":"ann@example.com","password":"a long password"}`
     expect anonymous().post("/join", form).status() == 400
+  })
+}
+
+test "a report still names a trader whose license was revoked, and is paired with nobody else's" {
+  (is_licensed_again, expected) = each((false, "32.00 3 3 3"), (true, "32.00 4 3 4"))
+  with_server(() => {
+    admin = open_markets()
+    traders = ["ann", "bo", "cy", "di"].map(name => add_trader(admin, name, ["town"]))
+    forms = [
+      sale(100, 3_000, to: "bo"),
+      purchase(100, 3_000, from: "ann"),
+      purchase(100, 3_000),
+      sale(100, 3_600),
+    ]
+    for i, form in forms { expect form.file(traders[i]).status() == 201 }
+
+    expect admin.delete("/markets/town/traders/bo").status() == 204
+    expect log_in("ann").get("/reports").text_at("items.0.counterparty") == "bo"
+    if is_licensed_again {
+      expect admin.put("/markets/town/traders/bo", "").status() == 204
+    }
+
+    wait(10h)
+    expect listed("/prices/maize/town?", ["price", "reports", "sales", "traders"]) == [expected]
   })
 }

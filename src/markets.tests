@@ -1,3 +1,4 @@
+import json
 import server/scenarios { anonymous, day, kill, move_clock, start }
 import ./scenes { add_market, log_in, sign_up, with_server }
 
@@ -35,6 +36,20 @@ test "nearby markets are other markets that exist, each listed once" {
   })
 }
 
+test "a market may have 20 nearby markets, and no more" {
+  with_server(() => {
+    admin = log_in("boss")
+    others = List.filled_by(21, i => "market-{i}")
+    for market in others { add_market(admin, market) }
+    add_market(admin, "town", nearby: others[..20])
+
+    before = anonymous().get("/markets").body
+    form = json.object().put("name", "Town").put("nearby", others).finish()
+    expect admin.put("/markets/town", form).status() == 400
+    expect anonymous().get("/markets").body == before
+  })
+}
+
 test "a measure can be added or corrected, but not removed" {
   with_server(() => {
     (admin, path) = (log_in("boss"), "/markets/town/products/maize")
@@ -66,6 +81,21 @@ fn split_form(wholesale_from: Str) -> Text {
 }
 
 fn listed_maize() -> Text { anonymous().get("/markets/town/products").json_at("items.0") }
+
+fn form_with_measures(count: Size) -> Text {
+  json.object().put("measures", Map.of_pairs(List.filled_by(count, i => ("m{i}", 1)))).finish()
+}
+
+test "a product may have 100 measures, and no more" {
+  with_server(() => {
+    admin = log_in("boss")
+    add_market(admin, "town")
+    taken = admin.put(town_maize, form_with_measures(100))
+    expect taken.status() == 200
+    expect admin.put(town_maize, form_with_measures(101)).status() == 400
+    expect listed_maize() == taken.body
+  })
+}
 
 test "a product is split within a measure's limits, until a PUT leaves that out" {
   with_server(() => {
