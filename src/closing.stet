@@ -7,8 +7,8 @@ import ./calendar { Progress }
 import ./fallback { History, fall_back, history_days }
 import ./fixing { Fixing, Published }
 import ./observation { Observation, observe_tier }
-import ./pairing { Pairing, Weighed, in_order_of_names }
-import ./report { Lot, Report }
+import ./pairing { Pairing }
+import ./report { Lot, Report, Weighed }
 import ./schedule { Schedule }
 import ./state { State }
 import ./tier { PriceKey, Tier, offered_tier, tiers }
@@ -115,7 +115,7 @@ fn observe_some(
 
 // Returns the tiers that have an observed price.
 fn observe_lot(state: State, lot: Lot, name_of: fn(Str) -> Text) -> List<(Tier, Observation)> {
-  pairing = Pairing(in_order_of_names(weigh_licensed(state, lot), name_of))
+  pairing = Pairing(weigh_licensed(state, lot), name_of)
   wholesale_from = state.wholesale_from(lot)
   tiers(wholesale_from)
     .filter_map(tier => some((tier, try observe_tier(pairing, wholesale_from, tier))))

@@ -4,8 +4,7 @@
 // Any way to pair a lot's reports is a flow from its sales to its purchases. An edge for every two
 // reports that fit would take far too much memory, so this network has only a few for each report.
 import ./flow { Network }
-import ./pairing { Weighed }
-import ./report { Side }
+import ./report { Side, Weighed }
 import ./units { Amount, Milligrams }
 
 // All that a report says.

@@ -2,7 +2,8 @@
 // trims the extremes, and caps each trader's influence.
 import json { Json }
 import ./consensus { Consensus, Vote, are_different, has_three_traders, middle_price, trader_count }
-import ./pairing { Pairing, Weighed, pair_count }
+import ./pairing { Pairing, pair_count }
+import ./report { Weighed }
 import ./tier { Tier }
 import ./units { Kilograms, Price, is_rounded, price_per_kilogram }
 import ./weighting { Quote, min_traders }

@@ -1,13 +1,12 @@
 import random
-import ./pairing { in_order_of_names }
 import ./plain
 import ./samples { bought, each_insertion, each_order, name_of, sold }
 import ./units { Amount, Milligrams, Money }
 
-fn pair_by_name(reports: [Weighed]) -> Pairing { Pairing(in_order_of_names(reports, name_of)) }
-
 // Observes a product that isn't split.
-fn observe(reports: [Weighed]) -> Observation? { observe_tier(pair_by_name(reports), none, :all) }
+fn observe(reports: [Weighed]) -> Observation? {
+  observe_tier(Pairing(reports, name_of), none, :all)
+}
 
 // `price` is for a kilogram.
 fn sold_at(trader: Str, kilograms: Int, price: Money, to: Text? = none) -> Weighed {
@@ -341,7 +340,7 @@ test "it agrees with the plain version at any weight and amount" (sales: FewSale
 
 // Returns the wholesale observation, and then the retail one.
 fn observe_split(reports: [Weighed], wholesale_from: Kilograms) -> List<Observation?> {
-  pairing = pair_by_name(reports)
+  pairing = Pairing(reports, name_of)
   [Tier.wholesale, :retail].map(tier => observe_tier(pairing, wholesale_from, tier))
 }
 

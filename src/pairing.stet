@@ -1,16 +1,7 @@
 // Finds the sales that both their buyer and their seller reported, so that each counts once.
 import ./named_pairs
-import ./report { Side }
+import ./report { Weighed }
 import ./units { Amount, Milligrams }
-
-// A report whose measure has been converted to weight.
-pub data Weighed {
-  trader: Text,
-  side: Side,
-  counterparty: Text?,
-  weight: Milligrams,
-  amount: Amount,
-}
 
 // Two traders who name each other dealt with each other, even if they disagree about the figures.
 // With a name missing, only the same figures show that.
@@ -20,7 +11,7 @@ fn may_be_one_sale(a: Weighed, b: Weighed) -> Bool {
 
   if a.side == b.side or a.trader == b.trader { return false }
   if a.counterparty == b.trader and b.counterparty == a.trader { return true }
-  a.weight == b.weight and a.amount == b.amount and a.allows(b.trader) and b.allows(a.trader)
+  a.weight == b.weight and a.amount == b.amount and allows(a, b.trader) and allows(b, a.trader)
 }
 
 // Step 2 of README.md.
@@ -36,11 +27,13 @@ spec fn is_sale_to(sale: Weighed, purchase: Weighed) -> Bool {
   sale.side is :sold and purchase.side is :bought and sale.trader != purchase.trader and do_agree
 }
 
-fn Weighed.allows(self, trader: Str) -> Bool { @counterparty is none or @counterparty == trader }
+fn allows(report: Weighed, trader: Str) -> Bool {
+  report.counterparty is none or report.counterparty == trader
+}
 
 // Puts reports in the order that settles ties, as README.md gives it. A member id would bring in
 // when its trader joined.
-pub fn in_order_of_names(take reports: List<Weighed>, name_of: fn(Str) -> Text) -> List<Weighed> {
+fn in_order_of_names(take reports: List<Weighed>, name_of: fn(Str) -> Text) -> List<Weighed> {
   var names = Map<Text, Text>()
   for report in reports {
     _ = names.get_or_insert_by(report.trader, () => name_of(report.trader))
@@ -67,8 +60,15 @@ pub type Pairing { pub readonly reports: List<Weighed>, pub readonly partners: L
   }
 
 // Makes as many pairs as possible. The real sales are one way to pair the reports, so any fewer
-// could count a sale twice. Ties go by the order of `reports`.
-pub fn Pairing.new(take reports: List<Weighed>) -> Pairing {
+// could count a sale twice. `name_of` takes a trader's member id.
+pub fn Pairing.new(take reports: List<Weighed>, name_of: fn(Str) -> Text) -> Pairing {
+  claim is_permutation(result.reports, old reports)
+
+  pair_in_order(in_order_of_names(reports, name_of))
+}
+
+// Ties go by the order of `reports`.
+fn pair_in_order(take reports: List<Weighed>) -> Pairing {
   claim result.reports == old reports
 
   // No two reports that may be one sale are both left single.
@@ -123,11 +123,11 @@ fn Pairing.link_if_possible(edit self, i: Size, j: Size) {
 // What two reports have to agree on, once the named pairs are chosen.
 type Description = traders(seller: Str, buyer: Str) | figures(Milligrams, Amount)
 
-fn Weighed.describe(self) -> Description {
-  other = @counterparty else return :figures(@weight, @amount)
-  match @side {
-    :sold => :traders(@trader, other)
-    :bought => :traders(other, @trader)
+fn describe(report: Weighed) -> Description {
+  other = report.counterparty else return :figures(report.weight, report.amount)
+  match report.side {
+    :sold => :traders(report.trader, other)
+    :bought => :traders(other, report.trader)
   }
 }
 
@@ -139,7 +139,7 @@ fn Pairing.groups(self) -> List<Group> {
   var groups = Map<Description, Group>()
   for at, report in @reports {
     if @partners[at] is not none { continue }
-    edit group = groups.get_or_insert(report.describe(), Group {})
+    edit group = groups.get_or_insert(describe(report), Group {})
     match report.side {
       :sold => group.sold.push(at)
       :bought => group.bought.push(at)

@@ -5,7 +5,7 @@ import ./units { Money }
 
 fn Pairing.sale_count(self) -> Int { @sale_weights().size }
 
-fn sales(take reports: List<Weighed>) -> Int { Pairing(reports).sale_count() }
+fn sales(take reports: List<Weighed>) -> Int { pair_in_order(reports).sale_count() }
 
 expect sales([]) == 0
 
@@ -32,7 +32,7 @@ test "a report is paired only once" {
 }
 
 test "reports that disagree are paired by the closest weight" {
-  pairing = Pairing([
+  pairing = pair_in_order([
     sold("ann", 18, 600, to: "bo"),
     sold("ann", 900, 30_000, to: "bo"),
     bought("bo", 880, 30_000, from: "ann"),
@@ -49,14 +49,15 @@ test "of two purchases that fit a sale, the same figures come first, and then na
   ]
 
   (better, worse) = each((0, 1), (0, 2), (1, 2))
-  expect Pairing([sale, surest_first[better], surest_first[worse]]).partners[0] == 1
-  expect Pairing([sale, surest_first[worse], surest_first[better]]).partners[0] == 2
+  expect pair_in_order([sale, surest_first[better], surest_first[worse]]).partners[0] == 1
+  expect pair_in_order([sale, surest_first[worse], surest_first[better]]).partners[0] == 2
 }
 
 test "one name comes before none" {
   (sale, purchase) = (sold("ann", 90, 3_000), bought("bo", 90, 3_000))
-  expect Pairing([sale, purchase, Weighed { ..purchase, counterparty: "ann" }]).partners[0] == 2
-  expect Pairing([purchase, sale, Weighed { ..sale, counterparty: "bo" }]).partners[0] == 2
+  expect pair_in_order([sale, purchase, Weighed { ..purchase, counterparty: "ann" }]).partners[0]
+    == 2
+  expect pair_in_order([purchase, sale, Weighed { ..sale, counterparty: "bo" }]).partners[0] == 2
 }
 
 test "a middleman's purchase and sale are both paired" {
@@ -99,7 +100,7 @@ test "when buyers misreport or stay silent, no pair is left single" (
     if is_silent { _ = reports.pop() }
   }
 
-  pairing = Pairing(reports)
+  pairing = pair_in_order(reports)
   for i in 0..reports.size {
     for j in 0..i { expect not pairing.can_link(i, j) }
   }
@@ -144,7 +145,7 @@ fn crowded_day(seed: u64) -> List<Weighed> {
 
 test "it makes as many pairs as the plain version, and only ones that fit" (seed: u64) {
   reports = crowded_day(seed)
-  pairing = Pairing(reports)
+  pairing = pair_in_order(reports)
   expect pairing.sale_count() == plain_sales(reports)
   for i, partner in pairing.partners {
     if partner is some(j) {
@@ -170,7 +171,13 @@ fn sorted_crowded_day(seed: u64) -> List<Weighed> { in_order_of_names(crowded_da
 
 test "it takes the very pairs that the plain version does" (seed: u64) {
   reports = sorted_crowded_day(seed)
-  expect outline(reports, Pairing(reports).partners) == outline(reports, plain.partners(reports))
+  expect outline(reports, pair_in_order(reports).partners)
+    == outline(reports, plain.partners(reports))
+}
+
+test "the order in which a caller gives the reports makes no difference" (seed: u64) {
+  reports = crowded_day(seed)
+  expect Pairing(reports, name_of) == Pairing(reports.reversed(), name_of)
 }
 
 test "the surest pairs stand unless more can be made, and no paired report ends up single" (
@@ -180,7 +187,7 @@ test "the surest pairs stand unless more can be made, and no paired report ends 
   var draft = Pairing { reports, partners: List.filled(reports.size, none) }
   for (i, j) in plain.possible_pairs(reports) { draft.link_if_possible(i, j) }
 
-  pairing = Pairing(reports)
+  pairing = pair_in_order(reports)
   expect (outline(reports, pairing.partners) == outline(reports, draft.partners))
     == (draft.sale_count() == plain_sales(reports))
   for report in reports {
@@ -193,7 +200,7 @@ fn Pairing.paired_like(self, report: Weighed) -> Int {
 }
 
 test "a report that gives up its partner still takes the closest weight" {
-  pairing = Pairing([
+  pairing = pair_in_order([
     sold("ann", 100, 3_600),
     sold("ann", 100, 3_600, to: "bo"),
     bought("bo", 100, 3_600, from: "ann"),

@@ -4,9 +4,8 @@ import graph
 import time { Date }
 import ./fixing { Carried, Estimate, Fixing, Source }
 import ./observation { Observation }
-import ./pairing { Weighed }
 import ./per_measure { PerMeasure, PricedMeasure }
-import ./report { Lot }
+import ./report { Lot, Weighed }
 import ./state { Measures }
 import ./tier { Tier }
 import ./units { Kilograms, Money, Price }

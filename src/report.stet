@@ -1,6 +1,6 @@
 // What a trader reports about one sale.
 import time { Date }
-import ./units { Amount, Quantity }
+import ./units { Amount, Milligrams, Quantity }
 
 pub type Side = sold | bought
 
@@ -11,6 +11,15 @@ pub data Report {
   measure: Text,
   amount: Amount,
   counterparty: Text?,
+}
+
+// A report whose measure has been converted to weight.
+pub data Weighed {
+  trader: Text,
+  side: Side,
+  counterparty: Text?,
+  weight: Milligrams,
+  amount: Amount,
 }
 
 // One product at one market on one day, which gets a price for each of its tiers. The order of the

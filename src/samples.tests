@@ -3,7 +3,7 @@
 import time { Date }
 import ./fixing { Fixing }
 import ./observation { Observation }
-import ./pairing { Weighed }
+import ./report { Weighed }
 import ./units { Amount, Price }
 
 pub fn march(day: Int) -> Date { Date.of(2027, 3, day) else panic("that's a date") }

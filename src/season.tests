@@ -5,9 +5,8 @@ import time { Date }
 import ./fixing { Published }
 import ./names { Slug }
 import ./observation { Observation }
-import ./pairing { Weighed }
 import ./plain
-import ./report { Lot, Report, ReportKey }
+import ./report { Lot, Report, ReportKey, Weighed }
 import ./state { Listing, Measures, Nearby }
 import ./tier { PriceKey, Tier }
 import ./units { Kilograms, Money, Quantity }
