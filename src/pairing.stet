@@ -1,7 +1,22 @@
 // Finds the sales that both their buyer and their seller reported, so that each counts once.
-import ./named_pairs
+//
+// README.md's rule goes down a list of every two reports that fit, and pairs them unless fewer
+// pairs could then be made in all. That list is far too long to write out, so the same reports are
+// paired in stages:
+//
+// 1. `in_order_of_names` sorts the reports, so that every tie goes to the earlier position.
+// 2. `surest.choose` takes the top of the list: the same figures, with two names and then with one.
+//    A pair with one name joins two groups (see pairing/groups.stet), and may cost a pair anywhere
+//    in the lot. So this stage has to look at all of the reports together.
+// 3. `remaining.propose` takes the rest: the same figures with no name, and different figures with
+//    both. Each of those pairs lies within a group, so the groups are paired one at a time.
+//
+// The stages only propose pairs. `link_if_possible` makes them, and keeps the claims on Pairing.
+import ./pairing/groups
+import ./pairing/remaining
+import ./pairing/surest
 import ./report { Weighed }
-import ./units { Amount, Milligrams }
+import ./units { Milligrams }
 
 // Two traders who name each other dealt with each other, even if they disagree about the figures.
 // With a name missing, only the same figures show that.
@@ -64,24 +79,17 @@ pub type Pairing { pub readonly reports: List<Weighed>, pub readonly partners: L
 pub fn Pairing.new(take reports: List<Weighed>, name_of: fn(Str) -> Text) -> Pairing {
   claim is_permutation(result.reports, old reports)
 
-  pair_in_order(in_order_of_names(reports, name_of))
-}
-
-// Ties go by the order of `reports`.
-fn pair_in_order(take reports: List<Weighed>) -> Pairing {
-  claim result.reports == old reports
-
   // No two reports that may be one sale are both left single.
   tested claim every i in 0..result.reports.size {
     every j in 0..i { not result.can_link(i, j) }
   }
 
-  var pairing = Pairing { partners: List.filled(reports.size, none), reports }
-  for (i, j) in named_pairs.choose(pairing.reports) { pairing.link_if_possible(i, j) }
+  sorted = in_order_of_names(reports, name_of)
+  var pairing = Pairing { partners: List.filled(sorted.size, none), reports: sorted }
+  for (i, j) in surest.choose(pairing.reports) { pairing.link_if_possible(i, j) }
 
-  // Each report that's left fits just one group, so no group can cost another a pair.
-  for group in pairing.groups() {
-    for (i, j) in line_up(pairing.reports, group) { pairing.link_if_possible(i, j) }
+  for group in groups.of(pairing.reports, at => pairing.partners[at] is none) {
+    for (i, j) in remaining.propose(pairing.reports, group) { pairing.link_if_possible(i, j) }
   }
 
   pairing
@@ -118,80 +126,4 @@ fn Pairing.link_if_possible(edit self, i: Size, j: Size) {
   if not @can_link(i, j) { return }
   @partners[i] = j
   @partners[j] = i
-}
-
-// What two reports have to agree on, once the named pairs are chosen.
-type Description = traders(seller: Str, buyer: Str) | figures(Milligrams, Amount)
-
-fn describe(report: Weighed) -> Description {
-  other = report.counterparty else return :figures(report.weight, report.amount)
-  match report.side {
-    :sold => :traders(report.trader, other)
-    :bought => :traders(other, report.trader)
-  }
-}
-
-// The positions of the single reports that have one description.
-data Group { sold: List<Size> = [], bought: List<Size> = [] }
-
-// Returns the groups that have both sides.
-fn Pairing.groups(self) -> List<Group> {
-  var groups = Map<Description, Group>()
-  for at, report in @reports {
-    if @partners[at] is not none { continue }
-    edit group = groups.get_or_insert(describe(report), Group {})
-    match report.side {
-      :sold => group.sold.push(at)
-      :bought => group.bought.push(at)
-    }
-  }
-
-  groups.filter_map((_, group) => {
-    if group.sold.is_empty() or group.bought.is_empty() { none } else { some(copy group) }
-  })
-}
-
-// Proposes pairs of the group's reports, with the best first.
-fn line_up(reports: [Weighed], group: Group) -> List<(Size, Size)> {
-  if reports[group.sold[0]].counterparty is none {
-    face_other_traders(reports, group)
-  } else {
-    closest_first(reports, group)
-  }
-}
-
-// The group has the reports of just two traders, so their quota keeps this list short.
-fn closest_first(reports: [Weighed], group: Group) -> List<(Size, Size)> {
-  var pairs = group.sold.flat_map(sale => group.bought.map(purchase => (sale, purchase)))
-  pairs.sort_by_int(((sale, purchase)) => (reports[sale].weight - reports[purchase].weight).abs())
-  pairs
-}
-
-// Gives each sale the first purchase that's left. But a middleman may have bought and sold on the
-// same terms, and mustn't face their own report, or be left with no others to face.
-fn face_other_traders(reports: [Weighed], group: Group) -> List<(Size, Size)> {
-  var left = Map<Str, Int>(), purchases = group.bought.reversed(), pairs = List<(Size, Size)>()
-  for at in group.sold + group.bought { left.increment(reports[at].trader) }
-  for place, sale in group.sold {
-    seller = reports[sale].trader
-
-    // A trader with as many reports left as the larger side has must be in every pair.
-    larger_side = max(group.sold.size - place, purchases.size)
-    needed = left.filter_map((trader, count) => if count >= larger_side and trader != seller {
-      some(trader)
-    } else {
-      none
-    })
-
-    left[seller] -= 1
-    found = purchases.find_last_where(at => {
-      reports[at].trader != seller and (needed.is_empty() or needed.has(reports[at].trader))
-    }) else continue
-
-    purchase = purchases.remove(found)
-    left[reports[purchase].trader] -= 1
-    pairs.push((sale, purchase))
-  }
-
-  pairs
 }

@@ -5,7 +5,16 @@ import ./units { Money }
 
 fn Pairing.sale_count(self) -> Int { @sale_weights().size }
 
-fn sales(take reports: List<Weighed>) -> Int { pair_in_order(reports).sale_count() }
+fn sales(take reports: List<Weighed>) -> Int { Pairing(reports, name_of).sale_count() }
+
+// Takes reports that all differ, and returns each one's partner, by its position among them.
+fn partners_of(reports: [Weighed]) -> List<Size?> {
+  pairing = Pairing(reports, name_of)
+  reports.map(report => {
+    at = pairing.reports.find(report) else panic("no report is lost")
+    reports.find(pairing.reports[try pairing.partners[at]])
+  })
+}
 
 expect sales([]) == 0
 
@@ -32,12 +41,12 @@ test "a report is paired only once" {
 }
 
 test "reports that disagree are paired by the closest weight" {
-  pairing = pair_in_order([
+  partners = partners_of([
     sold("ann", 18, 600, to: "bo"),
     sold("ann", 900, 30_000, to: "bo"),
     bought("bo", 880, 30_000, from: "ann"),
   ])
-  expect pairing.partners == [none, some(2), some(1)]
+  expect partners == [none, some(2), some(1)]
 }
 
 test "of two purchases that fit a sale, the same figures come first, and then names" {
@@ -49,15 +58,14 @@ test "of two purchases that fit a sale, the same figures come first, and then na
   ]
 
   (better, worse) = each((0, 1), (0, 2), (1, 2))
-  expect pair_in_order([sale, surest_first[better], surest_first[worse]]).partners[0] == 1
-  expect pair_in_order([sale, surest_first[worse], surest_first[better]]).partners[0] == 2
+  expect partners_of([sale, surest_first[better], surest_first[worse]])[0] == 1
+  expect partners_of([sale, surest_first[worse], surest_first[better]])[0] == 2
 }
 
 test "one name comes before none" {
   (sale, purchase) = (sold("ann", 90, 3_000), bought("bo", 90, 3_000))
-  expect pair_in_order([sale, purchase, Weighed { ..purchase, counterparty: "ann" }]).partners[0]
-    == 2
-  expect pair_in_order([purchase, sale, Weighed { ..sale, counterparty: "bo" }]).partners[0] == 2
+  expect partners_of([sale, purchase, Weighed { ..purchase, counterparty: "ann" }])[0] == 2
+  expect partners_of([purchase, sale, Weighed { ..sale, counterparty: "bo" }])[0] == 2
 }
 
 test "a middleman's purchase and sale are both paired" {
@@ -100,7 +108,7 @@ test "when buyers misreport or stay silent, no pair is left single" (
     if is_silent { _ = reports.pop() }
   }
 
-  pairing = pair_in_order(reports)
+  pairing = Pairing(reports, name_of)
   for i in 0..reports.size {
     for j in 0..i { expect not pairing.can_link(i, j) }
   }
@@ -145,11 +153,12 @@ fn crowded_day(seed: u64) -> List<Weighed> {
 
 test "it makes as many pairs as the plain version, and only ones that fit" (seed: u64) {
   reports = crowded_day(seed)
-  pairing = pair_in_order(reports)
+  pairing = Pairing(reports, name_of)
   expect pairing.sale_count() == plain_sales(reports)
   for i, partner in pairing.partners {
     if partner is some(j) {
-      expect plain.fits(reports[i], reports[j]) or plain.fits(reports[j], reports[i])
+      (a, b) = (pairing.reports[i], pairing.reports[j])
+      expect plain.fits(a, b) or plain.fits(b, a)
     }
   }
 }
@@ -171,7 +180,7 @@ fn sorted_crowded_day(seed: u64) -> List<Weighed> { in_order_of_names(crowded_da
 
 test "it takes the very pairs that the plain version does" (seed: u64) {
   reports = sorted_crowded_day(seed)
-  expect outline(reports, pair_in_order(reports).partners)
+  expect outline(reports, Pairing(reports, name_of).partners)
     == outline(reports, plain.partners(reports))
 }
 
@@ -187,7 +196,7 @@ test "the surest pairs stand unless more can be made, and no paired report ends 
   var draft = Pairing { reports, partners: List.filled(reports.size, none) }
   for (i, j) in plain.possible_pairs(reports) { draft.link_if_possible(i, j) }
 
-  pairing = pair_in_order(reports)
+  pairing = Pairing(reports, name_of)
   expect (outline(reports, pairing.partners) == outline(reports, draft.partners))
     == (draft.sale_count() == plain_sales(reports))
   for report in reports {
@@ -200,7 +209,7 @@ fn Pairing.paired_like(self, report: Weighed) -> Int {
 }
 
 test "a report that gives up its partner still takes the closest weight" {
-  pairing = pair_in_order([
+  partners = partners_of([
     sold("ann", 100, 3_600),
     sold("ann", 100, 3_600, to: "bo"),
     bought("bo", 100, 3_600, from: "ann"),
@@ -208,5 +217,5 @@ test "a report that gives up its partner still takes the closest weight" {
     bought("bo", 101, 3_600, from: "ann"),
     bought("bo", 150, 5_400, from: "ann"),
   ])
-  expect pairing.partners == [some(2), some(4), some(0), none, some(1), none]
+  expect partners == [some(2), some(4), some(0), none, some(1), none]
 }
