@@ -6,6 +6,7 @@ import ./access
 import ./calendar { Progress }
 import ./fallback { History, fall_back, history_days }
 import ./fixing { Fixing, Published }
+import ./measure_history { corrected_periods }
 import ./observation { Observation, observe_tier }
 import ./pairing { Pairing }
 import ./report { Lot, Report, Weighed }
@@ -172,7 +173,7 @@ fn history_up_to(state: State, lot: Lot, tier: Tier) -> History {
 
   since = lot.day.plus_days(-history_days) else panic("it's after the year 0")
   of_any_tier = state.prices.all().from(Lot { ..lot, day: since }).through(lot).to_list()
-  rows = of_any_tier.filter(((key, _)) => key.1 == tier.name)
+  rows = serving_rows(state, tier, of_any_tier)
 
   // A proof doesn't know the order of the store's keys.
   if rows.any(
@@ -181,15 +182,27 @@ fn history_up_to(state: State, lot: Lot, tier: Tier) -> History {
     panic("a price's history is stored together")
   }
 
-  // A day is passed over if one of its measures has since been corrected.
-  var fixings = Map.of(rows, (((earlier, _), row)) => (earlier.day, row.fixing))
-  corrected = state.corrected_days(lot.market, lot.product, fixings.keys())
-  fixings.retain((day, _) => not corrected.has(day))
+  fixings = Map.of(rows, (((earlier, _), row)) => (earlier.day, row.fixing))
   prove every day, fixing in fixings {
     identical(state.prices.row((Lot { ..lot, day }, tier.name))?.fixing, some(fixing))
   }
 
   History(lot.market, tier, fixings)
+}
+
+// Takes one listing's prices, oldest first. Keeps this tier's, apart from those whose day closed
+// with a measure that has since been corrected.
+fn serving_rows(
+  state: State,
+  tier: Tier,
+  take rows: List<(PriceKey, Published)>,
+) -> List<(PriceKey, Published)> {
+  rows.retain(((key, _)) => key.1 == tier.name)
+  ((oldest, _), _) = rows.first() else return []
+  ((newest, _), _) = rows[rows.size - 1]
+  corrected = corrected_periods(state, oldest, until: newest.day)
+  rows.retain((((lot, _), _)) => not corrected.any(period => period.covers(lot.day)))
+  rows
 }
 
 fn fix(edit state: State, lot: Lot, tier: Tier, take fixing: Fixing) {

@@ -4,6 +4,7 @@ import tasks
 import server/private_rows { Private }
 import server/saved_state
 import ./fixing { Fixing }
+import ./measure_history { measures_at_closing, put_listing }
 import ./report { Side }
 import ./samples { basis_of, march, name_of }
 import ./season { Event, Season }
@@ -228,7 +229,7 @@ test "a newly split product can't use a nearby source, or serve as one" {
 fn apply(edit state: State, event: Event) {
   match event {
     :set_market(market, nearby) => state.markets.put(market, Market { name: "A market", nearby })
-    :set_product(market, product, listing) => state.put_listing(market, product, listing)
+    :set_product(market, product, listing) => put_listing(edit state, market, product, listing)
     :grant(market, trader) =>
       state.licenses.put((market, trader), License { since: Moment.epoch() })
     :revoke(market, trader) => state.licenses.remove((market, trader))
@@ -253,7 +254,7 @@ fn trade_and_close(seed: u64, days: Int) -> (State, Season) {
 fn close_season(seed: u64) -> List<Fixing> {
   (state, trading) = trade_and_close(seed, days: 40)
   expect state.prices.all().to_map() == trading.prices
-  for lot, measures in trading.closed_with { expect state.measures_at_closing(lot) == measures }
+  for lot, measures in trading.closed_with { expect measures_at_closing(state, lot) == measures }
   trading.prices.map((_, row) => row.fixing)
 }
 

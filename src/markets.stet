@@ -3,6 +3,7 @@ import error
 import json { Json }
 import server/http { Anyone, Request, Response, Staff }
 import server/verbs { Verbs }
+import ./measure_history { put_listing }
 import ./names { Slug, Title }
 import ./paging { Page, Wanted }
 import ./state { database, Listing, Market, Measures, Nearby }
@@ -61,11 +62,11 @@ fn put_product(
   database.write(request, admin, (state, _) => {
     _ = error.found(state.markets.get(market))
     if state.listings.get((market, product)) is some(earlier)
-        and not listing.has_measures_of(earlier) {
+        and not listing.has_measure_ids_of(earlier) {
       fail error.conflict("a measure can be corrected, but not removed", code: "measure_removed")
     }
 
-    state.put_listing(market, product, listing)
+    put_listing(edit state, market, product, listing)
     http.json_of(200, ProductView {
       product,
       measures: listing.measures,

@@ -1,12 +1,28 @@
 import tasks
 import server/scenarios { anonymous, kill, start, wait }
 import ./reading { measure_prices, read_items }
+import ./samples { march }
 import ./scenes { add_three_traders, open_markets, sell, set_measures, with_server }
+import ./state { correct_sack, publish_through }
 import ./units { Kilograms }
 
-with scenarios
+test "a day has the measures that it closed with, however often they're corrected" {
+  var state = State {}
+  corrections: List<List<Kilograms>> = [[80, 90], [], [95, 100], [100], [85, 100], [90]]
+  for closed_days, weights in corrections {
+    for weight in weights { correct_sack(edit state, weight) }
+    publish_through(edit state, closed_days + 1)
+  }
 
-test "a published price stays as it is when measures are corrected or added" {
+  correct_sack(edit state, 50)
+  sacks = [1, 2, 3, 4, 5, 6].map(day => {
+    measures_at_closing(state, Lot { market: "town", product: "maize", day: march(day) })["sack"]
+  })
+
+  expect sacks == [90, 90, 100, 100, 100, 90]
+}
+
+test "a published price stays as it is when measures are corrected or added" with scenarios {
   with_server(() => {
     traders = add_three_traders(open_markets())
     for trader in traders { _ = sell(trader, "town", 2_700) }
@@ -29,7 +45,8 @@ test "a published price stays as it is when measures are corrected or added" {
   })
 }
 
-test "whatever fails while corrections race with readers, a published price stays as it is" {
+test "whatever fails while corrections race with readers, a published price stays as it is"
+    with scenarios {
   set_time_limit(5m)
   with_server(() => {
     admin = open_markets()

@@ -6,6 +6,7 @@ import time { Date }
 import server/http { Anyone, Request }
 import server/verbs { Verbs }
 import ./fixing { Fixing, Published }
+import ./measure_history { measures_at_closing }
 import ./names { Slug }
 import ./paging { Page, PageSize, Wanted }
 import ./per_measure { PerMeasure, is_priced_at, price_measures, shows_just }
@@ -40,7 +41,8 @@ fn view(state: State, key: PriceKey, take row: Published) -> PriceView {
 
   Lot { market, product, day } = key.0
   Published { fixing, wholesale_from } = take row
-  per_measure = fixing.price().map(price => price_measures(price, state.measures_at_closing(key.0)))
+  per_measure =
+    fixing.price().map(price => price_measures(price, measures_at_closing(state, key.0)))
   PriceView {
     market,
     product,

@@ -28,12 +28,8 @@ pub type Measures = Map<Slug, Kilograms> where it.size <= 100
 // split into two tiers.
 pub data Listing { measures: Measures, wholesale_from: Kilograms? = none }
 
-pub fn Listing.has_measures_of(self, earlier: Listing) -> Bool {
+pub fn Listing.has_measure_ids_of(self, earlier: Listing) -> Bool {
   earlier.measures.all((measure, _) => @measures.has(measure))
-}
-
-fn Listing.has_weights(self, earlier: Measures) -> Bool {
-  earlier.all((measure, kilograms) => @measures.get(measure) == kilograms)
 }
 
 pub data ListingIndexes { product: store.Index<Text> }
@@ -81,45 +77,4 @@ pub fn State.is_licensed(self, market: Str, member_id: Str) -> Bool {
 // Returns none if the product isn't split at that market, or isn't listed there.
 pub fn State.wholesale_from(self, lot: Lot) -> Kilograms? {
   @listings.get((lot.market, lot.product))?.wholesale_from
-}
-
-// Sets a product up, and leaves the days that are published with the measures that they had.
-pub fn State.put_listing(edit self, market: Str, product: Str, take listing: Listing) {
-  if @listings.get((market, product)) is some(earlier)
-      and earlier.measures != listing.measures
-      and @calendar.latest_published() is some(day)
-      and not @former_measures.has((market, product, day)) {
-    @former_measures.insert((market, product, day), earlier.measures)
-  }
-
-  @listings.put((market, product), listing)
-}
-
-// Returns the measures that a published lot's day closed with.
-pub fn State.measures_at_closing(self, lot: Lot) -> Measures {
-  claim identical(@listings.row((lot.market, lot.product))?.measures, some(result))
-    or any last_day: Date {
-      identical(@former_measures.row((lot.market, lot.product, last_day)), some(result))
-    }
-
-  Lot { market, product, day } = lot
-  since = @former_measures.all().under((market, product)).from((market, product, day))
-  if since.limit(1).to_list().first() is some((key, measures)) {
-    prove key.0 == market and key.1 == product
-    prove identical(@former_measures.row((market, product, key.2)), some(measures))
-    return measures
-  }
-
-  @listings.get((market, product))?.measures else panic("a lot is of a listing")
-}
-
-// Returns those of a listing's days that closed with a measure whose weight is now different.
-pub fn State.corrected_days(self, market: Str, product: Str, days: [Date]) -> List<Date> {
-  first_day = days.min() else return []
-  listing = @listings.get((market, product)) else panic("a price is of a listing")
-
-  // One walk serves all the days, since a closing may ask this of many thousands of listings.
-  since = @former_measures.all().under((market, product)).from((market, product, first_day))
-  periods = since.map(row => (row.key().2, listing.has_weights(row.value())))
-  days.filter(day => periods.first_where(((last_day, _)) => day <= last_day) is some((_, false)))
 }

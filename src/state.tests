@@ -2,6 +2,7 @@
 // would notice if a rule were weakened or removed.
 import ./calendar { Progress, Stage }
 import ./fixing { Carried, Estimate, Fixing, Source }
+import ./measure_history { put_listing }
 import ./samples { march, observed_at }
 
 with settings.Given = settings.give(Schedule.usual())
@@ -230,36 +231,20 @@ test "a source is of the tier that its market offers" {
 
 fn sack_of(weight: Kilograms) -> Measures { Map.of_pairs([("sack", weight)]) }
 
-fn correct_sack(edit state: State, weight: Kilograms) {
-  state.put_listing("town", "maize", Listing { measures: sack_of(weight) })
+pub fn correct_sack(edit state: State, weight: Kilograms) {
+  put_listing(edit state, "town", "maize", Listing { measures: sack_of(weight) })
 }
 
-fn publish_through(edit state: State, last_day: Int) {
+pub fn publish_through(edit state: State, last_day: Int) {
   for day in 1..=last_day { set_stage(edit state, day, :published) }
   set_stage(edit state, last_day + 1, :open)
-}
-
-test "a day has the measures that it closed with, however often they're corrected" {
-  var state = State {}
-  corrections: List<List<Kilograms>> = [[80, 90], [], [95, 100], [100], [85, 100], [90]]
-  for closed_days, weights in corrections {
-    for weight in weights { correct_sack(edit state, weight) }
-    publish_through(edit state, closed_days + 1)
-  }
-
-  correct_sack(edit state, 50)
-  sacks = [1, 2, 3, 4, 5, 6].map(day => {
-    state.measures_at_closing(Lot { market: "town", product: "maize", day: march(day) })["sack"]
-  })
-
-  expect sacks == [90, 90, 100, 100, 100, 90]
 }
 
 test "a published day keeps its measures" {
   rule = "a published day keeps its measures"
   var before = State {}
   correct_sack(edit before, 90)
-  before.put_listing("hill", "maize", Listing { measures: sack_of(100) })
+  put_listing(edit before, "hill", "maize", Listing { measures: sack_of(100) })
   publish_through(edit before, 2)
   expect broken_rule(before, "admin", state => correct_sack(edit state, 100)) is none
   expect broken_rule(before, "admin", state => put_only_measure(edit state, "sack", 100)) == rule

@@ -62,7 +62,7 @@ inline fn guard_setup(before: State, after: State, edit tx: Tx) {
   // Reports are weighed at closing, so their measures have to be there then.
   measures_stay = listings.all_changes(before.listings, (_, old_row, new_row) => {
     earlier = old_row else return true
-    new_row is some(listing) and listing.has_measures_of(earlier)
+    new_row is some(listing) and listing.has_measure_ids_of(earlier)
   })
 
   kept_measures = tx.keeps_rule("a measure is never removed", measures_stay)
