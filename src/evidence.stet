@@ -55,6 +55,10 @@ fn serving_rows(
   tier: Tier,
   take rows: List<(PriceKey, Published)>,
 ) -> List<(PriceKey, Published)> {
+  claim every row in result {
+    any given in old rows { identical(row, given) }
+  }
+
   rows.retain(((key, _)) => key.1 == tier.name)
   ((oldest, _), _) = rows.first() else return []
   ((newest, _), _) = rows[rows.size - 1]
