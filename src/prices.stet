@@ -12,7 +12,7 @@ import ./paging { Page, PageSize, Wanted }
 import ./per_measure { PerMeasure, is_priced_at, price_measures, shows_just }
 import ./report { Lot }
 import ./state { database, State }
-import ./tier { PriceKey, Tier }
+import ./tier { PriceKey, Tier, split_tiers }
 import ./units { Kilograms, Price }
 
 pub fn add_routes(edit router: http.Router<Text>) {
@@ -160,7 +160,7 @@ fn page_of_day(
   while next_listing() is some((market, product)) {
     lot = Lot { market, product, day: start.lot.day }
     for price in prices_of(state, lot) {
-      if lot == start.lot and Int(price.tier) < Int(start.tier) { continue }
+      if lot == start.lot and price.tier.is_listed_before(start.tier) { continue }
       if not filter.keeps(price.tier) { continue }
       if items.size == limit {
         return Page { items, next: Cursor { lot, tier: price.tier }.text() }
@@ -177,7 +177,7 @@ fn page_of_day(
 // none if it wasn't listed yet.
 fn prices_of(state: State, lot: Lot) -> List<PriceView> {
   if find(state, lot, :all) is some(price) { return [price] }
-  [Tier.wholesale, :retail].filter_map(tier => find(state, lot, tier))
+  split_tiers.filter_map(tier => find(state, lot, tier))
 }
 
 fn find(state: State, lot: Lot, tier: Tier) -> PriceView? {
@@ -201,7 +201,7 @@ fn history(
       .from(Lot { market, product, day: first_day })
       .before(Lot { market, product, day: unfinished })
 
-    // A key ends with its tier's name, so going backward also puts wholesale before retail.
+    // Going backward also gives each day's tiers in the order of `Tier.is_listed_before`.
     Page(published.reversed().page(wanted.from, wanted.limit, (key, row) => {
       if filter.keeps(Tier.of_key(key)) { some(view(state, key, row)) } else { none }
     }))

@@ -4,13 +4,25 @@ import json { Json }
 import ./report { Lot }
 import ./units { Kilograms, Milligrams, weigh }
 
-// They're listed in this order.
 pub type Tier = wholesale | retail | all
 pub Tier is Json
 
+// The order of a lot's prices in every list. It goes backward by name, since that's how a history
+// finds them: it reads the saved keys backward, and a PriceKey ends with its tier's name.
+pub fn Tier.is_listed_before(self, other: Tier) -> Bool { @name > other.name }
+
+fn in_listed_order(take unsorted: List<Tier>) -> List<Tier> {
+  unsorted.sort_with((a, b) => a.is_listed_before(b))
+  unsorted
+}
+
+pub const split_tiers: List<Tier> = in_listed_order([:retail, :wholesale])
+
+expect split_tiers == [:wholesale, :retail]
+
 // The prices that a product gets each day.
 pub fn tiers(wholesale_from: Kilograms?) -> List<Tier> {
-  if wholesale_from is none { [:all] } else { [:wholesale, :retail] }
+  if wholesale_from is none { [:all] } else { split_tiers }
 }
 
 pub fn Tier.of_weight(weight: Milligrams, wholesale_from: Kilograms?) -> Tier {
