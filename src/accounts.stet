@@ -5,7 +5,7 @@ import server/account
 import server/http { Anyone, NoLimit, Request, Response, SignedIn }
 import server/members { Members }
 import server/verbs { Verbs }
-import ./state { admin_role, database }
+import ./state { admin_role, database, ordinary_role }
 
 const accounts_per_page = 100
 
@@ -61,12 +61,18 @@ pub fn name_of(accounts: Members, id: Str) -> Text {
 // change that adds it. If that can't be done, this fails, so that the server doesn't start.
 pub fn appoint_admin() {
   name = settings.text("ADMIN_NAME") else return
-  if has_account(name) { return add_admin() }
+  if has_account(name) { warn_if_never_admin() } else { replace_admin(name) }
+}
 
+// server/members changes no account that already exists. But only it knows whether a name was ever
+// an admin's, and asking it to add one that wasn't makes it log a warning.
+fn warn_if_never_admin() { add_admin_if_new() }
+
+fn replace_admin(name: Str) {
   // Once there are accounts, server/members only logs why it can't add an admin. So the password is
   // tried here first, and then only the name or the store can be at fault.
   _ = account.hash_env_password("ADMIN_PASSWORD", account.PasswordRules {})
-  add_admin() catch e { Log.line("{e}") }
+  add_admin_if_new() catch e { Log.line("{e}") }
   if not has_account(name) {
     fail settings.invalid("ADMIN_NAME", "no account may have that name, or it couldn't be saved")
   }
@@ -75,7 +81,7 @@ pub fn appoint_admin() {
 // A name is taken even by an address that was never confirmed. Its account gains nothing by this.
 fn has_account(name: Str) -> Bool { database.members().any_by_name(name) is not none }
 
-fn add_admin() {
+fn add_admin_if_new() {
   members.add_admin_from_env_with(
     "ADMIN_NAME",
     "ADMIN_PASSWORD",
@@ -84,7 +90,7 @@ fn add_admin() {
     (draft, admin) => {
       for id in admin_ids(draft.tx.members) {
         if id != admin.id {
-          members.set_role(edit draft.tx, id, 0, members.allowed_by_app(), database)
+          members.set_role(edit draft.tx, id, ordinary_role, members.allowed_by_app(), database)
         }
       }
     },

@@ -8,7 +8,7 @@ import ./measure_history { measures_at_closing, put_listing }
 import ./report { Side }
 import ./samples { basis_of, march, name_of }
 import ./season { Event, Season }
-import ./state { admin_role, License, Listing, Market, Nearby }
+import ./state { admin_role, ordinary_role, License, Listing, Market, Nearby }
 import ./units { Amount, Kilograms }
 
 with settings.Given = settings.give(Schedule.usual())
@@ -47,7 +47,7 @@ fn close(edit state: State, day: Date) {
   while not state.calendar.is_published(day) {
     before = copy state
     step(edit state, Schedule.usual(), day, Schedule.usual().closing_of(day), name_of)
-    expect passes_rules(before, state, role: 0, now: Schedule.usual().closing_of(day))
+    expect passes_rules(before, state, ordinary_role, Schedule.usual().closing_of(day))
   }
 }
 

@@ -5,6 +5,7 @@ import json { Json }
 import server/http { MaybeStaff, Request, Response, Staff }
 import server/verbs { Verbs }
 import ./access
+import ./accounts
 import ./names { Slug }
 import ./paging { Page, Wanted }
 import ./state { database, License }
@@ -23,8 +24,7 @@ fn list(asker: MaybeStaff<Text>, market: Slug, wanted: Wanted) -> Page<TraderVie
   _ = error.found(state.markets.get(market))
   access.permit_listing_traders(state, asker, market)
   Page(state.licenses.all().under(market).page(wanted.from, wanted.limit, ((_, id), license) => {
-    trader = members.get(id) else panic("accounts are never removed")
-    TraderView { name: trader.name, since: license.since }
+    TraderView { name: accounts.name_of(members, id), since: license.since }
   }))
 }
 

@@ -10,6 +10,7 @@ import server/private_rows { Private }
 import server/saved_state { Tx }
 import server/verbs { Verbs }
 import ./access
+import ./accounts
 import ./names { Slug }
 import ./paging { Page, Wanted }
 import ./report { Lot, Report, ReportKey, Side }
@@ -50,19 +51,8 @@ data ReportView is Json {
 fn view(key: ReportKey, report: Report, members: Members) -> ReportView {
   (Lot { market, product, day }, _, id) = key
   Report { side, quantity, measure, amount, .. } = report
-  other =
-    report.counterparty.map(member => members.get(member) else panic("accounts are never removed"))
-  ReportView {
-    id,
-    day,
-    market,
-    product,
-    side,
-    quantity,
-    measure,
-    amount,
-    counterparty: other?.name,
-  }
+  counterparty = report.counterparty.map(other => accounts.name_of(members, other))
+  ReportView { id, day, market, product, side, quantity, measure, amount, counterparty }
 }
 
 fn file(caller: SignedIn<Text>, request: Request, new: NewReport) -> Response {

@@ -14,6 +14,7 @@ import ./schedule { Schedule }
 import ./tier { PriceKey, Tier, offered_tier }
 import ./units { Kilograms, Price }
 
+pub const ordinary_role = 0
 pub const admin_role = 1
 
 pub type Nearby = List<Slug> where it.size <= 20

@@ -13,7 +13,7 @@ fn broken_rule(before: State, user_id: Str, make_edit: fn(edit State)) -> Text? 
 }
 
 fn broken_rule_at(now: Moment, before: State, user_id: Str, make_edit: fn(edit State)) -> Text? {
-  role = if user_id == "admin" { admin_role } else { 0 }
+  role = if user_id == "admin" { admin_role } else { ordinary_role }
   var after = copy before, tx = saved_state.fake_tx(user_id, now, role)
   make_edit(edit after)
   saved_state.run_rules(before, after, edit tx)
