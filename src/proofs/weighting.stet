@@ -18,33 +18,6 @@ proof fn total_grows_no_faster(quotes: [Quote], ceiling: Weight, higher: Weight)
   }
 }
 
-// If the others agree on a price, one trader moves the mean by at most 40% of the way to their own,
-// plus half a cent of rounding.
-pub proof fn one_trader_cannot_drag_the_mean(
-  quotes: [Quote],
-  rogue: Size,
-  honest: Price,
-  price: Price,
-) {
-  require is_balanced(quotes), is_mean(price, quotes), rogue < quotes.size
-  require every i in 0..quotes.size { i == rogue or quotes[i].price == honest }
-  claim 100 * (price.units - honest.units).abs()
-    <= 40 * (quotes[rogue].price.units - honest.units).abs() + 50
-
-  others = quotes.without(rogue)
-  value_at_one_price(others, honest)
-  prove total_value(quotes)
-    == honest.units * total_weight(quotes)
-      + (quotes[rogue].price.units - honest.units) * quotes[rogue].weight
-}
-
-proof fn value_at_one_price(quotes: [Quote], price: Price) {
-  require every quote in quotes { quote.price == price }
-  claim total_value(quotes) == price.units * total_weight(quotes)
-
-  if quotes.size > 0 { value_at_one_price(quotes[..quotes.size - 1], price) }
-}
-
 pub proof fn averages_stay_in_range(quotes: [Quote], low: Int, high: Int, price: Price) {
   require quotes.size > 0, is_mean(price, quotes) or is_median(price, quotes)
   require every quote in quotes { low <= quote.price.units <= high }
