@@ -2,16 +2,17 @@
 // every quote the same, and the consensus goes by their weights, once those are capped.
 part proofs/consensus
 
-import ./median as plain_median
+import ./median { is_median, median, stays_with_the_majority }
 import ./units { Price }
 import ./weighting {
-  Quote, cap, is_balanced, is_capped, is_mean, is_median, mean, median, min_traders, total_weight,
+  Quote, cap, is_balanced, is_capped, is_mean, is_weighted_median, mean, weighted_median,
+  min_traders, total_weight,
 }
 
 // What one report counts for.
 pub data Vote { trader: Text, quote: Quote }
 
-type Average = mean | median
+type Average = mean | weighted_median
 
 fn Average.of(self, quotes: [Quote]) -> Price {
   require not quotes.is_empty()
@@ -19,14 +20,14 @@ fn Average.of(self, quotes: [Quote]) -> Price {
 
   match self {
     :mean => mean(quotes)
-    :median => median(quotes)
+    :weighted_median => weighted_median(quotes)
   }
 }
 
 spec fn Average.gives(self, price: Price, quotes: [Quote]) -> Bool {
   match self {
     :mean => is_mean(price, quotes)
-    :median => is_median(price, quotes)
+    :weighted_median => is_weighted_median(price, quotes)
   }
 }
 
@@ -55,18 +56,18 @@ fn Panel.of(votes: [Vote], average: Average) -> Panel? {
   Panel { average, traders, quotes: by_trader.map((_, own) => combine(own, average)) }
 }
 
-// The plain median of the traders' own weighted medians. It ignores how much each of them traded,
+// The median of the traders' own weighted medians. It ignores how much each of them traded,
 // or a few huge sales would make everyone else look extreme. Returns none if there are too few
 // traders.
 pub fn middle_price(votes: [Vote]) -> Price? {
   claim (result is not none) == has_three_traders(votes)
   claim if result is some(middle) {
-    Panel.of(votes, :median) is some(panel)
-      and plain_median.is_median(middle, panel.quotes.map(quote => quote.price))
+    Panel.of(votes, :weighted_median) is some(panel)
+      and is_median(middle, panel.quotes.map(quote => quote.price))
   }
 
-  panel = try Panel.of(votes, :median)
-  plain_median.median(panel.quotes.map(quote => quote.price))
+  panel = try Panel.of(votes, :weighted_median)
+  median(panel.quotes.map(quote => quote.price))
 }
 
 // A price, with each trader's quote as it was after the cap.

@@ -116,7 +116,7 @@ fn observation(reports: [(Weighed, Role)], tier: Tier) -> Observation? {
     sales -= reports.count(((_, role)) => role is :paired_across_tiers)
   }
 
-  own_prices = (try by_trader(says, median)).map(say => Money.units(Int(say.cents)))
+  own_prices = (try by_trader(says, weighted_median)).map(say => Money.units(Int(say.cents)))
   middle = i128(middle_of(own_prices).units)
   kept = says.filter(say => 7 * middle <= 10 * say.cents <= 13 * middle)
   traders = try by_trader(kept, mean)
@@ -155,7 +155,7 @@ fn mean(says: [Say]) -> i128 {
   rounded(says.sum(say => say.cents * say.weight), weight_of(says))
 }
 
-fn median(says: [Say]) -> i128 {
+fn weighted_median(says: [Say]) -> i128 {
   upper = says.filter(say => {
     2 * weight_of(says.filter(other => other.cents <= say.cents)) >= weight_of(says)
   })

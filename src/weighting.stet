@@ -29,7 +29,7 @@ pub spec fn is_mean(price: Price, quotes: [Quote]) -> Bool {
 }
 
 // Whether `price` is the lowest that has half of the weight at or below it.
-pub spec fn is_median(price: Price, quotes: [Quote]) -> Bool {
+pub spec fn is_weighted_median(price: Price, quotes: [Quote]) -> Bool {
   2 * weight_up_to(quotes, price.units - 1) < total_weight(quotes)
     and 2 * weight_up_to(quotes, price.units) >= total_weight(quotes)
 }
@@ -57,9 +57,9 @@ pub fn mean(quotes: [Quote]) -> Price {
   Money.units(Int((2 * value + weight) / (2 * weight)))
 }
 
-pub fn median(quotes: [Quote]) -> Price {
+pub fn weighted_median(quotes: [Quote]) -> Price {
   require not quotes.is_empty()
-  claim is_median(result, quotes)
+  claim is_weighted_median(result, quotes)
 
   total = quotes.sum(quote => i128(quote.weight))
   rising = quotes.sorted_by(quote => quote.price)

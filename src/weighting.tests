@@ -9,9 +9,9 @@ fn capped(weights: [Weight]) -> List<Int> {
 expect mean(quotes_of([(30, 1), (40, 3)])) == 37.5
 expect mean(quotes_of([(0.01, 1), (0.02, 1)])) == 0.02
 
-expect median(quotes_of([(50, 1), (30, 1), (40, 1)])) == 40
-expect median(quotes_of([(50, 3), (30, 1), (40, 1)])) == 50
-expect median(quotes_of([(50, 1), (30, 1)])) == 30
+expect weighted_median(quotes_of([(50, 1), (30, 1), (40, 1)])) == 40
+expect weighted_median(quotes_of([(50, 3), (30, 1), (40, 1)])) == 50
+expect weighted_median(quotes_of([(50, 1), (30, 1)])) == 30
 
 expect capped([400, 300, 300]) == [400, 300, 300]
 expect capped([1_000_000, 300, 300]) == [400, 300, 300]

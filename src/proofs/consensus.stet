@@ -14,9 +14,9 @@ pub proof fn middle_stays_with_the_majority(
   require every vote in votes { rest.has(vote.trader) or low <= vote.quote.price <= high }
   claim low <= middle <= high
 
-  if Panel.of(votes, :median) is some(panel) {
+  if Panel.of(votes, :weighted_median) is some(panel) {
     only_the_rest_stray(panel, votes, rest, low.units, high.units)
-    plain_median.stays_with_the_majority(panel.quotes.map(quote => quote.price), low, high, middle)
+    stays_with_the_majority(panel.quotes.map(quote => quote.price), low, high, middle)
   }
 }
 

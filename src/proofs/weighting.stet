@@ -19,7 +19,7 @@ proof fn total_grows_no_faster(quotes: [Quote], ceiling: Weight, higher: Weight)
 }
 
 pub proof fn averages_stay_in_range(quotes: [Quote], low: Int, high: Int, price: Price) {
-  require quotes.size > 0, is_mean(price, quotes) or is_median(price, quotes)
+  require quotes.size > 0, is_mean(price, quotes) or is_weighted_median(price, quotes)
   require every quote in quotes { low <= quote.price.units <= high }
   claim low <= price.units <= high
 
