@@ -99,3 +99,12 @@ test "a `from` keeps its place on another day, and with another choice of tier" 
     expect anonymous().get("/prices/maize?from={next}&tier=wholesale").json_at("items") == "[]"
   })
 }
+
+test "of two bad parameters, one that can't be decoded is named first, and otherwise the day" {
+  with_server(() => {
+    for path in ["/prices/maize", "/markets/town/prices"] {
+      expect anonymous().get("{path}?day=x&from=%ff").text_at("field") == "from"
+      expect anonymous().get("{path}?limit=0&day=x").text_at("field") == "day"
+    }
+  })
+}

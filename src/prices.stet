@@ -1,5 +1,6 @@
 // The routes by which anyone reads prices. A day's prices appear together, once all are fixed.
 import error
+import format { Flat }
 import time { Date }
 import server/http { Anyone, Request }
 import server/verbs { Verbs }
@@ -32,22 +33,22 @@ fn TierFilter.keeps(self, tier: Tier) -> Bool {
   }
 }
 
-data OnDay is http.Query { day: Date? }
+data OnDay is http.Query { day: Date?, page: Flat<Wanted> }
 
 fn at_market(
   _: Anyone,
   request: Request,
   market: Slug,
-  on: OnDay,
-  wanted: Wanted,
+  wanted: OnDay,
   filter: TierFilter,
 ) -> Page<PriceView> {
+  Wanted { from, limit } = wanted.page.value
   database.read(request, state => {
     _ = error.found(state.markets.get(market))
-    start = Start(state, on.day, wanted.from, ((other, _)) => other == market)
+    start = Start(state, wanted.day, from, ((other, _)) => other == market)
     var listings = state.listings.all().under(market)
     if start.listing() is some(first) { listings = listings.from(first) }
-    start.page(state, wanted.limit, tier => filter.keeps(tier), () => listings.next()?.key())
+    start.page(state, limit, tier => filter.keeps(tier), () => listings.next()?.key())
   })
 }
 
@@ -55,16 +56,16 @@ fn across_markets(
   _: Anyone,
   request: Request,
   product: Slug,
-  on: OnDay,
-  wanted: Wanted,
+  wanted: OnDay,
   filter: TierFilter,
 ) -> Page<PriceView> {
+  Wanted { from, limit } = wanted.page.value
   database.read(request, state => {
     if state.listings.count_by(it => it.product, product) == 0 { fail error.not_found() }
-    start = Start(state, on.day, wanted.from, ((_, other)) => other == product)
+    start = Start(state, wanted.day, from, ((_, other)) => other == product)
     var listings = state.listings.all_with_key(it => it.product, product)
     if start.listing() is some(first) { listings = listings.from(first) }
-    start.page(state, wanted.limit, tier => filter.keeps(tier), () => listings.next()?.key())
+    start.page(state, limit, tier => filter.keeps(tier), () => listings.next()?.key())
   })
 }
 
