@@ -44,10 +44,6 @@ Markets and accounts:
 - An empty `ADMIN_NAME` counts as not set.
 - The server's log shows which account filed a report and when, but not what it says.
 
-Data from earlier releases:
-- It may have several admins. They all stay until the server starts with a new `ADMIN_NAME`.
-- A correction from before there was `per_measure` passes no day over, since no earlier weights were saved.
-
 Limits:
 - Ids of markets, products and measures are up to 40 lower-case letters, digits and hyphens. An account's name can't have an @.
 - A market has at most 500 traders and 20 nearby markets, and a product there 100 measures. A trader may file 100 reports a day for each product at each market, both tiers together.
